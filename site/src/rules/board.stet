@@ -1,0 +1,132 @@
+// A set of switches in which none depends on itself.
+import json { Json }
+import ./switch { Id, Switch }
+
+// The switches are in an order in which each comes after all that it links to. That leaves no room
+// for a loop, and lets them be worked out in a single pass.
+pub type Board { pub readonly switches: List<Switch> }
+  // allow(slow-guard): a board has tens of switches, and is only read from this browser's storage.
+  claim every later in 0..@switches.size {
+    every earlier in 0..later { @switches[earlier].id != @switches[later].id }
+  }
+  // allow(slow-guard): a board has tens of switches, and is only read from this browser's storage.
+  claim every later in 0..@switches.size {
+    every link in @switches[later].links {
+      any earlier in 0..later { @switches[earlier].id == link.target }
+    }
+  }
+
+pub Board is Json
+
+pub type Refusal =
+  | repeated(Id)            // Two switches have this id.
+  | missing(Id)             // A link has this target, and no switch has that id.
+  | circular(List<Switch>)  // Each of these links to the next, and the last is the first again.
+
+pub spec fn is_chain(chain: [Switch], among: [Switch]) -> Bool {
+  chain.all(switch => among.has(switch))
+    and every i in 1..chain.size { chain[i - 1].links_to(chain[i].id) }
+}
+
+pub spec fn is_loop(chain: [Switch], among: [Switch]) -> Bool {
+  chain.size >= 2 and chain[0].id == chain[chain.size - 1].id and is_chain(chain, among)
+}
+
+pub fn Board.empty() -> Board { Board { switches: [] } }
+
+fn has_id(switches: [Switch], id: Id) -> Bool { switches.any(switch => switch.id == id) }
+
+// Puts switches in order, or says why they have none.
+pub fn Board.of(switches: [Switch]) -> Board {
+  claim if succeeds { is_permutation(result.switches, switches) }
+  claim if fails Refusal.circular(chain) { is_loop(chain, switches) }
+  claim if fails Refusal.missing(id) {
+    not has_id(switches, id) and switches.any(switch => switch.links_to(id))
+  }
+
+  claim if fails Refusal.repeated(id) { switches.count(switch => switch.id == id) >= 2 }
+
+  var placed = List<Switch>(), waiting: List<Switch> = switches
+  while not waiting.is_empty() {
+    invariant is_permutation(placed + waiting, switches)
+
+    ready =
+      waiting.find_where(switch => is_ready(switch, placed)) else fail why_stuck(waiting, placed)
+    switch = waiting.remove(ready)
+    if has_id(placed, switch.id) { fail Refusal.repeated(switch.id) }
+    placed.push(switch)
+  }
+
+  Board { switches: placed }
+}
+
+fn is_ready(switch: Switch, placed: [Switch]) -> Bool {
+  switch.links.all(link => has_id(placed, link.target))
+}
+
+// Every waiting switch has a link to one that isn't placed. Following such links has to end at a
+// switch that doesn't exist, or come back to one that it has passed.
+fn why_stuck(waiting: [Switch], placed: [Switch]) -> Refusal {
+  proved require not waiting.is_empty()
+  claim result is not :repeated(_)
+  claim if result is :circular(chain) { is_loop(chain, waiting) }
+  claim if result is :missing(id) {
+    not has_id(placed, id)
+      and not has_id(waiting, id)
+      and waiting.any(switch => switch.links_to(id))
+  }
+
+  var path: List<Switch> = [waiting[0]]
+  loop {
+    invariant path.size >= 1 and is_chain(path, waiting)
+
+    link = path[path.size - 1].links.first_where(link => not has_id(placed, link.target))
+      else panic("a waiting switch waits for something")
+    next = waiting.first_where(switch => switch.id == link.target) else return :missing(link.target)
+    passed = path.find_where(switch => switch.id == next.id)
+    path.push(next)
+    if passed is some(start) { return :circular(path[start..]) }
+  }
+}
+
+pub fn Board.find(self, id: Id) -> read Switch? { @switches.first_where(switch => switch.id == id) }
+
+// For an id that came from this board, such as a link's target.
+pub fn Board.get(self, id: Id) -> read Switch { @find(id) else panic("no switch has this id") }
+
+// The switches in the order of their ids, which doesn't change as links come and go.
+pub fn Board.listed(self) -> List<Switch> { @switches.sorted_by(switch => switch.id) }
+
+// Adds a switch, or replaces the one that has its id.
+pub fn Board.with_switch(self, changed: Switch) -> Board {
+  claim if succeeds {
+    is_permutation(result.switches, [changed] + @switches.filter(switch => switch.id != changed.id))
+  }
+
+  // It goes first so that a loop is reported from this switch's side.
+  Board.of([changed] + @switches.filter(switch => switch.id != changed.id))
+}
+
+// However long a chain of links is, it never comes back to the switch that it started from.
+pub proof fn no_switch_depends_on_itself(board: Board, chain: [Switch]) {
+  claim not is_loop(chain, board.switches)
+
+  if chain.size >= 2 and is_chain(chain, board.switches) { chain_leads_earlier(board, chain) }
+}
+
+spec fn position(board: Board, id: Id) -> Int {
+  board.switches.find_where(switch => switch.id == id) else -1
+}
+
+proof fn link_leads_earlier(board: Board, from: Switch, target: Id) {
+  require board.switches.has(from) and from.links_to(target)
+  claim position(board, target) < position(board, from.id)
+}
+
+proof fn chain_leads_earlier(board: Board, chain: [Switch]) {
+  require chain.size >= 2 and is_chain(chain, board.switches)
+  claim position(board, chain[chain.size - 1].id) < position(board, chain[0].id)
+
+  link_leads_earlier(board, chain[chain.size - 2], chain[chain.size - 1].id)
+  if chain.size > 2 { chain_leads_earlier(board, chain[..chain.size - 1]) }
+}

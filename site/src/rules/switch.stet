@@ -1,0 +1,94 @@
+// One feature switch, and the rules by which it's on or off for a person.
+import json { Json }
+import ./people { Attribute, Group, Person, RolloutNumber, last_number }
+
+pub type Id = Int
+pub type State = on | off
+
+// The rollout numbers that a switch is released to. Both ends are included.
+pub data Range { low: RolloutNumber, high: RolloutNumber }
+  where low <= high, "must not end before it starts"
+
+pub const full_range = Range { low: 1, high: last_number }
+
+// A prerequisite is a link whose target must be on, and an exclusion is one whose target must be
+// off.
+pub data Link { target: Id, must_be: State }
+
+pub data Switch {
+  key id: Id,
+  name: Text,
+  note: Text = "",
+  is_enabled: Bool = true,
+  range: Range = full_range,
+  // A person must be in one of these groups for each attribute that they mention.
+  audience: List<Group> = [],
+  links: List<Link> = [],
+}
+
+pub State is Json
+pub Range is Json
+pub Link is Json
+pub Switch is Json
+
+// One thing that a switch asks of a person.
+pub type Rule = enabled | rollout | audience(Attribute) | link(Link)
+
+pub fn Range.has(self, number: RolloutNumber) -> Bool { @low <= number <= @high }
+
+pub fn Range.covers(self, other: Range) -> Bool { @low <= other.low and other.high <= @high }
+
+// `on` has the switches that are on for one person, here and below.
+pub fn Link.is_met(self, on: Set<Id>) -> Bool { on.has(@target) == (@must_be == :on) }
+
+pub fn Switch.restricts(self, attribute: Attribute) -> Bool {
+  @audience.any(group => group.attribute == attribute)
+}
+
+fn Switch.welcomes(self, person: Person, attribute: Attribute) -> Bool {
+  not @restricts(attribute) or @audience.has(person.group(attribute))
+}
+
+// Whether the person would have this switch if it had no links.
+pub fn Switch.is_offered_to(self, person: Person) -> Bool {
+  @is_enabled
+    and @range.has(person.number)
+    and Attribute.all.all(attribute => @welcomes(person, attribute))
+}
+
+pub fn Switch.is_on_for(self, person: Person, on: Set<Id>) -> Bool {
+  @is_offered_to(person) and @links.all(link => link.is_met(on))
+}
+
+pub fn Switch.passes(self, rule: Rule, person: Person, on: Set<Id>) -> Bool {
+  match rule {
+    :enabled => @is_enabled
+    :rollout => @range.has(person.number)
+    :audience(attribute) => @welcomes(person, attribute)
+    :link(link) => link.is_met(on)
+  }
+}
+
+pub fn Switch.links_to(self, target: Id) -> Bool { @links.any(link => link.target == target) }
+
+pub fn Switch.prerequisites(self) -> List<Link> { @links.filter(link => link.must_be == :on) }
+
+// All that the switch asks besides its prerequisites, in the order in which it's explained.
+pub fn Switch.own_rules(self) -> List<Rule> {
+  var rules: List<Rule> = if @is_enabled { [:rollout] } else { [:enabled, :rollout] }
+  rules += Attribute.all
+    .filter(attribute => @restricts(attribute))
+    .map(attribute => Rule.audience(attribute))
+  rules + @links.filter(link => link.must_be == :off).map(link => Rule.link(link))
+}
+
+// The rules that are shown are the whole story: none is missing, and none is made up.
+pub proof fn own_rules_are_complete(switch: Switch, person: Person, on: Set<Id>) {
+  claim switch.is_on_for(person, on)
+    == (switch.own_rules().all(rule => switch.passes(rule, person, on))
+      and switch.prerequisites().all(link => on.has(link.target)))
+}
+
+pub proof fn widening_keeps_everyone_in_range(narrow: Range, wide: Range, person: Person) {
+  claim if wide.covers(narrow) and narrow.has(person.number) { wide.has(person.number) }
+}
