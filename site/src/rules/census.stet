@@ -1,0 +1,96 @@
+// Who has which switch. Every figure on the page is counted from these, person by person.
+import ./board { Board }
+import ./people { Person }
+import ./switch { Id, Range, Switch }
+
+pub data Outcome { person: Person, on: Set<Id> }
+
+// Each switch is on just if the person meets its conditions and all of its links.
+pub spec fn follows_rules(board: Board, person: Person, on: Set<Id>) -> Bool {
+  every switch in board.switches { on.has(switch.id) == switch.is_on_for(person, on) }
+}
+
+pub fn switches_on(board: Board, person: Person) -> Set<Id> {
+  claim follows_rules(board, person, result)
+  claim every id in result { board.switches.any(switch => switch.id == id) }
+
+  var on = Set<Id>()
+  for at, switch in board.switches {
+    invariant every id in on {
+      any done in 0..at { board.switches[done].id == id }
+    }
+
+    invariant every done in 0..at {
+      on.has(board.switches[done].id) == board.switches[done].is_on_for(person, on)
+    }
+
+    if switch.is_on_for(person, on) { on.add(switch.id) }
+  }
+
+  on
+}
+
+pub fn take_census(board: Board, people: [Person]) -> List<Outcome> {
+  claim result.size == people.size
+  claim every i in 0..people.size {
+    result[i].person == people[i] and follows_rules(board, people[i], result[i].on)
+  }
+
+  people.map(person => Outcome { person, on: switches_on(board, person) })
+}
+
+// How many people really have the switch.
+pub fn reach(census: [Outcome], id: Id) -> Int { census.count(outcome => outcome.on.has(id)) }
+
+// How many people the switch's own range promises it to.
+pub fn promised(census: [Outcome], switch: Switch) -> Int {
+  census.count(outcome => switch.range.has(outcome.person.number))
+}
+
+pub proof fn reach_is_exact(board: Board, people: [Person], switch: Switch) {
+  require board.switches.has(switch)
+
+  spec census = take_census(board, people)
+  claim reach(census, switch.id)
+    == people.count(person => switch.is_on_for(person, switches_on(board, person)))
+  claim reach(census, switch.id) <= promised(census, switch)
+}
+
+// Whatever links there are, nobody loses a switch because its own range was widened.
+pub proof fn widening_never_takes_a_switch_away(
+  board: Board,
+  at: Size,
+  wider: Range,
+  person: Person,
+) {
+  require at < board.switches.size and wider.covers(board.switches[at].range)
+
+  spec id = board.switches[at].id
+  spec changed = Switch { ..board.switches[at], range: wider }
+  claim if board.with_switch(changed) returns widened {
+    if switches_on(board, person).has(id) { switches_on(widened, person).has(id) }
+  }
+
+  if board.with_switch(changed) returns widened {
+    spec before = switches_on(board, person)
+    spec after = switches_on(widened, person)
+    prove widened.switches.has(changed)
+    prove every i in 0..at { widened.switches.has(board.switches[i]) }
+    agree_on_earlier(board, at, person, before, after)
+  }
+}
+
+// Two answers that follow the rules of a board's first switches are the same for those switches.
+proof fn agree_on_earlier(board: Board, count: Size, person: Person, a: Set<Id>, b: Set<Id>) {
+  require count <= board.switches.size and follows_rules(board, person, a)
+  require every i in 0..count {
+    b.has(board.switches[i].id) == board.switches[i].is_on_for(person, b)
+  }
+
+  claim every i in 0..count { a.has(board.switches[i].id) == b.has(board.switches[i].id) }
+
+  if count > 0 {
+    agree_on_earlier(board, count - 1, person, a, b)
+    prove every link in board.switches[count - 1].links { a.has(link.target) == b.has(link.target) }
+  }
+}

@@ -1,0 +1,40 @@
+import ./example { example }
+import ./helpers { Edit, board_from, plainly_has, some_people }
+import ./sample { everyone }
+import ./switch { Link }
+
+test "two half releases reach the people that they share, and not a quarter" {
+  for (low, high, expected) in [(1, 50, 500), (51, 100, 0), (41, 90, 100)] {
+    board = Board.of([
+      Switch {
+        id: 1,
+        name: "A",
+        range: Range { low: 1, high: 50 },
+        links: [Link { target: 2, must_be: :on }],
+      },
+      Switch { id: 2, name: "B", range: Range { low, high } },
+    ])
+    census = take_census(board, everyone)
+    expect reach(census, 1) == expected and promised(census, board.get(1)) == 500
+  }
+}
+
+test "the example's Stories reaches just the people that its rules add up to" {
+  expected = everyone.count(
+    person => 36 <= person.number <= 45
+      and person.version != :v7
+      and (person.platform == :ios
+        or (person.platform == :android and person.country is :germany | :japan | :usa))
+  )
+  expect reach(take_census(example, everyone), 1) == expected
+}
+
+test "a census agrees with a plain reading of the rules" (edits: [Edit]) {
+  board = board_from(edits)
+  census = take_census(board, some_people)
+  for switch in board.switches {
+    for outcome in census {
+      expect outcome.on.has(switch.id) == plainly_has(board, switch.id, outcome.person)
+    }
+  }
+}

@@ -1,0 +1,63 @@
+// Generated boards, and a slow, plain reading of the rules to compare the real one with.
+import ./board { Board }
+import ./people { Attribute, Group, Person, RolloutNumber }
+import ./sample { everyone }
+import ./switch { Id, Link, Range, State, Switch }
+
+type Slot = Int where 1 <= it <= 6
+type Luck = Int where 0 <= it < 8
+
+pub type Edit =
+  | range(Slot, RolloutNumber, RolloutNumber)
+  | group(Slot, Group)
+  | link(Slot, Slot, State)
+  | needs(Slot, Slot)
+  | disable(Slot, Luck)
+
+// Six switches, after those edits that don't make a loop.
+pub fn board_from(edits: [Edit]) -> Board {
+  var board = Board.of(List.filled_by(6, i => Switch { id: i + 1, name: "S{i + 1}" }))
+  for change in edits {
+    board = board.with_switch(edited(board, change)) catch _ { continue }
+  }
+
+  board
+}
+
+fn edited(board: Board, change: Edit) -> Switch {
+  match change {
+    :range(id, a, b) => Switch { ..board.get(id), range: Range { low: min(a, b), high: max(a, b) } }
+    :group(id, group) => Switch {
+      ..board.get(id),
+      audience: Group.all.filter(other => other == group or board.get(id).audience.has(other)),
+    }
+    :link(id, target, must_be) => linked(board.get(id), Link { target, must_be })
+    :needs(id, target) => linked(board.get(id), Link { target, must_be: :on })
+    :disable(id, luck) => Switch { ..board.get(id), is_enabled: luck != 7 }
+  }
+}
+
+fn linked(switch: Switch, link: Link) -> Switch {
+  links = switch.links.filter(other => other.target != link.target) + [link]
+  Switch { ..switch, links: links.sorted_by(each_link => each_link.target) }
+}
+
+// Enough people to meet most rules both ways, and few enough to try many boards.
+pub const some_people: List<Person> = everyone.filter(person => person.id % 37 == 0)
+
+pub fn plainly_has(board: Board, id: Id, person: Person) -> Bool {
+  switch = board.get(id)
+  if not switch.is_enabled { return false }
+  if person.number < switch.range.low or person.number > switch.range.high { return false }
+  for own in [person.platform, person.country, person.plan, person.version] {
+    wanted = switch.audience.filter(group => group.attribute == own.attribute)
+    if wanted.size > 0 and not wanted.has(own) { return false }
+  }
+
+  for link in switch.links {
+    state: State = if plainly_has(board, link.target, person) { :on } else { :off }
+    if state != link.must_be { return false }
+  }
+
+  true
+}
