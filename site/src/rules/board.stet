@@ -34,7 +34,7 @@ pub spec fn is_loop(chain: [Switch], among: [Switch]) -> Bool {
 
 pub fn Board.empty() -> Board { Board { switches: [] } }
 
-fn has_id(switches: [Switch], id: Id) -> Bool { switches.any(switch => switch.id == id) }
+pub fn has_id(switches: [Switch], id: Id) -> Bool { switches.any(switch => switch.id == id) }
 
 // Puts switches in order, or says why they have none.
 pub fn Board.of(switches: [Switch]) -> Board {

@@ -3,6 +3,8 @@ import ./board { Board }
 import ./people { Person }
 import ./switch { Id, Range, Switch }
 
+part proofs/census
+
 pub data Outcome { person: Person, on: Set<Id> }
 
 // Each switch is on just if the person meets its conditions and all of its links.
@@ -77,20 +79,5 @@ pub proof fn widening_never_takes_a_switch_away(
     prove widened.switches.has(changed)
     prove every i in 0..at { widened.switches.has(board.switches[i]) }
     agree_on_earlier(board, at, person, before, after)
-  }
-}
-
-// Two answers that follow the rules of a board's first switches are the same for those switches.
-proof fn agree_on_earlier(board: Board, count: Size, person: Person, a: Set<Id>, b: Set<Id>) {
-  require count <= board.switches.size and follows_rules(board, person, a)
-  require every i in 0..count {
-    b.has(board.switches[i].id) == board.switches[i].is_on_for(person, b)
-  }
-
-  claim every i in 0..count { a.has(board.switches[i].id) == b.has(board.switches[i].id) }
-
-  if count > 0 {
-    agree_on_earlier(board, count - 1, person, a, b)
-    prove every link in board.switches[count - 1].links { a.has(link.target) == b.has(link.target) }
   }
 }

@@ -71,6 +71,8 @@ pub fn Switch.passes(self, rule: Rule, person: Person, on: Set<Id>) -> Bool {
 
 pub fn Switch.links_to(self, target: Id) -> Bool { @links.any(link => link.target == target) }
 
+pub fn Switch.needs(self, target: Id) -> Bool { @links.has(Link { target, must_be: :on }) }
+
 pub fn Switch.prerequisites(self) -> List<Link> { @links.filter(link => link.must_be == :on) }
 
 // All that the switch asks besides its prerequisites, in the order in which it's explained.
