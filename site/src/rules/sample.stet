@@ -8,6 +8,9 @@ pub const people_per_number = 10
 // A person's id is their position here.
 pub const everyone: List<Person> = make_up_people()
 
+// A number of people, as a percentage of the sample.
+pub fn share(count: Int) -> F64 { F64(count) * 100.0 / F64(everyone.size) }
+
 const first_names = """
   Aiko Amara Ana Arjun Ben Bruno Carla Chidi Clara Dana Dev Diego Elif Emeka Emil Farah Felix
   Gabi Grace Hana Haruto Ines Isha Jonas Jules Kavya Kenji Lara Leo Lucas Maya Mei Mila Nadia

@@ -84,6 +84,17 @@ pub fn funnel(steps: [Step], census: [Outcome]) -> List<Level> {
   })
 }
 
+// The step that stops the most people, other than the central switch's own range, which is meant
+// to.
+pub fn biggest_drop(levels: [Level], center: Id) -> Level? {
+  levels
+    .filter(
+      level => level.stopped > 0
+        and not (level.step.switch.id == center and level.step.rule == :rollout)
+    )
+    .max_by(level => level.stopped)
+}
+
 // Someone passes every step of the trail just if they have the central switch.
 pub proof fn trail_ends_at_the_real_audience(
   board: Board,

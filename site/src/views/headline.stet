@@ -1,0 +1,37 @@
+import ../rules/census { promised, reach }
+import ../rules/switch { Switch }
+import ../rules/trail { biggest_drop }
+import ../rules/words { people_count, step_text }
+import ../state/focus
+import ../state/workspace
+
+pub view Headline(center: Switch) {
+  live in_range = promised(workspace.census, center)
+  live count = reach(workspace.census, center.id)
+
+  <div class="headline">
+    <h1>
+      "{center.name} is rolled out to {people_count(@in_range)}. "
+      <strong>{verdict(@count, @in_range)}</strong>
+    </h1>
+    <p>
+      if biggest_drop(focus.levels, center.id) is some(level) {
+        "The biggest drop is at "
+        <b>{level.step.switch.name}</b>
+        ", where “{step_text(workspace.board, level.step)}” stops {people_count(level.stopped)}."
+      } else {
+        "Nothing else stands in their way."
+      }
+    </p>
+  </div>
+}
+
+fn verdict(count: Int, in_range: Int) -> Text {
+  if count == 0 { return "Nobody gets it." }
+  if count == in_range { return "They all get it." }
+  if count == 1 { return "Only 1 gets it." }
+  if count * 2 < in_range { "Only {count} get it." } else { "{count} get it." }
+}
+
+expect verdict(0, 500) == "Nobody gets it." and verdict(500, 500) == "They all get it."
+expect verdict(1, 10) == "Only 1 gets it." and verdict(400, 500) == "400 get it."

@@ -1,0 +1,52 @@
+nav {
+  grid-area: list;
+  position: sticky;
+  top: var(--top-height);
+  display: flex;
+  flex-direction: column;
+  gap: 0.5rem;
+  height: calc(100dvh - var(--top-height));
+  padding: 1rem 0.625rem;
+  overflow-y: auto;
+  border-inline-end: 1px solid var(--border);
+}
+
+.heading {
+  display: flex;
+  align-items: baseline;
+  justify-content: space-between;
+  padding-inline: 0.625rem;
+  color: var(--muted-foreground);
+  font-size: 0.75rem;
+}
+
+h2 { color: var(--foreground); font-size: 0.875rem; }
+ul { display: grid; gap: 2px; margin: 0; padding: 0; list-style: none; }
+li { min-width: 0; margin: 0; }
+
+.entry {
+  display: flex;
+  flex-wrap: wrap;
+  align-items: baseline;
+  gap: 0.3rem 0.4rem;
+  width: 100%;
+  padding: 0.5rem 0.625rem 0.625rem;
+  border-radius: var(--radius);
+  text-align: start;
+}
+
+.entry:hover { background: var(--secondary); }
+.entry[aria-current="true"] { background: var(--selected); font-weight: 600; }
+.name { flex: 1; min-width: 0; overflow: hidden; text-overflow: ellipsis; white-space: nowrap; }
+.reach { font-variant-numeric: tabular-nums; }
+.meter { position: relative; flex-basis: 100%; height: 4px; border-radius: 2px; background: var(--dot-out); }
+.meter span { position: absolute; inset: 0 auto 0 0; border-radius: inherit; transition: width 0.3s; }
+.promised { background: var(--dot-blocked); }
+.reached { background: var(--dot-in); }
+
+@media (max-width: 1180px) {
+  nav { position: static; height: auto; padding: 0.5rem; flex-direction: row; align-items: center; border-inline-end: 0; border-bottom: 1px solid var(--border); }
+  .heading { display: none; }
+  ul { display: flex; }
+  li { flex: 0 0 11rem; }
+}

@@ -1,0 +1,32 @@
+import ../rules/census { promised, reach }
+import ../rules/sample { share }
+import ../rules/switch { Switch }
+import ../state/focus
+import ../state/workspace
+
+pub view SwitchList() {
+  <nav aria-label="Switches">
+    <div class="heading"><h2>"Switches"</h2><span>"People who get it"</span></div>
+    <ul>
+      for switch in workspace.board.listed() { <li><Entry switch={switch}/></li> }
+    </ul>
+  </nav>
+}
+
+view Entry(switch: Switch) {
+  live count = reach(workspace.census, switch.id)
+
+  <button
+    class="plain entry"
+    aria-label="Open {switch.name}"
+    aria-current={focus.center?.id == switch.id}
+    on.click={focus.center_on(switch.id)}
+  >
+    <span class="name">{switch.name}</span>
+    <span class="reach">{@count.with_commas()}</span>
+    <span class="meter">
+      <span class="promised" style.width="{share(promised(workspace.census, switch))}%"></span>
+      <span class="reached" style.width="{share(@count)}%"></span>
+    </span>
+  </button>
+}

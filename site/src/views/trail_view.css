@@ -1,0 +1,61 @@
+.trail { --place-width: 11.5rem; container-type: inline-size; }
+ol { margin: 0; padding: 0; list-style: none; }
+li { margin: 0; }
+
+.legend {
+  display: grid;
+  grid-template-columns: var(--place-width) 1fr 3.25rem 3.25rem;
+  padding: 0 0.5rem 0.375rem 0;
+  color: var(--muted-foreground);
+  font-size: 0.75rem;
+}
+
+.legend span:nth-child(2) { padding-inline-start: 0.5rem; }
+.figure { text-align: end; font-variant-numeric: tabular-nums; }
+
+.stop {
+  position: relative;
+  display: grid;
+  grid-template-columns: var(--place-width) minmax(0, 1fr);
+  padding-block: 0.2rem;
+  border-top: 1px solid var(--border);
+}
+
+/* The stops are drawn as stations on a line. */
+.place { display: grid; align-content: start; justify-items: start; padding: 0.3rem 0.5rem 0.2rem 1.4rem; line-height: 1.25; }
+.place small { color: var(--muted-foreground); font-size: 0.75rem; overflow-wrap: anywhere; }
+.stop::before, .stop::after { content: ""; position: absolute; }
+.stop:not(:last-child)::before { inset: 1.1rem auto -1.1rem 5px; width: 2px; background: var(--dot-in); }
+.stop::after { inset: 0.7rem auto auto 0; width: 12px; height: 12px; border: 2px solid var(--dot-in); border-radius: 50%; background: var(--card); }
+.stop:first-child::after { background: var(--dot-in); }
+
+.levels { display: grid; align-content: center; }
+.level { display: flex; align-items: center; border-radius: var(--radius); }
+
+.counts {
+  display: grid;
+  flex: 1;
+  grid-template-columns: minmax(0, 1.1fr) minmax(0, 1fr) 3.25rem 3.25rem;
+  align-items: center;
+  padding: 0.35rem 0.5rem;
+  text-align: start;
+}
+
+.rule { padding-inline-end: 0.5rem; overflow-wrap: anywhere; }
+.bar { display: flex; height: 0.75rem; overflow: hidden; border-radius: 3px; background: var(--secondary); }
+.bar span { transition: width 0.3s; }
+.bar-left { background: var(--dot-in); }
+.bar-stopped { background: var(--dot-blocked); }
+.stopped { color: var(--warning); }
+.stopped.nobody { color: var(--muted-foreground); }
+.left { font-weight: 600; }
+
+@container (max-width: 36rem) {
+  .legend { grid-template-columns: 1fr 3.25rem 3.25rem; }
+  .legend span:first-child { display: none; }
+  .stop { grid-template-columns: minmax(0, 1fr); }
+  .place { display: flex; flex-wrap: wrap; align-items: baseline; gap: 0 0.5rem; }
+  .levels { padding-inline-start: 0.9rem; }
+  .counts { grid-template-columns: minmax(0, 1fr) 3.25rem 3.25rem; row-gap: 0.25rem; }
+  .bar { order: 1; grid-column: 1 / -1; height: 0.4rem; }
+}

@@ -1,0 +1,60 @@
+// The trail from the central switch: a stop for each switch on it, and a row for each rule.
+import ../rules/sample { everyone, share }
+import ../rules/switch { Switch }
+import ../rules/trail { Level }
+import ../rules/words { series, step_text }
+import ../state/focus
+import ../state/workspace
+import ./switch_link { SwitchLink }
+
+pub view Trail() {
+  <div class="trail">
+    <div class="legend" aria-hidden="true">
+      <span>"Switch"</span>
+      <span>"Rule, starting from {everyone.size.with_commas()} people"</span>
+      <span class="figure">"Stops"</span>
+      <span class="figure">"Left"</span>
+    </div>
+    <ol class="stops">
+      for switch in focus.route { <Stop switch={switch}/> }
+    </ol>
+  </div>
+}
+
+view Stop(switch: Switch) {
+  live needed_by = focus.route.filter(other => other.needs(switch.id)).map(other => other.name)
+
+  <li class="stop">
+    <div class="place">
+      <SwitchLink switch={switch}/>
+      <small>
+        if @needed_by.is_empty() {
+          "the central switch"
+        } else {
+          "needed by {series(@needed_by, "and")}"
+        }
+      </small>
+    </div>
+    <ol class="levels">
+      for index, level in focus.levels key index {
+        if level.step.switch.id == switch.id { <Row level={level}/> }
+      }
+    </ol>
+  </li>
+}
+
+view Row(level: Level) {
+  <li class="level">
+    <div class="counts">
+      <span class="rule">{step_text(workspace.board, level.step)}</span>
+      <span class="bar">
+        <span class="bar-left" style.width="{share(level.left)}%"></span>
+        <span class="bar-stopped" style.width="{share(level.stopped)}%"></span>
+      </span>
+      <span class="figure stopped" class.nobody={level.stopped == 0}>
+        if level.stopped == 0 { "0" } else { "−{level.stopped.with_commas()}" }
+      </span>
+      <span class="figure left">{level.left.with_commas()}</span>
+    </div>
+  </li>
+}
