@@ -1,5 +1,6 @@
 import icons { Icon }
 import ./state/focus
+import ./views/crowd { Crowd }
 import ./views/headline { Headline }
 import ./views/switch_list { SwitchList }
 import ./views/trail_view { Trail }
@@ -13,7 +14,8 @@ view Page() {
     if focus.center is some(center) {
       <main>
         <Headline center={center}/>
-        <Trail/>
+        <Crowd center={center}/>
+        <section class="sheet"><Trail/></section>
       </main>
     }
   </div>

@@ -73,6 +73,8 @@ pub fn Switch.links_to(self, target: Id) -> Bool { @links.any(link => link.targe
 
 pub fn Switch.needs(self, target: Id) -> Bool { @links.has(Link { target, must_be: :on }) }
 
+pub fn Switch.excludes(self, target: Id) -> Bool { @links.has(Link { target, must_be: :off }) }
+
 pub fn Switch.prerequisites(self) -> List<Link> { @links.filter(link => link.must_be == :on) }
 
 // All that the switch asks besides its prerequisites, in the order in which it's explained.

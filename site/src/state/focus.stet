@@ -1,6 +1,7 @@
 // What the page is looking at.
 import ../rules/switch { Id, Switch }
 import ../rules/trail { funnel, route_from, steps_along }
+import ./walk
 import ./workspace
 
 var chosen: Id? = none
@@ -18,4 +19,7 @@ pub live route: List<Switch> = if @center is some(center) {
 pub live steps = steps_along(@route)
 pub live levels = funnel(@steps, workspace.census)
 
-pub fn center_on(id: Id) { @chosen = id }
+pub fn center_on(id: Id) {
+  @chosen = id
+  walk.finish()
+}

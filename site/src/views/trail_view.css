@@ -30,7 +30,10 @@ li { margin: 0; }
 .stop:first-child::after { background: var(--dot-in); }
 
 .levels { display: grid; align-content: center; }
-.level { display: flex; align-items: center; border-radius: var(--radius); }
+.level { display: flex; align-items: center; border-radius: var(--radius); transition: opacity 0.3s; }
+.level:hover { background: var(--muted); }
+.level.current { background: var(--selected); }
+.level.ahead { opacity: 0.45; }
 
 .counts {
   display: grid;

@@ -4,6 +4,7 @@ import ../rules/switch { Switch }
 import ../rules/trail { Level }
 import ../rules/words { series, step_text }
 import ../state/focus
+import ../state/walk
 import ../state/workspace
 import ./switch_link { SwitchLink }
 
@@ -37,15 +38,21 @@ view Stop(switch: Switch) {
     </div>
     <ol class="levels">
       for index, level in focus.levels key index {
-        if level.step.switch.id == switch.id { <Row level={level}/> }
+        if level.step.switch.id == switch.id { <Row level={level} number={index + 1}/> }
       }
     </ol>
   </li>
 }
 
-view Row(level: Level) {
-  <li class="level">
-    <div class="counts">
+view Row(level: Level, number: Int) {
+  live is_current = walk.taken == number
+
+  <li class="level" class.current={@is_current} class.ahead={(walk.taken else number) < number}>
+    <button
+      class="plain counts"
+      aria-pressed={@is_current}
+      on.click={if @is_current { walk.finish() } else { walk.go_to(number) }}
+    >
       <span class="rule">{step_text(workspace.board, level.step)}</span>
       <span class="bar">
         <span class="bar-left" style.width="{share(level.left)}%"></span>
@@ -55,6 +62,6 @@ view Row(level: Level) {
         if level.stopped == 0 { "0" } else { "−{level.stopped.with_commas()}" }
       </span>
       <span class="figure left">{level.left.with_commas()}</span>
-    </div>
+    </button>
   </li>
 }

@@ -1,0 +1,17 @@
+.crowd { display: grid; grid-template-columns: minmax(0, 1fr); gap: 0.4rem; }
+.crowd > svg { width: 100%; overflow: visible; }
+.head { display: flex; flex-wrap: wrap; align-items: center; gap: 0.25rem 1rem; }
+.caption { flex: 1 1 16rem; margin: 0; font-weight: 600; overflow-wrap: anywhere; }
+.walk { display: flex; gap: 0.25rem; margin-inline-start: auto; }
+.play { min-width: 8.75rem; }
+
+/* The dots differ in size as well as color. */
+.dot { transition: fill 0.45s, r 0.45s; }
+.has, .still_in { fill: var(--dot-in); }
+.blocked, .just_stopped { fill: var(--dot-blocked); r: 4.2px; }
+.outside, .gone { fill: var(--dot-out); r: 3.4px; }
+
+.key { display: flex; flex-wrap: wrap; gap: 0.1rem 1rem; margin: 0; padding: 0; color: var(--muted-foreground); font-size: 0.8125rem; list-style: none; }
+.key li { display: flex; align-items: center; gap: 0.2rem; margin: 0; }
+.key svg { width: 1rem; height: 1rem; }
+.key b { color: var(--foreground); font-weight: 600; }

@@ -1,0 +1,100 @@
+// A dot for each sample user. Each column has the ten people who share a rollout number, so a range
+// is a band across the picture, and it's plain to see where two ranges fail to overlap.
+import icons { Icon }
+import ../rules/dots { Dot, dots_after, final_dots }
+import ../rules/people { Person }
+import ../rules/sample { everyone, people_per_number }
+import ../rules/switch { Switch }
+import ../rules/words { step_text }
+import ../state/focus
+import ../state/walk
+import ../state/workspace
+import ./ranges { Ranges }
+
+const column_width = 10
+const row_height = 20
+
+pub view Crowd(center: Switch) {
+  live dots = match walk.taken {
+    some(taken) => dots_after(workspace.census, focus.steps, taken)
+    none => final_dots(workspace.census, center)
+  }
+
+  <section class="sheet crowd" aria-label="The sample users">
+    <div class="head">
+      <p class="caption" role="status">{caption()}</p>
+      <WalkButtons/>
+    </div>
+    <svg
+      viewBox="0 0 1000 210"
+      role="img"
+      aria-label="A dot for each user, in order of rollout number"
+    >
+      for person in everyone {
+        <circle class="dot {@dots[person.id].name}" cx={dot_x(person)} cy={dot_y(person)} r="5.4"/>
+      }
+    </svg>
+    <Ranges/>
+    <Legend dots={@dots}/>
+  </section>
+}
+
+fn dot_x(person: Person) -> Int { person.number * column_width - column_width / 2 }
+
+// Every other column is half a row lower, which leaves room for larger dots.
+fn dot_y(person: Person) -> Int {
+  person.id % people_per_number * row_height + (2 - person.number % 2) * row_height / 2
+}
+
+fn caption() -> Text {
+  taken =
+    walk.taken else return "{everyone.size.with_commas()} sample users, lined up by rollout number"
+  if taken == 0 { return "Start with everyone." }
+  step = focus.steps[taken - 1]
+  "Step {taken} of {focus.steps.size} · {step.switch.name}: {step_text(workspace.board, step)}"
+}
+
+view WalkButtons() {
+  <div class="walk">
+    if walk.taken is not none {
+      <button class="ghost small" on.click={walk.finish()}>"Show result"</button>
+    }
+    <button
+      class="icon small"
+      aria-label="Previous step"
+      disabled={walk.taken == 0}
+      on.click={walk.back()}
+    >
+      <Icon name={icons.chevron_left}/>
+    </button>
+    <button class="icon small" aria-label="Next step" on.click={walk.next()}>
+      <Icon name={icons.chevron_right}/>
+    </button>
+    <button
+      class="small play"
+      on.click={if walk.play.running { walk.play.stop() } else { walk.play() }}
+    >
+      if walk.play.running {
+        <Icon name={icons.pause}/>"Pause"
+      } else {
+        <Icon name={icons.play}/>"Follow the links"
+      }
+    </button>
+  </div>
+}
+
+view Legend(dots: [Dot]) {
+  <ul class="key">
+    for kind in Dot.all {
+      count = dots.count(dot => dot == kind)
+      if count > 0 {
+        <li>
+          <svg viewBox="-8 -8 16 16" aria-hidden="true">
+            <circle class="dot {kind.name}" r="5.4"/>
+          </svg>
+          <span><b>{count.with_commas()}</b>" {kind.label}"</span>
+        </li>
+      }
+    }
+  </ul>
+}
