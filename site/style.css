@@ -17,7 +17,7 @@ body { background: var(--sidebar); }
 
 .app {
   display: grid;
-  grid-template: "top top" auto "list main" 1fr / 14.5rem minmax(0, 1fr);
+  grid-template: "top top top" auto "list main panel" 1fr / 14rem minmax(0, 1fr) 22.5rem;
   min-height: 100dvh;
 }
 
@@ -49,13 +49,33 @@ main {
   padding: 1.125rem 1.25rem;
 }
 
+aside {
+  grid-area: panel;
+  position: sticky;
+  top: var(--top-height);
+  height: calc(100dvh - var(--top-height));
+  padding: 0.75rem 1.125rem 1.25rem;
+  overflow-y: auto;
+  border-inline-start: 1px solid var(--border);
+  background: var(--card);
+}
+
+h1, h2 { margin: 0; }
+h3 { margin: 0 0 0.5rem; font-size: 0.875rem; }
+
 .sheet { padding: 0.75rem 1rem; border: 1px solid var(--border); border-radius: 0.75rem; background: var(--card); }
 
 .switch-link { color: inherit; font-weight: 600; text-align: start; text-decoration: none; white-space: normal; overflow-wrap: anywhere; }
 .switch-link:hover { color: var(--primary-text); text-decoration: underline; }
 
 @media (max-width: 1180px) {
-  .app { grid-template: "top" auto "list" auto "main" 1fr / minmax(0, 1fr); }
+  .app { grid-template: "top top" auto "list list" auto "main panel" 1fr / minmax(0, 1fr) 21rem; }
+}
+
+@media (max-width: 860px) {
+  .app { grid-template: "top" auto "list" auto "main" auto "panel" 1fr / minmax(0, 1fr); }
+  main { padding-inline: 0.75rem; }
+  aside { position: static; height: auto; border-inline-start: 0; border-top: 1px solid var(--border); scroll-margin-top: var(--top-height); }
 }
 
 @media (prefers-reduced-motion: reduce) {

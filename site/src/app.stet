@@ -1,7 +1,9 @@
 import icons { Icon }
+import widgets/tooltips { Tooltips }
 import ./state/focus
 import ./views/crowd { Crowd }
 import ./views/headline { Headline }
+import ./views/person_panel { PersonPanel }
 import ./views/switch_list { SwitchList }
 import ./views/trail_view { Trail }
 
@@ -17,6 +19,8 @@ view Page() {
         <Crowd center={center}/>
         <section class="sheet"><Trail/></section>
       </main>
+      <aside id="panel"><PersonPanel center={center}/></aside>
     }
+    <Tooltips/>
   </div>
 }

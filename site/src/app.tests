@@ -1,12 +1,8 @@
 import test_tabs { css, open_tab }
-import ./rules/people { Person }
+import ./helpers { saves_data }
 import ./rules/sample { everyone }
 
 with test_tabs
-
-fn saves_data(person: Person) -> Bool {
-  person.platform == :android and person.country is :brazil | :india | :nigeria
-}
 
 test "the first screen says how few get Stories, and where the rest are lost" {
   tab = open_tab("/")

@@ -53,3 +53,5 @@ pub fn Person.group(self, attribute: Attribute) -> Group {
     :version => @version
   }
 }
+
+pub fn Person.first_name(self) -> Str { @name.cut(' ').0 }

@@ -1,6 +1,6 @@
 // The rules, put into plain English.
 import ./board { Board }
-import ./people { Attribute }
+import ./people { Attribute, Person }
 import ./switch { Link, Range, Switch, full_range }
 import ./trail { Step }
 
@@ -33,6 +33,48 @@ pub fn step_text(board: Board, step: Step) -> Text {
     :rollout => "Rollout number {range_text(step.switch.range)}"
     :audience(attribute) => "{attribute.label} is {audience_text(step.switch, attribute)}"
     :link(link) => link_text(board, link)
+  }
+}
+
+// Why a step stops this person.
+pub fn failure_text(board: Board, step: Step, person: Person) -> Text {
+  name = person.first_name()
+  match step.rule {
+    :enabled => "It’s disabled for everyone."
+    :rollout =>
+      "It’s rolled out to {range_text(step.switch.range)}, and {name}’s number is {person.number}."
+    :audience(attribute) => "It’s only for {audience_text(step.switch, attribute)}, and {name} is {membership(person, attribute)}."
+    :link(link) if link.must_be == :on => "It needs {board.get(link.target).name} to be on."
+    :link(link) => "It needs {board.get(link.target).name} to be off, and {name} has that."
+  }
+}
+
+// Why a switch is on for this person.
+pub fn success_text(board: Board, switch: Switch, person: Person) -> Text {
+  name = person.first_name()
+  groups = Attribute.all
+    .filter(attribute => switch.restricts(attribute))
+    .map(attribute => membership(person, attribute))
+  var reasons = List<Text>()
+  if switch.range != full_range {
+    reasons.push("{name}’s number is within {range_text(switch.range)}.")
+  }
+
+  if not groups.is_empty() { reasons.push("{name} is {series(groups, "and")}.") }
+  if not switch.links.is_empty() {
+    reasons.push("{series(switch.links.map(link => link_text(board, link)), "and")}.")
+  }
+
+  if reasons.is_empty() { "It’s on for everyone." } else { reasons.join(" ") }
+}
+
+fn membership(person: Person, attribute: Attribute) -> Text {
+  group = person.group(attribute)
+  match attribute {
+    :platform | :version => "on {group.label}"
+    :country if group == :usa => "in the USA"
+    :country => "in {group.label}"
+    :plan => "on the {group.label} plan"
   }
 }
 

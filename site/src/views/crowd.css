@@ -11,6 +11,11 @@
 .blocked, .just_stopped { fill: var(--dot-blocked); r: 4.2px; }
 .outside, .gone { fill: var(--dot-out); r: 3.4px; }
 
+/* The clear stroke fills the gaps, so that a click near a dot picks it. */
+.crowd > svg .dot { stroke: transparent; stroke-width: 7; cursor: pointer; }
+.crowd > svg .dot:hover { stroke: color-mix(in srgb, var(--foreground) 25%, transparent); }
+.picked { fill: none; stroke: var(--foreground); stroke-width: 2.5; pointer-events: none; transition: cx 0.25s, cy 0.25s; }
+
 .key { display: flex; flex-wrap: wrap; gap: 0.1rem 1rem; margin: 0; padding: 0; color: var(--muted-foreground); font-size: 0.8125rem; list-style: none; }
 .key li { display: flex; align-items: center; gap: 0.2rem; margin: 0; }
 .key svg { width: 1rem; height: 1rem; }

@@ -31,8 +31,16 @@ pub view Crowd(center: Switch) {
       aria-label="A dot for each user, in order of rollout number"
     >
       for person in everyone {
-        <circle class="dot {@dots[person.id].name}" cx={dot_x(person)} cy={dot_y(person)} r="5.4"/>
+        <circle
+          class="dot {@dots[person.id].name}"
+          cx={dot_x(person)}
+          cy={dot_y(person)}
+          r="5.4"
+          data-tip="{person.name}, no. {person.number}"
+          on.click={focus.pick(person.id)}
+        />
       }
+      <circle class="picked" cx={dot_x(focus.person)} cy={dot_y(focus.person)} r="9.5"/>
     </svg>
     <Ranges/>
     <Legend dots={@dots}/>

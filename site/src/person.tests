@@ -1,0 +1,72 @@
+import test_tabs { css, open_tab }
+import ./helpers { find_user, saves_data, someone, suits_stories }
+
+with test_tabs
+
+test "the page opens on someone who is blocked two links down" {
+  tab = open_tab("/")
+  person = someone(it => it.number == 23 and it.platform == :ios and it.version == :v9)
+  name = person.first_name()
+  expect tab.texts(css(".verdict")) == ["Stories is off for {name}"]
+  expect tab.texts(css(".cause .switch-link")) == ["Stories", "New camera", "Media pipeline"]
+  expect tab.texts(css(".cause p")) == [
+    "It needs New camera to be on.",
+    "It needs Media pipeline to be on.",
+    "It’s rolled out to 36–100, and {name}’s number is 23.",
+  ]
+  expect tab.is_visible("That’s the only rule in {name}’s way.")
+  expect tab.attribute(css(".picked"), "cx") == "225"
+}
+
+test "an exclusion is followed to why the other switch is on, and other obstacles are listed" {
+  tab = open_tab("/")
+  person = someone(
+    it => 46 <= it.number <= 50 and saves_data(it) and it.country == :india and it.version == :v9
+  )
+  name = person.first_name()
+  find_user(tab, person)
+  expect tab.texts(css(".profile p")) == ["Android · India · {person.plan.label} · v9"]
+  expect tab.texts(css(".cause .badge")) == ["off", "on"]
+  expect tab.texts(css(".cause p"))
+    == ["It needs Data saver to be off, and {name} has that.", "{name} is on Android and in India."]
+  expect tab.texts(css(".others p")) == ["It needs Holdout to be off, and {name} has that."]
+  expect tab.count(css(".only")) == 0
+}
+
+test "clicking a dot picks that person, and someone who has the switch sees why" {
+  tab = open_tab("/")
+  person =
+    someone(it => it.number == 44 and suits_stories(it) and it.version == :v8 and it.plan == :free)
+  tab.click(css(`circle[data-tip^="` + person.name + `,"]`))
+  expect tab.texts(css(".verdict")) == ["Stories is on for {person.first_name()}"]
+  expect tab.texts(css(".cause .switch-link"))
+    == ["Stories", "New camera", "Media pipeline", "Ranked feed"]
+  expect tab.texts(css(".cause p"))[3]
+    == "{person.first_name()}’s number is within 1–90. Holdout is off."
+  expect tab.texts(css(".feature.is-on"))
+    == ["Stories is on", "New camera is on", "Media pipeline is on", "Ranked feed is on"]
+}
+
+test "an audience condition names what the person has instead" {
+  tab = open_tab("/")
+  person = someone(it => it.number == 40 and it.platform == :web)
+  find_user(tab, person)
+  expect tab.texts(css(".cause p"))
+    == ["It’s only for iOS or Android, and {person.first_name()} is on Web."]
+}
+
+test "the buttons pick someone of the kind that they say, if there is anyone" {
+  tab = open_tab("/")
+  for _ in 0..3 {
+    tab.click("Someone who gets it")
+    expect tab.has_text(css(".verdict"), "Stories is on")
+    tab.click("Someone blocked")
+    expect tab.has_text(css(".verdict"), "Stories is off")
+    expect (tab.texts(css(".rollout-number b"))[0].to_int() else 0) is 1..=50
+  }
+
+  tab.click("Open Holdout")
+  expect tab.is_disabled("Someone blocked")
+  tab.type("Find a user", "zzz")
+  expect tab.is_visible("Nobody has that name.")
+}
