@@ -1,5 +1,5 @@
 import ./example { example }
-import ./helpers { Edit, board_from, plainly_has, some_people }
+import ./helpers { Tweak, board_from, plainly_has, some_people }
 import ./sample { everyone }
 import ./switch { Link }
 
@@ -29,8 +29,8 @@ test "the example's Stories reaches just the people that its rules add up to" {
   expect reach(take_census(example, everyone), 1) == expected
 }
 
-test "a census agrees with a plain reading of the rules" (edits: [Edit]) {
-  board = board_from(edits)
+test "a census agrees with a plain reading of the rules" (tweaks: [Tweak]) {
+  board = board_from(tweaks)
   census = take_census(board, some_people)
   for switch in board.switches {
     for outcome in census {

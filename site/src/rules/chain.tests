@@ -1,6 +1,6 @@
 import ./census { take_census }
 import ./example { example }
-import ./helpers { Edit, board_from, some_people }
+import ./helpers { Tweak, board_from, some_people }
 import ./trail { route_from, steps_along }
 
 const ana = Person {
@@ -37,8 +37,8 @@ test "a switch's own rules are blamed before its prerequisites" {
     == [("Stories", excludes(5))]
 }
 
-test "a chain ends at the step where the trail loses that person" (edits: [Edit]) {
-  board = board_from(edits)
+test "a chain ends at the step where the trail loses that person" (tweaks: [Tweak]) {
+  board = board_from(tweaks)
   census = take_census(board, some_people)
   for center in board.switches {
     steps = steps_along(route_from(board, center.id))

@@ -7,25 +7,25 @@ import ./switch { Id, Link, Range, State, Switch }
 type Slot = Int where 1 <= it <= 6
 type Luck = Int where 0 <= it < 8
 
-pub type Edit =
+pub type Tweak =
   | range(Slot, RolloutNumber, RolloutNumber)
   | group(Slot, Group)
   | link(Slot, Slot, State)
   | needs(Slot, Slot)
   | disable(Slot, Luck)
 
-// Six switches, after those edits that don't make a loop.
-pub fn board_from(edits: [Edit]) -> Board {
+// Six switches, after those tweaks that don't make a loop.
+pub fn board_from(tweaks: [Tweak]) -> Board {
   var board = Board.of(List.filled_by(6, i => Switch { id: i + 1, name: "S{i + 1}" }))
-  for change in edits {
-    board = board.with_switch(edited(board, change)) catch _ { continue }
+  for tweak in tweaks {
+    board = board.with_switch(tweaked(board, tweak)) catch _ { continue }
   }
 
   board
 }
 
-fn edited(board: Board, change: Edit) -> Switch {
-  match change {
+fn tweaked(board: Board, tweak: Tweak) -> Switch {
+  match tweak {
     :range(id, a, b) => Switch { ..board.get(id), range: Range { low: min(a, b), high: max(a, b) } }
     :group(id, group) => Switch {
       ..board.get(id),

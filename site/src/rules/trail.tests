@@ -1,6 +1,6 @@
 import ./census { take_census }
 import ./example { example }
-import ./helpers { Edit, board_from, plainly_has, some_people }
+import ./helpers { Tweak, board_from, plainly_has, some_people }
 import ./sample { everyone }
 import ./switch { Link }
 
@@ -29,8 +29,8 @@ test "the example shrinks from 500 to 61, and doesn't pass through what Stories 
   expect levels[levels.size - 1].left == 61
 }
 
-test "a funnel ends with those who have the switch" (edits: [Edit]) {
-  board = board_from(edits)
+test "a funnel ends with those who have the switch" (tweaks: [Tweak]) {
+  board = board_from(tweaks)
   census = take_census(board, some_people)
   for center in board.switches {
     levels = funnel(steps_along(route_from(board, center.id)), census)

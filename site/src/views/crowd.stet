@@ -36,6 +36,7 @@ pub view Crowd(center: Switch) {
           cx={dot_x(person)}
           cy={dot_y(person)}
           r="5.4"
+          role="presentation"
           data-tip="{person.name}, no. {person.number}"
           on.click={focus.pick(person.id)}
         />
