@@ -21,23 +21,6 @@ body { background: var(--sidebar); }
   min-height: 100dvh;
 }
 
-.top {
-  grid-area: top;
-  position: sticky;
-  top: 0;
-  z-index: 5;
-  display: flex;
-  align-items: center;
-  gap: 0.25rem;
-  height: var(--top-height);
-  padding-inline: 1.25rem 0.75rem;
-  border-bottom: 1px solid var(--border);
-  background: var(--card);
-}
-
-.logo { display: flex; align-items: center; gap: 0.5rem; margin-inline-end: auto; font-weight: 650; white-space: nowrap; }
-.logo svg { width: 1.5rem; height: 1.5rem; color: var(--primary-text); }
-
 main {
   grid-area: main;
   display: flex;
@@ -65,11 +48,20 @@ h3 { margin: 0 0 0.5rem; font-size: 0.875rem; }
 
 .sheet { padding: 0.75rem 1rem; border: 1px solid var(--border); border-radius: 0.75rem; background: var(--card); }
 
+.delta { font-size: 0.75rem; font-weight: 650; font-variant-numeric: tabular-nums; }
+.gain { color: var(--success); }
+.loss { color: var(--destructive); }
+
 .switch-link { color: inherit; font-weight: 600; text-align: start; text-decoration: none; white-space: normal; overflow-wrap: anywhere; }
 .switch-link:hover { color: var(--primary-text); text-decoration: underline; }
 
 @media (max-width: 1180px) {
   .app { grid-template: "top top" auto "list list" auto "main panel" 1fr / minmax(0, 1fr) 21rem; }
+}
+
+/* The trial's bar moves to the foot of the window, and mustn't cover the end of the page. */
+@media (max-width: 1020px) {
+  .app:has(.trial-bar) :is(main, aside) { padding-bottom: 6.5rem; }
 }
 
 @media (max-width: 860px) {

@@ -1,17 +1,15 @@
-import icons { Icon }
 import widgets/tooltips { Tooltips }
 import ./state/focus
 import ./views/crowd { Crowd }
 import ./views/headline { Headline }
 import ./views/person_panel { PersonPanel }
 import ./views/switch_list { SwitchList }
+import ./views/top_bar { TopBar }
 import ./views/trail_view { Trail }
 
 view Page() {
   <div class="app">
-    <header class="top">
-      <span class="logo"><Icon name={icons.toggle_left}/>"Why is this feature off?"</span>
-    </header>
+    <TopBar/>
     <SwitchList/>
     if focus.center is some(center) {
       <main>

@@ -33,8 +33,9 @@ test "the first screen says how few get Stories, and where the rest are lost" {
   expect tab.texts(css(".level .left")) == left.map(people => "{people.size}")
   drop = up_to_date.size - on_pipeline.size
   expect tab.texts(css(".level .stopped"))[5] == "−{drop}"
-  expect tab.texts(css(".headline p"))
-    == ["The biggest drop is at Media pipeline, where “Rollout number 36–100” stops {drop} people."]
+  expect tab.texts(css(".headline p")) == [
+    "The biggest drop is at Media pipeline, where “Rollout number 36–100” stops {drop} people. Try it without that rule",
+  ]
   expect tab.texts(css(".place small"))
     == ["the central switch", "needed by Stories", "needed by New camera", "needed by Stories"]
 }

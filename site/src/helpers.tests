@@ -1,4 +1,4 @@
-import test_tabs { BrowserTab }
+import test_tabs { BrowserTab, css }
 import ./rules/people { Person }
 import ./rules/sample { everyone }
 
@@ -19,4 +19,11 @@ pub fn someone(fits: fn(Person) -> Bool) -> Person {
 pub fn find_user(tab: BrowserTab, person: Person) {
   tab.type("Find a user", person.name)
   tab.press("enter")
+}
+
+pub fn headline(tab: BrowserTab) -> Text { tab.texts(css("h1")).join("") }
+
+// The figures beside a switch in the list: any gains, any losses, and then how many get it.
+pub fn figures(tab: BrowserTab, name: Str) -> List<Text> {
+  tab.texts(css(`[aria-label="Open ` + name + `"] :is(.delta, .reach)`))
 }

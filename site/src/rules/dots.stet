@@ -1,10 +1,13 @@
 // What each person's dot shows in the picture of the crowd.
 import ./census { Outcome }
+import ./impact { shift }
 import ./switch { Switch }
 import ./trail { Step, steps_passed }
 
 pub table Dot  | label: Str {
   has          | "get it"
+  gains        | "gain it"
+  loses        | "lose it"
   blocked      | "in range, but blocked"
   outside      | "outside its range"
   still_in     | "still in"
@@ -12,14 +15,14 @@ pub table Dot  | label: Str {
   gone         | "stopped earlier"
 }
 
-// The crowd at the end of the trail.
-pub fn final_dots(census: [Outcome], center: Switch) -> List<Dot> {
-  census.map(outcome => if outcome.on.has(center.id) {
-    Dot.has
-  } else if center.range.has(outcome.person.number) {
-    :blocked
-  } else {
-    :outside
+// The crowd at the end of the trail, with those whom the trial changes marked.
+pub fn final_dots(released: [Outcome], census: [Outcome], center: Switch) -> List<Dot> {
+  List.filled_by(census.size, i => match shift(released[i], census[i], center.id) {
+    :gains => Dot.gains
+    :loses => :loses
+    :same if census[i].on.has(center.id) => :has
+    :same if center.range.has(census[i].person.number) => :blocked
+    :same => :outside
   })
 }
 

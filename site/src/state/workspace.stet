@@ -1,7 +1,66 @@
-// The switches, and who has each of them.
+// The switches as they're released, and a trial copy that takes every edit. Both are saved in the
+// browser. The page always shows the trial, which equals the release until something is changed.
+import json { Json }
+import storage
+import extra/undo
+import ../rules/board { Board }
 import ../rules/census { take_census }
+import ../rules/edits { Edit, edited }
 import ../rules/example { example }
+import ../rules/impact { Impact, impacts_on, switches_of_both }
 import ../rules/sample { everyone }
+import ../rules/switch { Id }
 
-pub live board = example
+data Boards { released: Board, trial: Board }
+Boards is Json
+
+var history = undo.History<Boards>.new(max_steps: 200)
+
+// Undoing past another tab's change would erase it.
+live store = storage.slot(
+  "switches",
+  Boards { released: example, trial: example },
+  on.outside_change: @history.clear(),
+)
+
+pub live released = @store.value.released
+pub live board = @store.value.trial
+pub live is_trying = @released.listed() != @board.listed()
+
 pub live census = take_census(@board, everyone)
+pub live released_census = take_census(@released, everyone)
+pub live impacts = impacts_on(switches_of_both(@released, @board), @released_census, @census)
+
+pub live can_undo = @history.can_undo()
+pub live can_redo = @history.can_redo()
+
+pub fn impact_for(id: Id) -> Impact? { @impacts.first_where(impact => impact.switch.id == id) }
+
+fn commit(boards: Boards) {
+  if boards.released.listed() == @released.listed() and boards.trial.listed() == @board.listed() { return }
+  @history.record(@store.value)
+  @store.set(boards)
+}
+
+pub fn try_board(trial: Board) { commit(Boards { released: @released, trial }) }
+
+// Tries an edit that adds no link, and so can't be refused.
+pub fn try_edit(id: Id, change: Edit) {
+  try_board(@board.with_switch(edited(@board.get(id), change)) catch _ {
+    panic("only a new link can make a loop")
+  })
+}
+
+pub fn apply_trial() { commit(Boards { released: @board, trial: @board }) }
+
+pub fn discard_trial() { try_board(@released) }
+
+pub fn undo_change() {
+  var boards = copy @store.value
+  if @history.undo(edit boards) { @store.set(boards) }
+}
+
+pub fn redo_change() {
+  var boards = copy @store.value
+  if @history.redo(edit boards) { @store.set(boards) }
+}

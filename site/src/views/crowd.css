@@ -8,11 +8,15 @@
 /* The dots differ in size as well as color. */
 .dot { transition: fill 0.45s, r 0.45s; }
 .has, .still_in { fill: var(--dot-in); }
+.gains { fill: var(--dot-gained); }
+.loses { fill: var(--card); r: 3.8px; }
 .blocked, .just_stopped { fill: var(--dot-blocked); r: 4.2px; }
 .outside, .gone { fill: var(--dot-out); r: 3.4px; }
 
 /* The clear stroke fills the gaps, so that a click near a dot picks it. */
-.crowd > svg .dot { stroke: transparent; stroke-width: 7; cursor: pointer; }
+.dot { stroke: transparent; stroke-width: 7; }
+.dot.loses { stroke: var(--dot-lost); stroke-width: 3; }
+.crowd > svg .dot { cursor: pointer; }
 .crowd > svg .dot:hover { stroke: color-mix(in srgb, var(--foreground) 25%, transparent); }
 .picked { fill: none; stroke: var(--foreground); stroke-width: 2.5; pointer-events: none; transition: cx 0.25s, cy 0.25s; }
 

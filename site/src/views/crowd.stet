@@ -17,7 +17,7 @@ const row_height = 20
 pub view Crowd(center: Switch) {
   live dots = match walk.taken {
     some(taken) => dots_after(workspace.census, focus.steps, taken)
-    none => final_dots(workspace.census, center)
+    none => final_dots(workspace.released_census, workspace.census, center)
   }
 
   <section class="sheet crowd" aria-label="The sample users">
@@ -101,9 +101,14 @@ view Legend(dots: [Dot]) {
           <svg viewBox="-8 -8 16 16" aria-hidden="true">
             <circle class="dot {kind.name}" r="5.4"/>
           </svg>
-          <span><b>{count.with_commas()}</b>" {kind.label}"</span>
+          <span><b>{count.with_commas()}</b>" {legend_label(kind, dots)}"</span>
         </li>
       }
     }
   </ul>
+}
+
+// Those who gain a switch get it too, so beside them the others are said to keep it.
+fn legend_label(kind: Dot, dots: [Dot]) -> Text {
+  if kind == :has and dots.any(dot => dot is :gains | :loses) { "keep it" } else { kind.label }
 }

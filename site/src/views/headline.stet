@@ -1,4 +1,5 @@
 import ../rules/census { promised, reach }
+import ../rules/edits { lifting }
 import ../rules/switch { Switch }
 import ../rules/trail { biggest_drop }
 import ../rules/words { people_count, step_text }
@@ -11,6 +12,7 @@ pub view Headline(center: Switch) {
 
   <div class="headline">
     <h1>
+      if workspace.is_trying { "In this trial, " }
       "{center.name} is rolled out to {people_count(@in_range)}. "
       <strong>{verdict(@count, @in_range)}</strong>
     </h1>
@@ -18,7 +20,13 @@ pub view Headline(center: Switch) {
       if biggest_drop(focus.levels, center.id) is some(level) {
         "The biggest drop is at "
         <b>{level.step.switch.name}</b>
-        ", where “{step_text(workspace.board, level.step)}” stops {people_count(level.stopped)}."
+        ", where “{step_text(workspace.board, level.step)}” stops {people_count(level.stopped)}. "
+        <button
+          class="link"
+          on.click={workspace.try_edit(level.step.switch.id, lifting(level.step.rule))}
+        >
+          "Try it without that rule"
+        </button>
       } else {
         "Nothing else stands in their way."
       }

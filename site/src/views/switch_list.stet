@@ -3,6 +3,7 @@ import ../rules/sample { share }
 import ../rules/switch { Switch }
 import ../state/focus
 import ../state/workspace
+import ./delta { Delta }
 
 pub view SwitchList() {
   <nav aria-label="Switches">
@@ -23,6 +24,7 @@ view Entry(switch: Switch) {
     on.click={focus.center_on(switch.id)}
   >
     <span class="name">{switch.name}</span>
+    <Delta id={switch.id}/>
     <span class="reach">{@count.with_commas()}</span>
     <span class="meter">
       <span class="promised" style.width="{share(promised(workspace.census, switch))}%"></span>

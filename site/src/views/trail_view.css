@@ -4,7 +4,7 @@ li { margin: 0; }
 
 .legend {
   display: grid;
-  grid-template-columns: var(--place-width) 1fr 3.25rem 3.25rem;
+  grid-template-columns: var(--place-width) 1fr 3.25rem 3.25rem 2rem;
   padding: 0 0.5rem 0.375rem 0;
   color: var(--muted-foreground);
   font-size: 0.75rem;
@@ -51,10 +51,12 @@ li { margin: 0; }
 .bar-stopped { background: var(--dot-blocked); }
 .stopped { color: var(--warning); }
 .stopped.nobody { color: var(--muted-foreground); }
+.lift { flex: 0 0 2rem; }
+.lift button { color: var(--primary-text); }
 .left { font-weight: 600; }
 
 @container (max-width: 36rem) {
-  .legend { grid-template-columns: 1fr 3.25rem 3.25rem; }
+  .legend { grid-template-columns: 1fr 3.25rem 3.25rem 2rem; }
   .legend span:first-child { display: none; }
   .stop { grid-template-columns: minmax(0, 1fr); }
   .place { display: flex; flex-wrap: wrap; align-items: baseline; gap: 0 0.5rem; }

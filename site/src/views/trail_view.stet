@@ -1,7 +1,9 @@
 // The trail from the central switch: a stop for each switch on it, and a row for each rule.
+import icons { Icon }
+import ../rules/edits { lifting }
 import ../rules/sample { everyone, share }
 import ../rules/switch { Switch }
-import ../rules/trail { Level }
+import ../rules/trail { Level, Step }
 import ../rules/words { series, step_text }
 import ../state/focus
 import ../state/walk
@@ -15,6 +17,7 @@ pub view Trail() {
       <span>"Rule, starting from {everyone.size.with_commas()} people"</span>
       <span class="figure">"Stops"</span>
       <span class="figure">"Left"</span>
+      <span class="figure">"Try"</span>
     </div>
     <ol class="stops">
       for switch in focus.route { <Stop switch={switch}/> }
@@ -63,5 +66,19 @@ view Row(level: Level, number: Int) {
       </span>
       <span class="figure left">{level.left.with_commas()}</span>
     </button>
+    <span class="lift">
+      if level.stopped > 0 { <LiftButton step={level.step}/> }
+    </span>
   </li>
+}
+
+view LiftButton(step: Step) {
+  <button
+    class="ghost icon small"
+    aria-label="Try {step.switch.name} without “{step_text(workspace.board, step)}”"
+    data-tip="Try it without this rule"
+    on.click={workspace.try_edit(step.switch.id, lifting(step.rule))}
+  >
+    <Icon name={icons.flask_conical}/>
+  </button>
 }

@@ -1,0 +1,92 @@
+import test_tabs { css, open_tab }
+import ./helpers { figures, headline, suits_stories }
+import ./rules/sample { everyone }
+
+with test_tabs
+
+const as_released = "Stories is rolled out to 500 people. Only 61 get it."
+
+// Those whom only Media pipeline keeps from Stories.
+const let_in = everyone.count(person => person.number <= 35 and suits_stories(person))
+
+test "lifting a rule shows who gains the feature, and who loses others" {
+  tab = open_tab("/")
+  tab.click("Try it without that rule")
+  expect headline(tab)
+    == "In this trial, Stories is rolled out to 500 people. {61 + let_in} get it."
+  expect tab.texts(css(".key li"))[..2] == ["61 keep it", "{let_in} gain it"]
+  expect figures(tab, "Stories") == ["+{let_in}", "{61 + let_in}"]
+  expect figures(tab, "Holdout") == ["100"]
+
+  upgraded = everyone.filter(
+    person => person.number <= 35 and person.platform != :web and person.version != :v7
+  )
+  paying = upgraded.count(person => person.plan != :free)
+  expect figures(tab, "Retro filters") == ["−{paying}", "{136 - paying}"]
+  expect tab.texts(css(".trial-bar p"))
+    == ["350 people gain something, and {upgraded.size} lose something"]
+
+  tab.click("Open Retro filters")
+  expect tab.count(css(".crowd > svg .loses")) == paying
+}
+
+test "a discarded trial leaves nothing behind, and an applied one becomes the release" {
+  tab = open_tab("/")
+  tab.click("Try Media pipeline without “Rollout number 36–100”")
+  tab.click("Discard")
+  expect headline(tab) == as_released and tab.count(css(".delta")) == 0
+
+  tab.click("Try it without that rule")
+  tab.click("Apply")
+  expect figures(tab, "Stories") == ["{61 + let_in}"] and not tab.is_visible("Discard")
+}
+
+test "edits, Apply and Discard can each be undone and redone" {
+  tab = open_tab("/")
+  expect tab.is_disabled("Undo") and tab.is_disabled("Redo")
+  tab.click("Try it without that rule")
+  for button in ["Discard", "Apply"] {
+    tab.click(button)
+    tab.click("Undo")
+    expect figures(tab, "Stories") == ["+{let_in}", "{61 + let_in}"]
+  }
+
+  tab.click("Undo")
+  expect headline(tab) == as_released and tab.is_disabled("Undo")
+  tab.click("Redo")
+  tab.click("Redo")
+  expect figures(tab, "Stories") == ["{61 + let_in}"] and tab.is_disabled("Redo")
+}
+
+test "a trial and its people are the same after a reload" {
+  tab = open_tab("/")
+  tab.click("Try it without that rule")
+  profile = tab.texts(css(".profile"))
+  tab.reload()
+  expect figures(tab, "Stories") == ["+{let_in}", "{61 + let_in}"]
+  expect tab.texts(css(".profile")) == profile
+}
+
+test "two tabs share one trial, and neither can undo the other's work" {
+  first = open_tab("/")
+  second = open_tab("/")
+  first.click("Try it without that rule")
+  second.click("Try Ranked feed without “Holdout is off”")
+  expect figures(first, "Media pipeline") == ["+350", "1,000"]
+  expect figures(first, "Ranked feed") == ["+100", "900"]
+  expect first.is_disabled("Undo") and not second.is_disabled("Undo")
+}
+
+test "a trial still works when nothing can be saved" {
+  tab = open_tab("/")
+  tab.set_storage_full(true)
+  tab.click("Try it without that rule")
+  expect figures(tab, "Media pipeline") == ["+350", "1,000"]
+}
+
+test "lifting the last rule under a walk ends the walk" {
+  tab = open_tab("/")
+  tab.click(css(".level .rule", text: "Holdout is off"))
+  tab.click("Try Ranked feed without “Holdout is off”")
+  expect tab.texts(css(".key li"))[..2] == ["61 keep it", "20 gain it"]
+}

@@ -1,0 +1,36 @@
+header {
+  grid-area: top;
+  position: sticky;
+  top: 0;
+  z-index: 5;
+  display: flex;
+  align-items: center;
+  justify-content: space-between;
+  gap: 0.75rem;
+  height: var(--top-height);
+  padding-inline: 1.25rem 0.75rem;
+  border-bottom: 1px solid var(--border);
+  background: var(--card);
+}
+
+.logo { display: flex; align-items: center; gap: 0.5rem; font-weight: 650; white-space: nowrap; }
+.logo :global(svg) { width: 1.5rem; height: 1.5rem; color: var(--primary-text); }
+.tools { display: flex; gap: 0.125rem; }
+
+.trial-bar {
+  display: flex;
+  align-items: center;
+  gap: 0.25rem 0.5rem;
+  padding: 0.3rem 0.3rem 0.3rem 0.75rem;
+  border: 1px solid color-mix(in srgb, var(--dot-in) 35%, transparent);
+  border-radius: 0.625rem;
+  background: var(--selected);
+}
+
+.trial-bar b { display: flex; align-items: center; gap: 0.3rem; color: var(--primary-text); }
+.trial-bar p { flex: 1; margin: 0; font-variant-numeric: tabular-nums; }
+
+@media (max-width: 1020px) {
+  .trial-bar { position: fixed; inset: auto 0.5rem 0.5rem; flex-wrap: wrap; justify-content: end; padding-block: 0.5rem; box-shadow: 0 4px 20px #0003; }
+  .trial-bar p { flex-basis: 16rem; font-size: 0.8125rem; }
+}

@@ -1,0 +1,62 @@
+import icons { Icon }
+import ../rules/impact { people_gaining, people_losing }
+import ../rules/words { people_count }
+import ../state/workspace
+
+pub view TopBar() {
+  <header>
+    <span class="logo"><Icon name={icons.toggle_left}/>"Why is this feature off?"</span>
+    if workspace.is_trying { <TrialBar/> }
+    <div class="tools">
+      <button
+        class="ghost icon"
+        aria-label="Undo"
+        data-tip="Undo"
+        disabled={not workspace.can_undo}
+        on.click={workspace.undo_change()}
+      >
+        <Icon name={icons.undo_2}/>
+      </button>
+      <button
+        class="ghost icon"
+        aria-label="Redo"
+        data-tip="Redo"
+        disabled={not workspace.can_redo}
+        on.click={workspace.redo_change()}
+      >
+        <Icon name={icons.redo_2}/>
+      </button>
+    </div>
+  </header>
+}
+
+view TrialBar() {
+  <section class="trial-bar" aria-label="Trial">
+    <b><Icon name={icons.flask_conical}/>"Trial"</b>
+    <p role="status">
+      {trial_summary(people_gaining(workspace.impacts), people_losing(workspace.impacts))}
+    </p>
+    <button class="ghost small" on.click={workspace.discard_trial()}>"Discard"</button>
+    <button class="primary small" on.click={workspace.apply_trial()}>"Apply"</button>
+  </section>
+}
+
+fn trial_summary(gaining: Int, losing: Int) -> Text {
+  if gaining == 0 and losing == 0 { return "Nobody gains or loses anything" }
+  gains = match gaining {
+    0 => "Nobody gains anything"
+    1 => "1 person gains something"
+    else => "{people_count(gaining)} gain something"
+  }
+
+  losses = match losing {
+    0 => "nobody loses anything"
+    1 => "1 loses something"
+    else => "{losing.with_commas()} lose something"
+  }
+
+  "{gains}, and {losses}"
+}
+
+expect trial_summary(1, 0) == "1 person gains something, and nobody loses anything"
+expect trial_summary(0, 1) == "Nobody gains anything, and 1 loses something"
