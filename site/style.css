@@ -48,6 +48,10 @@ h3 { margin: 0 0 0.5rem; font-size: 0.875rem; }
 
 .sheet { padding: 0.75rem 1rem; border: 1px solid var(--border); border-radius: 0.75rem; background: var(--card); }
 
+.details { padding-top: 0.25rem; scroll-margin-top: calc(var(--top-height) + 0.5rem); }
+[role="tabpanel"] { margin: 0; padding: 0.75rem 0 0; }
+.pip { display: inline-block; width: 0.45rem; height: 0.45rem; border-radius: 50%; background: var(--dot-gained); }
+
 .delta { font-size: 0.75rem; font-weight: 650; font-variant-numeric: tabular-nums; }
 .gain { color: var(--success); }
 .loss { color: var(--destructive); }

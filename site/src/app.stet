@@ -1,11 +1,11 @@
 import widgets/tooltips { Tooltips }
 import ./state/focus
 import ./views/crowd { Crowd }
+import ./views/details { Details }
 import ./views/headline { Headline }
 import ./views/person_panel { PersonPanel }
 import ./views/switch_list { SwitchList }
 import ./views/top_bar { TopBar }
-import ./views/trail_view { Trail }
 
 view Page() {
   <div class="app">
@@ -15,7 +15,7 @@ view Page() {
       <main>
         <Headline center={center}/>
         <Crowd center={center}/>
-        <section class="sheet"><Trail/></section>
+        <Details/>
       </main>
       <aside id="panel"><PersonPanel center={center}/></aside>
     }

@@ -90,3 +90,31 @@ test "lifting the last rule under a walk ends the walk" {
   tab.click("Try Ranked feed without “Holdout is off”")
   expect tab.texts(css(".key li"))[..2] == ["61 keep it", "20 gain it"]
 }
+
+test "the report names the change, and each person who gains or loses by it" {
+  tab = open_tab("/")
+  tab.click("Gains and losses")
+  expect tab.has_text(css(".empty"), "Nothing is on trial.")
+  tab.click("Trail")
+  tab.click("Try it without that rule")
+  tab.click("See who")
+  expect tab.texts(css(".changes li")) == ["Media pipeline Rollout: 36–100 → 1–100"]
+  expect tab.texts(css(".impact .switch-link")) == [
+    "Stories", "New camera", "Media pipeline", "Story replies", "Story ads", "Status notes",
+    "Classic camera", "Retro filters", "Live video",
+  ]
+  expect tab.texts(css(".totals"))[0] == "61 → {61 + let_in}"
+  expect tab.texts(css(".totals"))[5] == "939 → {939 - let_in}"
+
+  losers = everyone.filter(
+    person => person.number <= 35
+      and person.platform != :web
+      and person.version != :v7
+      and person.plan != :free
+  )
+  tab.click("{losers.size} lose Retro filters")
+  expect tab.texts(css(".names button")) == losers.map(person => person.name)
+  tab.click(losers[0].name)
+  expect tab.texts(css(".feature:has(.loss)")).has("Retro filters is off lost")
+  expect tab.texts(css(".feature:has(.gain)")).has("New camera is on gained")
+}

@@ -11,6 +11,12 @@ const first_person = everyone.first_where(
   person => person.number == 23 and person.platform == :ios and person.version == :v9
 ) else panic("the sample has such a person")
 
+pub table Detail | label: Str {
+  trail          | "Trail"
+  trial          | "Gains and losses"
+}
+
+pub var detail = Detail.trail
 var chosen: Id? = none
 pub var person = first_person
 
@@ -48,3 +54,5 @@ pub fn pick_any(person_ids: [Int]) {
   others = person_ids.filter(id => id != @person.id)
   if not others.is_empty() { pick(others[Random.below(others.size)]) }
 }
+
+pub fn show_detail(detail: Detail) { @detail = detail }

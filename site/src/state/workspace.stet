@@ -37,7 +37,10 @@ pub live can_redo = @history.can_redo()
 pub fn impact_for(id: Id) -> Impact? { @impacts.first_where(impact => impact.switch.id == id) }
 
 fn commit(boards: Boards) {
-  if boards.released.listed() == @released.listed() and boards.trial.listed() == @board.listed() { return }
+  if boards.released.listed() == @released.listed() and boards.trial.listed() == @board.listed() {
+    return
+  }
+
   @history.record(@store.value)
   @store.set(boards)
 }

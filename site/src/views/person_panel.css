@@ -1,7 +1,8 @@
 .person-panel { display: grid; grid-template-columns: minmax(0, 1fr); gap: 1.125rem; }
 .finder { display: flex; flex-wrap: wrap; gap: 0.375rem; }
 .finder > button { flex: 1; }
-.finder :global(input) { flex-basis: 100%; }
+.search { flex-basis: 100%; }
+.search :global(input) { width: 100%; }
 
 .profile { display: grid; grid-template-columns: auto 1fr auto; align-items: center; gap: 0.75rem; }
 .profile :global(.avatar) { width: 2.75rem; height: 2.75rem; font-size: 1rem; }

@@ -3,6 +3,7 @@ import avatar { Avatar }
 import text_search
 import widgets/combobox { Combobox }
 import ../rules/census { Outcome }
+import ../rules/impact { shift }
 import ../rules/people { Attribute, Person }
 import ../rules/sample { everyone }
 import ../rules/switch { Switch }
@@ -40,23 +41,25 @@ view Finder(center: Switch) {
   })
 
   <div class="finder">
-    <Combobox
-      aria-label="Find a user"
-      placeholder="Find a user by name, or click a dot"
-      text={@query}
-      options={@matches[..min(@matches.size, most_suggestions)]}
-      mode={:auto_highlight}
-      no_options="Nobody has that name."
-      on.input={@query = value}
-      on.pick={
-        focus.pick(value.id)
-        @query = ""
-      }
-    >
-      view row(person) {
-        "{person.name} " <small class="muted">"no. {person.number}"</small>
-      }
-    </Combobox>
+    <div class="search">
+      <Combobox
+        aria-label="Find a user"
+        placeholder="Find a user by name, or click a dot"
+        text={@query}
+        options={@matches[..min(@matches.size, most_suggestions)]}
+        mode={:auto_highlight}
+        no_options="Nobody has that name."
+        on.input={@query = value}
+        on.pick={
+          focus.pick(value.id)
+          @query = ""
+        }
+      >
+        view row(person) {
+          "{person.name} " <small class="muted">"no. {person.number}"</small>
+        }
+      </Combobox>
+    </div>
     <button class="small" disabled={@blocked.is_empty()} on.click={focus.pick_any(@blocked)}>
       "Someone blocked"
     </button>
@@ -83,12 +86,15 @@ view Features(outcome: Outcome) {
     <ul class="features">
       for switch in workspace.board.listed() {
         is_on = outcome.on.has(switch.id)
+        change = shift(workspace.released_census[outcome.person.id], outcome, switch.id)
         <li>
           <button class="plain feature" class.is-on={is_on} on.click={focus.center_on(switch.id)}>
             {switch.name}
             <span class="sr-only">
               if is_on { " is on" } else { " is off" }
             </span>
+            if change == :gains { <span class="delta gain">" gained"</span> }
+            if change == :loses { <span class="delta loss">" lost"</span> }
           </button>
         </li>
       }

@@ -1,6 +1,7 @@
 import icons { Icon }
 import ../rules/impact { people_gaining, people_losing }
 import ../rules/words { people_count }
+import ../state/focus
 import ../state/workspace
 
 pub view TopBar() {
@@ -36,9 +37,15 @@ view TrialBar() {
     <p role="status">
       {trial_summary(people_gaining(workspace.impacts), people_losing(workspace.impacts))}
     </p>
+    <button class="ghost small" on.click={show_report()}>"See who"</button>
     <button class="ghost small" on.click={workspace.discard_trial()}>"Discard"</button>
     <button class="primary small" on.click={workspace.apply_trial()}>"Apply"</button>
   </section>
+}
+
+fn show_report() {
+  focus.show_detail(:trial)
+  Window.scroll_into_view("details-sheet")
 }
 
 fn trial_summary(gaining: Int, losing: Int) -> Text {

@@ -1,0 +1,40 @@
+import ./edits { Edit, edited, without_switch }
+import ./example { example }
+import ./helpers { Tweak, board_from }
+
+fn lines(trial: Board) -> List<Text> {
+  changes_between(example, trial).map(change => "{change.name} / {change.text}")
+}
+
+test "each kind of edit is described" {
+  var camera = copy example.get(2)
+  for change in [
+    Edit.describe("Lens", ""),
+    :enable(false),
+    :toggle(:ios),
+    :allow_any(:version),
+    :link(Link { target: 3, must_be: :off }),
+  ] {
+    camera = edited(camera, change)
+  }
+
+  expect lines(example.with_switch(camera)) == [
+    "Lens / Renamed from New camera",
+    "Lens / Description changed",
+    "Lens / Disabled",
+    "Lens / Platform: any → iOS",
+    "Lens / App version: v8 or v9 → any",
+    "Lens / No longer needs Media pipeline to be on",
+    "Lens / Now needs Media pipeline to be off",
+  ]
+}
+
+test "added and removed switches are listed, with the links that went with them" {
+  expect lines(without_switch(example, 6).with_switch(Switch { id: 13, name: "Polls" }))
+    == ["Ranked feed / No longer needs Holdout to be off", "Holdout / Removed", "Polls / Added"]
+}
+
+test "boards differ just when there's a change to list" (first: [Tweak], more: [Tweak]) {
+  (released, trial) = (board_from(first), board_from(first + more))
+  expect changes_between(released, trial).is_empty() == (released.listed() == trial.listed())
+}

@@ -1,0 +1,29 @@
+// The tabs under the crowd.
+import widgets/tabs
+import ../state/focus { Detail }
+import ../state/workspace
+import ./trail_view { Trail }
+import ./trial_report { TrialReport }
+
+pub view Details() {
+  <section id="details-sheet" class="sheet details">
+    <tabs.Tabs
+      id="details"
+      aria-label="Details"
+      items={Detail.all}
+      selected={focus.detail}
+      on.select={focus.show_detail(value)}
+    >
+      view label(detail) {
+        {detail.label}
+        if detail == :trial and workspace.is_trying { <span class="pip"></span> }
+      }
+    </tabs.Tabs>
+    <tabs.Panel id="details">
+      match focus.detail {
+        :trail => <Trail/>
+        :trial => <TrialReport/>
+      }
+    </tabs.Panel>
+  </section>
+}

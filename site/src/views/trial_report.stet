@@ -1,0 +1,107 @@
+// What the trial changes, and who gains or loses each switch by it.
+import icons { Icon }
+import ../rules/changes { changes_between }
+import ../rules/impact { Impact }
+import ../rules/sample { everyone, share }
+import ../state/focus
+import ../state/workspace
+import ./switch_link { SwitchLink }
+
+pub view TrialReport() {
+  live changes = changes_between(workspace.released, workspace.board)
+
+  if workspace.is_trying {
+    <div class="report">
+      <section>
+        <h3>"What changes"</h3>
+        <ul class="changes">
+          for index, change in @changes key index { <li><b>{change.name}</b>" {change.text}"</li> }
+        </ul>
+      </section>
+      <section>
+        <h3>"Who gains or loses"</h3>
+        if workspace.impacts.is_empty() {
+          <p class="muted">"Everyone ends up with the switches that they have now."</p>
+        }
+        <ul>
+          for impact in workspace.impacts key impact.switch.id { <ImpactRow impact={impact}/> }
+        </ul>
+      </section>
+    </div>
+  } else {
+    <div class="empty">
+      <Icon name={icons.flask_conical}/>
+      <p>
+        "Nothing is on trial. Change a switch, or lift a rule on the trail, and you’ll see here who gains and who loses before you apply it."
+      </p>
+    </div>
+  }
+}
+
+type Side = gainers | losers
+
+view ImpactRow(impact: Impact) {
+  var opened: Side? = none
+  live named: List<Int> = match @opened {
+    some(:gainers) => impact.gainers
+    some(:losers) => impact.losers
+    none => []
+  }
+
+  <li class="impact">
+    <span>
+      if workspace.board.find(impact.switch.id) is none {
+        <del>{impact.switch.name}</del>
+      } else {
+        <SwitchLink switch={impact.switch}/>
+      }
+    </span>
+    <span class="totals">
+      "{impact.before.with_commas()} → "<b>{impact.after.with_commas()}</b>
+    </span>
+    <span class="bar">
+      <span class="kept" style.width="{share(impact.before - impact.losers.size)}%"></span>
+      <span class="gained" style.width="{share(impact.gainers.size)}%"></span>
+      <span class="lost" style.width="{share(impact.losers.size)}%"></span>
+    </span>
+    <span class="sides">
+      <SideButton
+        side={:gainers}
+        count={impact.gainers.size}
+        name={impact.switch.name}
+        opened={edit @opened}
+      />
+      <SideButton
+        side={:losers}
+        count={impact.losers.size}
+        name={impact.switch.name}
+        opened={edit @opened}
+      />
+    </span>
+    if not @named.is_empty() {
+      <div class="names">
+        for id in @named {
+          <button class="link" on.click={focus.pick(id)}>{everyone[id].name}</button>
+        }
+      </div>
+    }
+  </li>
+}
+
+view SideButton(side: Side, count: Int, name: Str, edit opened: Side?) {
+  live verb = "{if side == :gainers { "gain" } else { "lose" }}{if count == 1 { "s" } else { "" }}"
+
+  if count > 0 {
+    <button
+      class="ghost small"
+      class.gain={side == :gainers}
+      class.loss={side == :losers}
+      aria-label="{count.with_commas()} {@verb} {name}"
+      aria-expanded={@opened == side}
+      on.click={@opened = if @opened == side { none } else { side }}
+    >
+      "{count.with_commas()} {@verb}"
+      <Icon name={if @opened == side { icons.chevron_up } else { icons.chevron_down }}/>
+    </button>
+  }
+}
