@@ -37,7 +37,7 @@ aside {
   position: sticky;
   top: var(--top-height);
   height: calc(100dvh - var(--top-height));
-  padding: 0.75rem 1.125rem 1.25rem;
+  padding: 0.375rem 1.125rem 1.25rem;
   overflow-y: auto;
   border-inline-start: 1px solid var(--border);
   background: var(--card);
@@ -51,6 +51,8 @@ h3 { margin: 0 0 0.5rem; font-size: 0.875rem; }
 .details { padding-top: 0.25rem; scroll-margin-top: calc(var(--top-height) + 0.5rem); }
 [role="tabpanel"] { margin: 0; padding: 0.75rem 0 0; }
 .pip { display: inline-block; width: 0.45rem; height: 0.45rem; border-radius: 50%; background: var(--dot-gained); }
+
+.problem { margin: 0.5rem 0 0; color: var(--destructive); font-size: 0.8125rem; overflow-wrap: anywhere; }
 
 .delta { font-size: 0.75rem; font-weight: 650; font-variant-numeric: tabular-nums; }
 .gain { color: var(--success); }
@@ -71,7 +73,8 @@ h3 { margin: 0 0 0.5rem; font-size: 0.875rem; }
 @media (max-width: 860px) {
   .app { grid-template: "top" auto "list" auto "main" auto "panel" 1fr / minmax(0, 1fr); }
   main { padding-inline: 0.75rem; }
-  aside { position: static; height: auto; border-inline-start: 0; border-top: 1px solid var(--border); scroll-margin-top: var(--top-height); }
+  aside { position: static; height: auto; border-inline-start: 0; border-top: 1px solid var(--border); }
+  #panel-top { scroll-margin-block: 4rem 70dvh; }
 }
 
 @media (prefers-reduced-motion: reduce) {

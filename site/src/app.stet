@@ -3,7 +3,7 @@ import ./state/focus
 import ./views/crowd { Crowd }
 import ./views/details { Details }
 import ./views/headline { Headline }
-import ./views/person_panel { PersonPanel }
+import ./views/side_panel { SidePanel }
 import ./views/switch_list { SwitchList }
 import ./views/top_bar { TopBar }
 
@@ -17,7 +17,7 @@ view Page() {
         <Crowd center={center}/>
         <Details/>
       </main>
-      <aside id="panel"><PersonPanel center={center}/></aside>
+      <SidePanel center={center}/>
     }
     <Tooltips/>
   </div>

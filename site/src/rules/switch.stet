@@ -34,6 +34,11 @@ pub Switch is Json
 // One thing that a switch asks of a person.
 pub type Rule = enabled | rollout | audience(Attribute) | link(Link)
 
+pub fn Range.between(low: Int, high: Int) -> Range? {
+  if low > high { return none }
+  Range { low: try RolloutNumber.of(low), high: try RolloutNumber.of(high) }
+}
+
 pub fn Range.has(self, number: RolloutNumber) -> Bool { @low <= number <= @high }
 
 pub fn Range.covers(self, other: Range) -> Bool { @low <= other.low and other.high <= @high }

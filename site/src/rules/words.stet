@@ -25,6 +25,8 @@ pub fn link_text(board: Board, link: Link) -> Text {
   "{board.get(link.target).name} is {link.must_be.name}"
 }
 
+pub fn loop_text(chain: [Switch]) -> Text { chain.map(switch => switch.name).join(" → ") }
+
 // What a step asks of a person.
 pub fn step_text(board: Board, step: Step) -> Text {
   match step.rule {

@@ -16,13 +16,23 @@ pub table Detail | label: Str {
   trial          | "Gains and losses"
 }
 
+pub table Panel | label: Str {
+  person        | "One user"
+  editor        | "Edit switch"
+}
+
 pub var detail = Detail.trail
+pub var panel = Panel.person
+var editing: Id? = none
 var chosen: Id? = none
 pub var person = first_person
 
 // The central switch. If the chosen one has gone, the first takes its place.
 pub live center: Switch? = workspace.board.switches.first_where(switch => switch.id == @chosen)
   else workspace.board.listed().first()
+
+// The switch in the editor, if that isn't simply the central one.
+pub live edited: Switch? = workspace.board.switches.first_where(switch => switch.id == @editing)
 
 pub live route: List<Switch> = if @center is some(center) {
   route_from(workspace.board, center.id)
@@ -41,12 +51,13 @@ pub live chain: List<Step> = if @center is some(center) {
 
 pub fn center_on(id: Id) {
   @chosen = id
+  @editing = none
   walk.finish()
 }
 
 pub fn pick(person_id: Int) {
   @person = everyone[person_id]
-  Window.scroll_into_view("panel")
+  show_panel(:person)
 }
 
 // Picks someone new if there's anyone else to pick.
@@ -56,3 +67,14 @@ pub fn pick_any(person_ids: [Int]) {
 }
 
 pub fn show_detail(detail: Detail) { @detail = detail }
+
+// On a phone the panel is below everything else, so it has to be brought into view.
+pub fn show_panel(panel: Panel) {
+  @panel = panel
+  Window.scroll_into_view("panel-top")
+}
+
+pub fn start_editing(id: Id) {
+  @editing = id
+  show_panel(:editor)
+}

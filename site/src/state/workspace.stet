@@ -9,12 +9,15 @@ import ../rules/edits { Edit, edited }
 import ../rules/example { example }
 import ../rules/impact { Impact, impacts_on, switches_of_both }
 import ../rules/sample { everyone }
-import ../rules/switch { Id }
+import ../rules/switch { Id, Link, Range }
 
 data Boards { released: Board, trial: Board }
 Boards is Json
 
 var history = undo.History<Boards>.new(max_steps: 200)
+
+// The switch whose range is being dragged, once that drag has its step in the history.
+var dragged: Id? = none
 
 // Undoing past another tab's change would erase it.
 live store = storage.slot(
@@ -41,29 +44,49 @@ fn commit(boards: Boards) {
     return
   }
 
+  end_drag()
   @history.record(@store.value)
   @store.set(boards)
 }
 
 pub fn try_board(trial: Board) { commit(Boards { released: @released, trial }) }
 
-// Tries an edit that adds no link, and so can't be refused.
-pub fn try_edit(id: Id, change: Edit) {
-  try_board(@board.with_switch(edited(@board.get(id), change)) catch _ {
-    panic("only a new link can make a loop")
-  })
+// Fails, and changes nothing, if the link would close a loop.
+pub fn try_link(id: Id, link: Link) {
+  try_board(@board.with_switch(edited(@board.get(id), :link(link))))
 }
+
+// For an edit that adds no link, and so can't be refused.
+pub fn try_edit(id: Id, change: Edit) { try_board(board_after(id, change)) }
+
+fn board_after(id: Id, change: Edit) -> Board {
+  @board.with_switch(edited(@board.get(id), change)) catch _ {
+    panic("only a new link can make a loop")
+  }
+}
+
+// A whole drag is one step to undo.
+pub fn drag_range(id: Id, range: Range) {
+  if range == @board.get(id).range { return }
+  trial = board_after(id, :roll_out(range))
+  if @dragged == id { @store.set(Boards { released: @released, trial }) } else { try_board(trial) }
+  @dragged = id
+}
+
+pub fn end_drag() { @dragged = none }
 
 pub fn apply_trial() { commit(Boards { released: @board, trial: @board }) }
 
 pub fn discard_trial() { try_board(@released) }
 
 pub fn undo_change() {
+  end_drag()
   var boards = copy @store.value
   if @history.undo(edit boards) { @store.set(boards) }
 }
 
 pub fn redo_change() {
+  end_drag()
   var boards = copy @store.value
   if @history.redo(edit boards) { @store.set(boards) }
 }

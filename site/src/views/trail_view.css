@@ -23,6 +23,10 @@ li { margin: 0; }
 
 /* The stops are drawn as stations on a line. */
 .place { display: grid; align-content: start; justify-items: start; padding: 0.3rem 0.5rem 0.2rem 1.4rem; line-height: 1.25; }
+.name { display: flex; align-items: start; gap: 0.15rem; }
+.pencil { display: flex; flex: none; margin-block: -0.15rem; padding: 0.3rem; border-radius: var(--radius); color: var(--muted-foreground); }
+.pencil:hover { background: var(--secondary); color: var(--primary-text); }
+.pencil :global(svg) { width: 0.8rem; height: 0.8rem; }
 .place small { color: var(--muted-foreground); font-size: 0.75rem; overflow-wrap: anywhere; }
 .stop::before, .stop::after { content: ""; position: absolute; }
 .stop:not(:last-child)::before { inset: 1.1rem auto -1.1rem 5px; width: 2px; background: var(--dot-in); }

@@ -30,7 +30,17 @@ view Stop(switch: Switch) {
 
   <li class="stop">
     <div class="place">
-      <SwitchLink switch={switch}/>
+      <span class="name">
+        <SwitchLink switch={switch}/>
+        <button
+          class="plain pencil"
+          aria-label="Change {switch.name}"
+          data-tip="Edit this switch"
+          on.click={focus.start_editing(switch.id)}
+        >
+          <Icon name={icons.pencil}/>
+        </button>
+      </span>
       <small>
         if @needed_by.is_empty() {
           "the central switch"

@@ -1,0 +1,110 @@
+import test_tabs { BrowserTab, css, open_tab, role }
+import ./helpers { figures, headline, saves_data, suits_stories }
+import ./rules/sample { everyone }
+
+with test_tabs
+
+fn open_editor(name: Str) -> BrowserTab {
+  tab = open_tab("/")
+  tab.click("Edit switch")
+  tab.type("Switch to edit", name)
+  tab
+}
+
+fn enter(tab: BrowserTab, field: Str, text: Str) {
+  tab.type(field, text)
+  tab.press("enter")
+}
+
+test "a prerequisite can be widened while the central switch stays in view" {
+  tab = open_tab("/")
+  tab.click("Change Media pipeline")
+  tab.type("Start of range", "21")
+  gained = everyone.count(person => 21 <= person.number <= 35 and suits_stories(person))
+  expect headline(tab)
+    == "In this trial, Stories is rolled out to 500 people. Only {61 + gained} get it."
+  expect figures(tab, "Media pipeline") == ["+150", "800"] and tab.value("First number") == "21"
+
+  tab.click("Discard")
+  expect tab.value("First number") == "36" and tab.value("Start of range") == "36"
+}
+
+test "a whole drag of the slider is one step to undo" {
+  tab = open_editor("Holdout")
+  box = tab.bounding_box("End of range")
+  tab.point_at("End of range", box.width / 2.0, box.height / 2.0)
+  tab.pointer_down()
+  for part in [0.6, 0.7, 0.8] {
+    tab.point_at("End of range", box.width * part, box.height / 2.0)
+  }
+
+  tab.pointer_up()
+  expect tab.value("Last number") != "55"
+  tab.click("Undo")
+  expect tab.value("Last number") == "55" and tab.is_disabled("Undo")
+}
+
+test "a typed range that makes no sense changes nothing until it does" {
+  tab = open_editor("Holdout")
+  for text in ["", "abc", "0", "101", "4.5", "70"] {
+    enter(tab, "First number", text)
+    expect tab.has_text(css(".problem"), "The range is still 46–55.")
+      and figures(tab, "Holdout") == ["100"]
+  }
+
+  enter(tab, "Last number", "72")
+  expect tab.count(css(".problem")) == 0 and figures(tab, "Holdout") == ["+30", "−100", "30"]
+}
+
+test "a half-typed range doesn't follow the editor to another switch" {
+  tab = open_editor("Holdout")
+  enter(tab, "First number", "70")
+  tab.click("Open Live video")
+  expect tab.value("First number") == "21" and tab.count(css(".problem")) == 0
+}
+
+test "an audience is narrowed and opened again, which ends the trial" {
+  tab = open_editor("Holdout")
+  for group in ["Japan", "Germany", "Free"] { tab.click(group) }
+  left = everyone.count(
+    person => 46 <= person.number <= 55
+      and person.country is :japan | :germany
+      and person.plan == :free
+  )
+  expect figures(tab, "Holdout") == ["−{100 - left}", "{left}"]
+  tab.click("Any country")
+  tab.click("Free")
+  expect figures(tab, "Holdout") == ["100"] and not tab.is_visible("Apply")
+}
+
+test "disabling a prerequisite takes away all that needs it, and the chain says so" {
+  tab = open_editor("Media pipeline")
+  tab.click("Enabled")
+  expect headline(tab) == "In this trial, Stories is rolled out to 500 people. Nobody gets it."
+  tab.click("One user")
+  expect tab.texts(css(".root p")) == ["It’s disabled for everyone."]
+}
+
+test "a link can be added, turned round and removed" {
+  tab = open_editor("Holdout")
+  tab.click("Add prerequisite")
+  tab.click(role(:menuitem, "Data saver"))
+  saving = everyone.count(person => 46 <= person.number <= 55 and saves_data(person))
+  expect figures(tab, "Holdout").last() == "{saving}"
+  tab.click("Data saver must be off")
+  expect figures(tab, "Holdout").last() == "{100 - saving}"
+  tab.click("Remove the link to Data saver")
+  expect figures(tab, "Holdout") == ["100"]
+}
+
+test "a link that would close a loop is refused, and the loop is spelled out" {
+  tab = open_editor("Media pipeline")
+  tab.click("Add exclusion")
+  tab.click(role(:menuitem, "Story ads"))
+  expect tab.texts(css(".problem")) == [
+    "Media pipeline can’t depend on itself: Media pipeline → Story ads → Stories → New camera → Media pipeline.",
+  ]
+  expect tab.is_disabled("Undo")
+  tab.click("Enabled")
+  expect tab.count(css(".problem")) == 0
+}

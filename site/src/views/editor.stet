@@ -1,0 +1,60 @@
+// Edits one switch in the trial. It needn't be the central one, so that someone can change a
+// prerequisite while they watch what depends on it.
+import ../rules/people { Attribute }
+import ../rules/switch { Switch }
+import ../state/focus
+import ../state/workspace
+import ./link_editor { LinkEditor }
+import ./range_editor { RangeEditor }
+
+pub view Editor(switch: Switch) {
+  <div class="editor">
+    <div class="identity">
+      <select aria-label="Switch to edit" value={switch.id} on.change={focus.start_editing(value)}>
+        for choice in workspace.board.listed() { <option value={choice.id}>{choice.name}</option> }
+      </select>
+      if not switch.note.is_empty() { <p>{switch.note}</p> }
+    </div>
+    <label>
+      <input
+        type="checkbox"
+        role="switch"
+        checked={switch.is_enabled}
+        on.change={workspace.try_edit(switch.id, :enable(checked))}
+      />
+      "Enabled"
+    </label>
+    <RangeEditor key={switch.id} switch={switch}/>
+    <section>
+      <h3>"Audience"</h3>
+      for attribute in Attribute.all { <Condition switch={switch} attribute={attribute}/> }
+    </section>
+    <LinkEditor key={switch.id} switch={switch}/>
+    <p>"Each edit goes into a trial. Nothing is released until you apply it."</p>
+  </div>
+}
+
+view Condition(switch: Switch, attribute: Attribute) {
+  <div class="condition" role="group" aria-label={attribute.label}>
+    <span>{attribute.label}</span>
+    <div class="choices">
+      <button
+        class="plain choice any"
+        aria-label="Any {attribute.label.lower_ascii()}"
+        aria-pressed={not switch.restricts(attribute)}
+        on.click={workspace.try_edit(switch.id, :allow_any(attribute))}
+      >
+        "Any"
+      </button>
+      for group in attribute.groups() {
+        <button
+          class="plain choice"
+          aria-pressed={switch.audience.has(group)}
+          on.click={workspace.try_edit(switch.id, :toggle(group))}
+        >
+          {group.label}
+        </button>
+      }
+    </div>
+  </div>
+}

@@ -1,0 +1,70 @@
+import widgets/range_slider
+import ../rules/census { promised }
+import ../rules/people { last_number }
+import ../rules/switch { Range, Switch }
+import ../rules/words { people_count, range_text }
+import ../state/workspace
+
+pub view RangeEditor(switch: Switch) {
+  var thumbs = range_slider.Range { low: switch.range.low, high: switch.range.high }
+
+  // The fields keep what was typed even if it isn't a range, since the other end may be next.
+  var low = "{switch.range.low}"
+  var high = "{switch.range.high}"
+  var is_refused = false
+
+  task follow_switch {
+    restart on switch.range
+
+    @thumbs = range_slider.Range { low: switch.range.low, high: switch.range.high }
+    (@low, @high, @is_refused) = ("{switch.range.low}", "{switch.range.high}", false)
+  }
+
+  fn use_fields() {
+    range = read_range(@low, @high)
+    @is_refused = range is none
+    workspace.try_edit(switch.id, :roll_out(range else return))
+  }
+
+  <section>
+    <h3>"Rollout numbers" <span>{people_count(promised(workspace.census, switch))}</span></h3>
+    <div class="controls">
+      <input
+        aria-label="First number"
+        inputmode="numeric"
+        aria-invalid={@is_refused}
+        value={edit @low}
+        on.change={use_fields()}
+      />
+      <range_slider.Slider
+        aria-label="Rollout range"
+        low_label="Start of range"
+        high_label="End of range"
+        min={1}
+        max={last_number}
+        value={edit @thumbs}
+        on.input={workspace.drag_range(
+          switch.id,
+          Range.between(@thumbs.low, @thumbs.high) else return,
+        )}
+        on.change={workspace.end_drag()}
+      />
+      <input
+        aria-label="Last number"
+        inputmode="numeric"
+        aria-invalid={@is_refused}
+        value={edit @high}
+        on.change={use_fields()}
+      />
+    </div>
+    if @is_refused {
+      <p class="problem" role="alert">
+        "Use whole numbers from 1 to {last_number}, with the smaller one first. The range is still {range_text(switch.range)}."
+      </p>
+    }
+  </section>
+}
+
+fn read_range(low: Str, high: Str) -> Range? {
+  Range.between(try low.trim().to_int(), try high.trim().to_int())
+}
