@@ -1,11 +1,15 @@
+import icons { Icon }
+import widgets/dialog
 import widgets/tooltips { Tooltips }
 import ./state/focus
+import ./state/workspace
 import ./views/crowd { Crowd }
 import ./views/details { Details }
 import ./views/headline { Headline }
 import ./views/side_panel { SidePanel }
 import ./views/switch_list { SwitchList }
 import ./views/top_bar { TopBar }
+import ./views/trial_report { TrialReport }
 
 view Page() {
   <div class="app">
@@ -18,7 +22,23 @@ view Page() {
         <Details/>
       </main>
       <SidePanel center={center}/>
+    } else {
+      <NoSwitches/>
     }
+    <dialog.ConfirmDialog/>
     <Tooltips/>
   </div>
+}
+
+view NoSwitches() {
+  <main>
+    <div class="sheet empty">
+      <Icon name={icons.toggle_left}/>
+      <h1>"There are no switches yet"</h1>
+      <p>"Press “New switch” to add one, and you’ll see which of the sample users get it."</p>
+    </div>
+    if workspace.is_trying {
+      <section id="details-sheet" class="sheet"><TrialReport/></section>
+    }
+  </main>
 }

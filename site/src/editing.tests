@@ -108,3 +108,53 @@ test "a link that would close a loop is refused, and the loop is spelled out" {
   tab.click("Enabled")
   expect tab.count(css(".problem")) == 0
 }
+
+test "a new switch needs a name of its own, and starts out on for everyone" {
+  tab = open_tab("/")
+  tab.click("New switch")
+  tab.click("Add")
+  expect tab.texts(css(".problem")) == ["A switch needs a name."]
+  enter(tab, "Name", "stories ")
+  expect tab.texts(css(".problem")) == ["There’s already a switch called Stories."]
+  tab.click("Cancel")
+  expect tab.is_disabled("Undo")
+
+  tab.click("New switch")
+  expect tab.value("Name") == ""
+  enter(tab, "Name", " Polls ")
+  expect figures(tab, "Polls") == ["+1,000", "1,000"] and tab.is_checked("Enabled")
+  expect headline(tab) == "In this trial, Polls is rolled out to 1,000 people. They all get it."
+
+  // The central switch goes with the trial.
+  tab.click("Discard")
+  expect headline(tab) == "Stories is rolled out to 500 people. Only 61 get it."
+}
+
+test "a renamed switch keeps its people and the links to it" {
+  tab = open_editor("Holdout")
+  tab.click("Rename")
+  enter(tab, "Name", "Holdout")
+  expect tab.is_disabled("Undo")
+  tab.click("Rename")
+  enter(tab, "Name", "Control group")
+  expect tab.texts(css(".level .rule")).last() == "Control group is off"
+  expect tab.texts(css(".trial-bar p")) == ["Nobody gains or loses anything"]
+}
+
+test "removing a switch warns of the links to it, and a new one doesn't take its place" {
+  tab = open_editor("Holdout")
+  tab.click("Remove")
+  expect tab.is_visible("The links to it from Ranked feed go with it.")
+  tab.press("escape")
+  expect tab.is_disabled("Undo")
+  tab.click("Remove")
+  tab.click("Remove it")
+  expect figures(tab, "Ranked feed") == ["+100", "900"]
+
+  tab.click("New switch")
+  enter(tab, "Name", "Polls")
+  tab.click("See who")
+  expect tab.texts(css(".changes li"))
+    == ["Ranked feed No longer needs Holdout to be off", "Holdout Removed", "Polls Added"]
+  expect tab.is_visible("100 lose Holdout")
+}

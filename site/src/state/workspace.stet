@@ -5,11 +5,12 @@ import storage
 import extra/undo
 import ../rules/board { Board }
 import ../rules/census { take_census }
-import ../rules/edits { Edit, edited }
+import ../rules/edits { Edit, edited, without_switch }
 import ../rules/example { example }
 import ../rules/impact { Impact, impacts_on, switches_of_both }
+import ../rules/names { unused_id }
 import ../rules/sample { everyone }
-import ../rules/switch { Id, Link, Range }
+import ../rules/switch { Id, Link, Range, Switch }
 
 data Boards { released: Board, trial: Board }
 Boards is Json
@@ -64,6 +65,18 @@ fn board_after(id: Id, change: Edit) -> Board {
     panic("only a new link can make a loop")
   }
 }
+
+// The new id isn't one that the release uses either, or the trial would look like a rename.
+pub fn add_switch(name: Str, note: Str) -> Id {
+  id = unused_id(switches_of_both(@released, @board))
+  try_board(@board.with_switch(Switch { id, name, note }) catch _ {
+    panic("a new switch has no links")
+  })
+
+  id
+}
+
+pub fn remove_switch(id: Id) { try_board(without_switch(@board, id)) }
 
 // A whole drag is one step to undo.
 pub fn drag_range(id: Id, range: Range) {

@@ -1,10 +1,14 @@
 // Edits one switch in the trial. It needn't be the central one, so that someone can change a
 // prerequisite while they watch what depends on it.
+import icons { Icon }
+import widgets/dialog
 import ../rules/people { Attribute }
 import ../rules/switch { Switch }
+import ../rules/words { series }
 import ../state/focus
 import ../state/workspace
 import ./link_editor { LinkEditor }
+import ./name_dialog { RenameButton }
 import ./range_editor { RangeEditor }
 
 pub view Editor(switch: Switch) {
@@ -13,6 +17,15 @@ pub view Editor(switch: Switch) {
       <select aria-label="Switch to edit" value={switch.id} on.change={focus.start_editing(value)}>
         for choice in workspace.board.listed() { <option value={choice.id}>{choice.name}</option> }
       </select>
+      <RenameButton key={switch.id} switch={switch}/>
+      <button
+        class="ghost icon"
+        aria-label="Remove"
+        data-tip="Remove"
+        on.click={await remove(switch)}
+      >
+        <Icon name={icons.trash_2}/>
+      </button>
       if not switch.note.is_empty() { <p>{switch.note}</p> }
     </div>
     <label>
@@ -32,6 +45,25 @@ pub view Editor(switch: Switch) {
     <LinkEditor key={switch.id} switch={switch}/>
     <p>"Each edit goes into a trial. Nothing is released until you apply it."</p>
   </div>
+}
+
+fn remove(switch: Switch) {
+  linking =
+    workspace.board.listed().filter(other => other.links_to(switch.id)).map(other => other.name)
+  detail = if linking.is_empty() {
+    "No other switch links to it."
+  } else {
+    "The links to it from {series(linking, "and")} go with it."
+  }
+
+  if await dialog.confirm(
+    "Remove {switch.name} in the trial?",
+    detail: detail,
+    accept: "Remove it",
+    is_destructive: true,
+  ) {
+    workspace.remove_switch(switch.id)
+  }
 }
 
 view Condition(switch: Switch, attribute: Attribute) {

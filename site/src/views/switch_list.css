@@ -44,6 +44,8 @@ li { min-width: 0; margin: 0; }
 .promised { background: var(--dot-blocked); }
 .reached { background: var(--dot-in); }
 
+.new { flex: none; margin-inline: 0.625rem; }
+
 @media (max-width: 1180px) {
   nav { position: static; height: auto; padding: 0.5rem; flex-direction: row; align-items: center; border-inline-end: 0; border-bottom: 1px solid var(--border); }
   .heading { display: none; }

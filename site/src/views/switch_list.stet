@@ -4,6 +4,7 @@ import ../rules/switch { Switch }
 import ../state/focus
 import ../state/workspace
 import ./delta { Delta }
+import ./name_dialog { NewSwitchButton }
 
 pub view SwitchList() {
   <nav aria-label="Switches">
@@ -11,6 +12,7 @@ pub view SwitchList() {
     <ul>
       for switch in workspace.board.listed() { <li><Entry switch={switch}/></li> }
     </ul>
+    <NewSwitchButton class="new"/>
   </nav>
 }
 

@@ -1,0 +1,70 @@
+import icons { Icon }
+import unicode
+import widgets/dialog
+import ../rules/names { name_problem }
+import ../rules/switch { Switch }
+import ../state/focus
+import ../state/workspace
+
+pub view NewSwitchButton(...button) {
+  var is_open = false
+
+  <button on.click={@is_open = true} ...><Icon name={icons.plus}/>"New switch"</button>
+  if @is_open {
+    <NameDialog key="new" switch={none} on.close={@is_open = false}/>
+  }
+}
+
+pub view RenameButton(switch: Switch) {
+  var is_open = false
+
+  <button class="ghost icon" aria-label="Rename" data-tip="Rename" on.click={@is_open = true}>
+    <Icon name={icons.text_cursor_input}/>
+  </button>
+  if @is_open {
+    <NameDialog switch={switch} on.close={@is_open = false}/>
+  }
+}
+
+// Renames a switch, or adds one if it's given none.
+view NameDialog(switch: Switch?, on.close) {
+  var name: Text = switch?.name else ""
+  var note: Text = switch?.note else ""
+  var has_submitted = false
+  live title = if switch is none { "Add a switch" } else { "Rename this switch" }
+  live other_names =
+    workspace.board.switches.filter(other => other.id != switch?.id).map(other => other.name)
+  live problem = name_problem(@name, @other_names)
+
+  fn submit() {
+    @has_submitted = true
+    if @problem is not none { return }
+    on.close()
+    if switch is some(renamed) {
+      workspace.try_edit(renamed.id, :describe(unicode.trim(@name), unicode.trim(@note)))
+    } else {
+      focus.center_on(workspace.add_switch(unicode.trim(@name), unicode.trim(@note)))
+      focus.show_panel(:editor)
+    }
+  }
+
+  <dialog.Dialog aria-label={@title} on.close={on.close()}>
+    <form on.submit={submit()}>
+      <h2>{@title}</h2>
+      <label>
+        "Name"
+        <input autofocus value={edit @name} aria-invalid={@has_submitted and @problem is not none}/>
+      </label>
+      if @has_submitted and @problem is some(problem) {
+        <p class="problem" role="alert">{problem}</p>
+      }
+      <label>"Description (optional)" <input value={edit @note}/></label>
+      <footer>
+        <button type="button" on.click={on.close()}>"Cancel"</button>
+        <button class="primary">
+          if switch is none { "Add" } else { "Save" }
+        </button>
+      </footer>
+    </form>
+  </dialog.Dialog>
+}
