@@ -13,6 +13,7 @@ const first_person = everyone.first_where(
 
 pub table Detail | label: Str {
   trail          | "Trail"
+  map            | "Map"
   trial          | "Gains and losses"
 }
 

@@ -2,6 +2,7 @@
 import widgets/tabs
 import ../state/focus { Detail }
 import ../state/workspace
+import ./link_map { LinkMap }
 import ./trail_view { Trail }
 import ./trial_report { TrialReport }
 
@@ -22,6 +23,7 @@ pub view Details() {
     <tabs.Panel id="details">
       match focus.detail {
         :trail => <Trail/>
+        :map => <LinkMap/>
         :trial => <TrialReport/>
       }
     </tabs.Panel>

@@ -1,0 +1,33 @@
+import test_tabs { css, open_tab }
+import ./helpers { headline }
+
+with test_tabs
+
+test "the map has every switch and link, and marks the chain that blocks the picked person" {
+  tab = open_tab("/")
+  tab.click("Map")
+  expect tab.count(css(".node")) == 12
+  expect tab.count(css(".wire.must-be-on")) == 7 and tab.count(css(".wire.must-be-off")) == 5
+  expect tab.texts(css(".node .count"))[..4] == ["61", "540", "650", "800"]
+  expect tab.texts(css(".node.blocking .name")) == ["Stories", "New camera", "Media pipeline"]
+  expect tab.count(css(".wire.blocking")) == 2
+  expect tab.texts(css(".node.is-on .name"))
+    == ["Ranked feed", "Status notes", "Classic camera", "Retro filters"]
+}
+
+test "a box on the map opens its switch, by a click or a key" {
+  tab = open_tab("/")
+  tab.click("Map")
+  tab.click("Holdout, 100 people")
+  expect headline(tab) == "Holdout is rolled out to 100 people. They all get it."
+  tab.press_in("Ranked feed, 800 people", "enter")
+  expect tab.texts(css(".node.central .name")) == ["Ranked feed"]
+}
+
+test "the map follows the trial" {
+  tab = open_tab("/")
+  tab.click("Map")
+  tab.click("Edit switch")
+  tab.click("Remove the link to New camera")
+  expect tab.count(css(".wire")) == 11 and tab.count(css(".blocking.node")) == 0
+}

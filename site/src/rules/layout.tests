@@ -1,0 +1,41 @@
+import ./example { example }
+import ./helpers { Tweak, board_from }
+
+fn corner_of(layout: Layout, id: Id) -> Point {
+  layout.cards.first_where(card => card.switch.id == id)?.corner
+    else panic("each switch has a card")
+}
+
+fn check_layout(board: Board) {
+  layout = lay_out(board)
+  expect layout.cards.size == board.switches.size
+  expect layout.wires.size == board.switches.sum(switch => switch.links.size)
+  for card in layout.cards {
+    Point { x, y } = card.corner
+    expect 0 <= x <= layout.width - box_width and 0 <= y <= layout.height - box_height
+    expect layout.cards.count(
+      other => (other.corner.x - x).abs() < box_width and (other.corner.y - y).abs() < box_height
+    ) == 1
+    for wire in layout.wires {
+      expect not wire.points[1..wire.points.size - 1].any(
+        point => x <= point.x <= x + box_width and y <= point.y <= y + box_height
+      )
+    }
+  }
+
+  for wire in layout.wires {
+    (target, owner) = (corner_of(layout, wire.link.target), corner_of(layout, wire.owner))
+    expect target.x < owner.x
+    expect wire.points.first() == Point { x: target.x + box_width, y: target.y + box_height / 2 }
+    expect wire.points.last() == Point { x: owner.x, y: owner.y + box_height / 2 }
+  }
+}
+
+test "boxes don't overlap, and each wire joins its own two and passes the rest" (tweaks: [Tweak]) {
+  check_layout(board_from(tweaks))
+}
+
+test "the example and an empty board are laid out too" {
+  check_layout(example)
+  check_layout(Board.empty())
+}
