@@ -1,4 +1,4 @@
-import test_tabs { css, open_tab }
+import test_tabs { css, open_tab, wait }
 import ./helpers { find_user, saves_data, someone, suits_stories }
 
 with test_tabs
@@ -69,4 +69,29 @@ test "the buttons pick someone of the kind that they say, if there is anyone" {
   expect tab.is_disabled("Someone blocked")
   tab.type("Find a user", "zzz")
   expect tab.is_visible("Nobody has that name.")
+}
+
+test "the table says where each user is stopped, and picks one" {
+  tab = open_tab("/")
+  tab.click("Users")
+  cases = [
+    (someone(it => it.number == 36 and suits_stories(it)), "Gets it"),
+    (someone(it => it.number == 35 and suits_stories(it)), "Stopped at Media pipeline"),
+    (someone(it => it.number == 51), "Stopped at Stories"),
+  ]
+  for (person, result) in cases {
+    tab.type(css(".details input[type=search]"), person.name)
+    wait(1s)
+    expect tab.texts(css("tbody td")) == [
+      person.name,
+      "{person.number}",
+      person.platform.label,
+      person.country.label,
+      person.plan.label,
+      person.version.label,
+      result,
+    ]
+    tab.click(css("tbody button"))
+    expect tab.texts(css(".profile h2")) == [person.name]
+  }
 }

@@ -14,6 +14,7 @@ const first_person = everyone.first_where(
 pub table Detail | label: Str {
   trail          | "Trail"
   map            | "Map"
+  people | "Users"
   trial          | "Gains and losses"
 }
 

@@ -3,6 +3,7 @@ import widgets/tabs
 import ../state/focus { Detail }
 import ../state/workspace
 import ./link_map { LinkMap }
+import ./people_table { PeopleTable }
 import ./trail_view { Trail }
 import ./trial_report { TrialReport }
 
@@ -24,6 +25,7 @@ pub view Details() {
       match focus.detail {
         :trail => <Trail/>
         :map => <LinkMap/>
+        :people => <PeopleTable/>
         :trial => <TrialReport/>
       }
     </tabs.Panel>
