@@ -1,5 +1,6 @@
 import icons { Icon }
 import widgets/dialog
+import widgets/toasts
 import widgets/tooltips { Tooltips }
 import ./state/focus
 import ./state/workspace
@@ -17,6 +18,9 @@ view Page() {
     <SwitchList/>
     if focus.center is some(center) {
       <main>
+        if workspace.is_unreadable {
+          <p class="alert warning">"The switches saved in this browser couldn’t be read, so this is the example."</p>
+        }
         <Headline center={center}/>
         <Crowd center={center}/>
         <Details/>
@@ -26,6 +30,7 @@ view Page() {
       <NoSwitches/>
     }
     <dialog.ConfirmDialog/>
+    <toasts.ToastList/>
     <Tooltips/>
   </div>
 }

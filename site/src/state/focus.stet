@@ -14,7 +14,7 @@ const first_person = everyone.first_where(
 pub table Detail | label: Str {
   trail          | "Trail"
   map            | "Map"
-  people | "Users"
+  people         | "Users"
   trial          | "Gains and losses"
 }
 
@@ -54,6 +54,11 @@ pub live chain: List<Step> = if @center is some(center) {
 pub fn center_on(id: Id) {
   @chosen = id
   @editing = none
+  walk.finish()
+}
+
+pub fn start_over() {
+  (@chosen, @editing, @detail) = (none, none, :trail)
   walk.finish()
 }
 

@@ -29,6 +29,7 @@ live store = storage.slot(
 
 pub live released = @store.value.released
 pub live board = @store.value.trial
+pub live is_unreadable = @store.is_unreadable
 pub live is_trying = @released.listed() != @board.listed()
 
 pub live census = take_census(@board, everyone)
@@ -89,6 +90,8 @@ pub fn drag_range(id: Id, range: Range) {
 pub fn end_drag() { @dragged = none }
 
 pub fn apply_trial() { commit(Boards { released: @board, trial: @board }) }
+
+pub fn replace_all(board: Board) { commit(Boards { released: board, trial: board }) }
 
 pub fn discard_trial() { try_board(@released) }
 

@@ -1,12 +1,22 @@
 // Every sample user, with what the central switch does for them.
-import extra/data_table { DataTable }
 import fields
+import extra/data_table { DataTable }
 import ../rules/census { Outcome }
 import ../rules/trail { Step, steps_passed }
 import ../state/focus
 import ../state/workspace
 
-pub data Line { id: Int, name: Text, number: Int, platform: Text, country: Text, plan: Text, version: Text, result: Text }
+pub data Line {
+  id: Int,
+  name: Text,
+  number: Int,
+  platform: Text,
+  country: Text,
+  plan: Text,
+  version: Text,
+  result: Text,
+}
+
 pub Line is fields.Fields
 
 pub view PeopleTable() {
@@ -25,7 +35,9 @@ pub view PeopleTable() {
   <DataTable class="people" table={@table} label="Sample users">
     view cell(line, field) {
       match field {
-        "name" => <button class="link switch-link" on.click={focus.pick(line.id)}>{line.name}</button>
+        "name" => <button class="link switch-link" on.click={focus.pick(line.id)}>
+          {line.name}
+        </button>
         else => "{@table.cell_text(line, field)}"
       }
     }

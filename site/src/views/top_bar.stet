@@ -3,6 +3,7 @@ import ../rules/impact { people_gaining, people_losing }
 import ../rules/words { people_count }
 import ../state/focus
 import ../state/workspace
+import ./file_tools { FileTools }
 
 pub view TopBar() {
   <header>
@@ -27,6 +28,7 @@ pub view TopBar() {
       >
         <Icon name={icons.redo_2}/>
       </button>
+      <FileTools/>
     </div>
   </header>
 }

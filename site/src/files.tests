@@ -1,0 +1,81 @@
+import test_tabs { BrowserTab, css, open_tab, role }
+import ./helpers { figures, headline }
+
+with test_tabs
+
+fn open_file(tab: BrowserTab, text: Str) {
+  tab.add_file("switches.json", "application/json", text.bytes)
+  tab.type(css("input[type=file]"), "switches.json")
+}
+
+fn start_over(tab: BrowserTab, choice: Str) {
+  tab.click("Start over")
+  tab.click(choice)
+  tab.click("Replace them")
+}
+
+test "a downloaded trial opens as the same trial in another browser" {
+  tab = open_tab("/")
+  tab.click("Try it without that rule")
+  tab.click("Download")
+
+  other = open_tab("/", browser: "colleague")
+  open_file(other, tab.downloads()[0].text())
+  expect other.texts(css(".changes li")) == ["Media pipeline Rollout: 36–100 → 1–100"]
+  expect figures(other, "Stories") == figures(tab, "Stories")
+  other.click("Apply")
+  open_file(other, tab.downloads()[0].text())
+  expect other.is_visible("The file is the same as what’s released.")
+}
+
+test "a file with a loop changes nothing" {
+  tab = open_tab("/")
+  open_file(tab, `{"switches": [{"name": "A", "needs": {"A": "off"}}]}`)
+  expect tab.is_visible("The file wasn’t opened. A depends on itself: A → A.")
+  expect tab.is_disabled("Undo")
+}
+
+test "an empty file's trial can still be read and discarded" {
+  tab = open_tab("/")
+  open_file(tab, `{"switches": []}`)
+  expect headline(tab) == "There are no switches yet" and tab.is_visible("61 lose Stories")
+  tab.click("Discard")
+  expect figures(tab, "Stories") == ["61"]
+}
+
+test "someone can start from nothing, and enter two switches that don't overlap" {
+  set_time_limit(120s)
+  tab = open_tab("/")
+  start_over(tab, "Start with no switches")
+  expect headline(tab) == "There are no switches yet"
+  for (name, end, number) in [
+    ("Servers", "Start of range", "51"), ("Polls", "End of range", "50"),
+  ] {
+    tab.click("New switch")
+    tab.type("Name", name)
+    tab.click("Add")
+    tab.type(end, number)
+  }
+
+  tab.click("Add prerequisite")
+  tab.click(role(:menuitem, "Servers"))
+  tab.click("Apply")
+  tab.reload()
+  tab.click("Open Polls")
+  expect headline(tab) == "Polls is rolled out to 500 people. Nobody gets it."
+
+  start_over(tab, "Start with the example")
+  expect headline(tab) == "Stories is rolled out to 500 people. Only 61 get it."
+  tab.click("Undo")
+  expect figures(tab, "Servers") == ["500"]
+}
+
+test "saved switches that can't be read give way to the example, and the page says so" {
+  tab = open_tab("/")
+  tab.click("Try it without that rule")
+  saved = tab.stored(:local, "switches") else panic("the trial was saved")
+  tab.store(:local, "switches", saved.replace(`"target":3`, `"target":1`))
+  tab.reload()
+  expect headline(tab) == "Stories is rolled out to 500 people. Only 61 get it."
+  expect tab.has_text(css(".alert"), "couldn’t be read")
+}

@@ -1,0 +1,90 @@
+// Switches as a JSON file. It links them by name, so that it can be written and reviewed by hand.
+import json { Json }
+import unicode
+import ./board { Board }
+import ./names { is_same_name, name_problem, unused_id }
+import ./people { Group }
+import ./switch { Link, Range, State, Switch, full_range }
+import ./words { loop_text }
+
+// The page recounts everything at each edit, and would crawl with many more than this.
+pub const most_switches = 200
+
+data Entry {
+  name: Text,
+  note: Text = "",
+  enabled: Bool = true,
+  rollout: Range = full_range,
+  audience: List<Group> = [],
+  needs: Map<Text, State> = Map(),
+}
+
+data Document { switches: List<Entry> }
+Document is Json
+
+pub data BadFile { reason: Text }
+
+pub fn write_file(board: Board) -> Text {
+  entries = board.listed().map(switch => Entry {
+    name: switch.name,
+    note: switch.note,
+    enabled: switch.is_enabled,
+    rollout: switch.range,
+    audience: switch.audience,
+    needs: Map.of(switch.links, link => (board.get(link.target).name, link.must_be)),
+  })
+
+  json.pretty(json.encode(Document { switches: entries }))
+}
+
+// A switch takes the id of the released one that has its name, so that the two can be compared.
+pub fn read_file(text: Str, released: Board) -> Board {
+  document = json.decode_strict<Document>(text) catch e {
+    fail BadFile { reason: "It isn’t a list of switches: {e}" }
+  }
+
+  if document.switches.size > most_switches {
+    fail BadFile { reason: "It has more than {most_switches} switches." }
+  }
+
+  var switches = List<Switch>()
+  for entry in document.switches { switches.push(unlinked_switch(entry, switches, released)) }
+  for i, entry in document.switches { switches[i].links = links_of(entry, switches) }
+
+  Board.of(switches) catch refusal {
+    :circular(chain) =
+      refusal else panic("names were checked, so ids are distinct and links have targets")
+    fail BadFile { reason: "{chain[0].name} depends on itself: {loop_text(chain)}." }
+  }
+}
+
+fn unlinked_switch(entry: Entry, earlier: [Switch], released: Board) -> Switch {
+  if name_problem(entry.name, earlier.map(switch => switch.name)) is some(reason) {
+    fail BadFile { reason }
+  }
+
+  namesake = released.switches.first_where(switch => is_same_name(switch.name, entry.name))
+  Switch {
+    id: namesake?.id else unused_id(released.switches + earlier),
+    name: unicode.trim(entry.name),
+    note: entry.note,
+    is_enabled: entry.enabled,
+    range: entry.rollout,
+    audience: Group.all.filter(group => entry.audience.has(group)),
+  }
+}
+
+fn links_of(entry: Entry, switches: [Switch]) -> List<Link> {
+  var links = List<Link>()
+  for name, must_be in entry.needs {
+    target = switches.first_where(switch => is_same_name(switch.name, name))
+      else fail BadFile { reason: "{entry.name} links to {name}, which isn’t in the file." }
+    if links.any(link => link.target == target.id) {
+      fail BadFile { reason: "{entry.name} links to {target.name} twice." }
+    }
+
+    links.push(Link { target: target.id, must_be })
+  }
+
+  links.sorted_by(link => link.target)
+}

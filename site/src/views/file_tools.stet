@@ -1,0 +1,72 @@
+// Opening, saving and starting over.
+import browser
+import icons { Icon }
+import uploads
+import widgets/dialog
+import widgets/menus
+import widgets/toasts
+import ../rules/board { Board }
+import ../rules/example { example }
+import ../rules/switch_file { read_file, write_file }
+import ../state/focus
+import ../state/workspace
+
+pub view FileTools() {
+  <uploads.FileButton
+    class="ghost icon"
+    aria-label="Open a file"
+    data-tip="Open a file as a trial"
+    accept=".json"
+    multiple={false}
+    on.files={for file in value { open_file(file) }}
+  >
+    <Icon name={icons.folder_open}/>
+  </uploads.FileButton>
+  <button
+    class="ghost icon"
+    aria-label="Download"
+    data-tip="Download the switches as shown"
+    on.click={Files.download(File([write_file(workspace.board)], "switches.json"))}
+  >
+    <Icon name={icons.download}/>
+  </button>
+  <menus.Menu class="ghost icon" aria-label="Start over" data-tip="Start over">
+    view label() { <Icon name={icons.ellipsis}/> }
+    <menus.MenuItem on.click={start_over(Board.empty())}>"Start with no switches"</menus.MenuItem>
+    <menus.MenuItem on.click={start_over(example)}>"Start with the example"</menus.MenuItem>
+  </menus.Menu>
+}
+
+action open_file(file: File) {
+  queue if running
+
+  text = await Files.read_text(file) else return refuse("It isn’t text.")
+  board = read_file(text, workspace.released) catch problem { return refuse(problem.reason) }
+  workspace.try_board(board)
+  if workspace.is_trying {
+    focus.show_detail(:trial)
+    toasts.show("The file is open as a trial.")
+  } else {
+    toasts.show("The file is the same as what’s released.")
+  }
+}
+
+fn refuse(reason: Str) {
+  toasts.show("The file wasn’t opened. {reason}", kind: :error, duration: 0s)
+}
+
+action start_over(board: Board) {
+  skip if running
+
+  detail =
+    "This replaces the released switches and any trial. You can undo it until you leave the page."
+  if await dialog.confirm(
+    "Start over?",
+    detail: detail,
+    accept: "Replace them",
+    is_destructive: true,
+  ) {
+    workspace.replace_all(board)
+    focus.start_over()
+  }
+}
