@@ -19,7 +19,9 @@ view Page() {
     if focus.center is some(center) {
       <main>
         if workspace.is_unreadable {
-          <p class="alert warning">"The switches saved in this browser couldn’t be read, so this is the example."</p>
+          <p class="alert warning">
+            "The switches saved in this browser couldn’t be read, so this is the example."
+          </p>
         }
         <Headline center={center}/>
         <Crowd center={center}/>

@@ -50,3 +50,13 @@ test "a switch can be opened from the list or from the trail" {
   expect tab.texts(css(".entry .reach"))[..6]
     == ["61", "540", "650", "800", "{everyone.count(saves_data)}", "100"]
 }
+
+test "an exclusion says who has the other switch, and can be followed there" {
+  tab = open_tab("/")
+  expect tab.texts(css(".excluded"))
+    == ["Data saver is on for Android · Brazil, India or Nigeria", "Holdout is on for no. 46–55"]
+  tab.click("Open Classic camera")
+  expect tab.texts(css(".excluded")) == ["New camera is on for v8 or v9 · if Media pipeline is on"]
+  tab.click(css(".excluded .switch-link"))
+  expect tab.texts(css(".place .switch-link")) == ["New camera", "Media pipeline"]
+}

@@ -38,6 +38,19 @@ pub fn step_text(board: Board, step: Step) -> Text {
   }
 }
 
+// All that a switch asks, in one line.
+pub fn summary_text(board: Board, switch: Switch) -> Text {
+  if not switch.is_enabled { return "nobody, since it’s disabled" }
+  var parts = List<Text>()
+  if switch.range != full_range { parts.push("no. {range_text(switch.range)}") }
+  for attribute in Attribute.all {
+    if switch.restricts(attribute) { parts.push(audience_text(switch, attribute)) }
+  }
+
+  for link in switch.links { parts.push("if {link_text(board, link)}") }
+  if parts.is_empty() { "everyone" } else { parts.join(" · ") }
+}
+
 // Why a step stops this person.
 pub fn failure_text(board: Board, step: Step, person: Person) -> Text {
   name = person.first_name()

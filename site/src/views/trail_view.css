@@ -34,7 +34,7 @@ li { margin: 0; }
 .stop:first-child::after { background: var(--dot-in); }
 
 .levels { display: grid; align-content: center; }
-.level { display: flex; align-items: center; border-radius: var(--radius); transition: opacity 0.3s; }
+.level { display: flex; flex-wrap: wrap; align-items: center; border-radius: var(--radius); transition: opacity 0.3s; }
 .level:hover { background: var(--muted); }
 .level.current { background: var(--selected); }
 .level.ahead { opacity: 0.45; }
@@ -57,6 +57,8 @@ li { margin: 0; }
 .stopped.nobody { color: var(--muted-foreground); }
 .lift { flex: 0 0 2rem; }
 .lift button { color: var(--primary-text); }
+.excluded { flex-basis: 100%; margin: -0.3rem 0 0.2rem; padding-inline: 0.5rem; color: var(--muted-foreground); font-size: 0.75rem; }
+.excluded :global(.switch-link) { color: var(--primary-text); }
 .left { font-weight: 600; }
 
 @container (max-width: 36rem) {

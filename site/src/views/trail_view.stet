@@ -4,7 +4,7 @@ import ../rules/edits { lifting }
 import ../rules/sample { everyone, share }
 import ../rules/switch { Switch }
 import ../rules/trail { Level, Step }
-import ../rules/words { series, step_text }
+import ../rules/words { series, step_text, summary_text }
 import ../state/focus
 import ../state/walk
 import ../state/workspace
@@ -79,6 +79,9 @@ view Row(level: Level, number: Int) {
     <span class="lift">
       if level.stopped > 0 { <LiftButton step={level.step}/> }
     </span>
+    if level.step.rule is :link(link) and workspace.board.find(link.target) is some(excluded) {
+      <p class="excluded"><SwitchLink switch={excluded}/>" is on for {summary_text(workspace.board, excluded)}"</p>
+    }
   </li>
 }
 
