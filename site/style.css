@@ -53,12 +53,13 @@ h3 { margin: 0 0 0.5rem; font-size: 0.875rem; }
 .pip { display: inline-block; width: 0.45rem; height: 0.45rem; border-radius: 50%; background: var(--dot-gained); }
 
 .problem { margin: 0.5rem 0 0; color: var(--destructive); font-size: 0.8125rem; overflow-wrap: anywhere; }
+form > .problem { margin-top: -0.75rem; }
 
 .delta { font-size: 0.75rem; font-weight: 650; font-variant-numeric: tabular-nums; }
 .gain { color: var(--success); }
 .loss { color: var(--destructive); }
 
-.switch-link { color: inherit; font-weight: 600; text-align: start; text-decoration: none; white-space: normal; overflow-wrap: anywhere; }
+.switch-link { flex-shrink: 1; min-width: 0; color: inherit; font-weight: 600; text-align: start; text-decoration: none; white-space: normal; overflow-wrap: anywhere; }
 .switch-link:hover { color: var(--primary-text); text-decoration: underline; }
 
 @media (max-width: 1180px) {
@@ -66,13 +67,14 @@ h3 { margin: 0 0 0.5rem; font-size: 0.875rem; }
 }
 
 /* The trial's bar moves to the foot of the window, and mustn't cover the end of the page. */
-@media (max-width: 1020px) {
+@media (max-width: 1180px) {
   .app:has(.trial-bar) :is(main, aside) { padding-bottom: 6.5rem; }
 }
 
 @media (max-width: 860px) {
   .app { grid-template: "top" auto "list" auto "main" auto "panel" 1fr / minmax(0, 1fr); }
   main { padding-inline: 0.75rem; }
+  .app:has(.trial-bar):has(aside) main { padding-bottom: 1.125rem; }
   aside { position: static; height: auto; border-inline-start: 0; border-top: 1px solid var(--border); }
   #panel-top { scroll-margin-block: 4rem 70dvh; }
 }

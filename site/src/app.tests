@@ -60,3 +60,30 @@ test "an exclusion says who has the other switch, and can be followed there" {
   tab.click(css(".excluded .switch-link"))
   expect tab.texts(css(".place .switch-link")) == ["New camera", "Media pipeline"]
 }
+
+test "every tab fits a phone, even with a long name on trial" {
+  set_time_limit(120s)
+  tab = open_tab("/")
+  tab.resize(360, 740)
+  tab.click("Change Media pipeline")
+  tab.click("Rename")
+  tab.type("Name", "W".repeat(40))
+  tab.click("Save")
+  tab.type("End of range", "40")
+  for name in ["Map", "Users", "Gains and losses", "Trail", "One user"] {
+    tab.click(name)
+    expect not tab.overflows_horizontally(css("html"))
+  }
+
+  bar = tab.bounding_box(css(".trial-bar"))
+  expect bar.x >= 0.0 and bar.x + bar.width <= 360.0
+}
+
+test "random clicking and typing breaks nothing" {
+  set_time_limit(240s)
+  for panel in ["One user", "Edit switch"] {
+    tab = open_tab("/", browser: panel)
+    tab.click(panel)
+    tab.run_random_steps(60)
+  }
+}

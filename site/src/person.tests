@@ -56,6 +56,7 @@ test "an audience condition names what the person has instead" {
 }
 
 test "the buttons pick someone of the kind that they say, if there is anyone" {
+  set_time_limit(120s)
   tab = open_tab("/")
   for _ in 0..3 {
     tab.click("Someone who gets it")

@@ -24,7 +24,7 @@ test "stepping shrinks the crowd one rule at a time" {
   tab.click("Next step")
   tab.click("Next step")
   on_web = everyone.count(person => person.number <= 50 and person.platform == :web)
-  expect tab.texts(css(".caption")) == ["Step 2 of 8 · Stories: Platform is iOS or Android"]
+  expect tab.texts(css(".caption > *")) == ["Step 2 of 8: Stories", "Platform is iOS or Android"]
   expect tab.texts(css(".key li"))
     == ["{500 - on_web} still in", "{on_web} stopped by this rule", "500 stopped earlier"]
   tab.click("Previous step")

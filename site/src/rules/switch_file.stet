@@ -63,9 +63,9 @@ fn unlinked_switch(entry: Entry, earlier: [Switch], released: Board) -> Switch {
     fail BadFile { reason }
   }
 
-  namesake = released.switches.first_where(switch => is_same_name(switch.name, entry.name))
+  namesake = released.switches.find_where(switch => is_same_name(switch.name, entry.name))
   Switch {
-    id: namesake?.id else unused_id(released.switches + earlier),
+    id: namesake.map(at => released.switches[at].id) else unused_id(released.switches + earlier),
     name: unicode.trim(entry.name),
     note: entry.note,
     is_enabled: entry.enabled,

@@ -1,7 +1,9 @@
 .crowd { display: grid; grid-template-columns: minmax(0, 1fr); gap: 0.4rem; }
 .crowd > svg { width: 100%; overflow: visible; }
 .head { display: flex; flex-wrap: wrap; align-items: center; gap: 0.25rem 1rem; }
-.caption { flex: 1 1 16rem; margin: 0; font-weight: 600; overflow-wrap: anywhere; }
+.caption { display: grid; flex: 1 1 18rem; margin: 0; line-height: 1.25; overflow-wrap: anywhere; }
+.caption b { font-weight: 600; }
+.caption span { color: var(--muted-foreground); font-size: 0.8125rem; }
 .walk { display: flex; gap: 0.25rem; margin-inline-start: auto; }
 .play { min-width: 8.75rem; }
 

@@ -22,7 +22,7 @@ pub view Crowd(center: Switch) {
 
   <section class="sheet crowd" aria-label="The sample users">
     <div class="head">
-      <p class="caption" role="status">{caption()}</p>
+      <Caption/>
       <WalkButtons/>
     </div>
     <svg
@@ -55,12 +55,25 @@ fn dot_y(person: Person) -> Int {
   person.id % people_per_number * row_height + (2 - person.number % 2) * row_height / 2
 }
 
-fn caption() -> Text {
-  taken =
-    walk.taken else return "{everyone.size.with_commas()} sample users, lined up by rollout number"
-  if taken == 0 { return "Start with everyone." }
-  step = focus.steps[taken - 1]
-  "Step {taken} of {focus.steps.size} · {step.switch.name}: {step_text(workspace.board, step)}"
+// It always has two lines, so that the crowd stays still during a walk.
+view Caption() {
+  <p class="caption" role="status">
+    match walk.taken {
+      none => {
+        <b>"{everyone.size.with_commas()} sample users"</b>
+        <span>"Lined up by rollout number, which never changes"</span>
+      }
+      some(0) => {
+        <b>"Start with everyone"</b>
+        <span>"Each step applies one more rule"</span>
+      }
+      some(taken) => {
+        step = focus.steps[taken - 1]
+        <b>"Step {taken} of {focus.steps.size}: {step.switch.name}"</b>
+        <span>{step_text(workspace.board, step)}</span>
+      }
+    }
+  </p>
 }
 
 view WalkButtons() {

@@ -7,7 +7,7 @@
 ol, ul { margin: 0; padding: 0; list-style: none; }
 p { margin: 0; color: var(--muted-foreground); }
 .chain { padding: 0.875rem 0.875rem 0; }
-.title { display: flex; align-items: center; justify-content: space-between; gap: 0.5rem; }
+.title { display: flex; margin-bottom: 0.1rem; align-items: center; justify-content: space-between; gap: 0.5rem; }
 
 .cause { position: relative; margin: 0; padding: 0 0 0.875rem 1.5rem; }
 .cause::before, .cause::after { content: ""; position: absolute; }

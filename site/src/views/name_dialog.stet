@@ -27,7 +27,7 @@ pub view RenameButton(switch: Switch) {
 }
 
 // Renames a switch, or adds one if it's given none.
-view NameDialog(switch: Switch?, on.close) {
+view NameDialog(switch: read Switch?, on.close) {
   var name: Text = switch?.name else ""
   var note: Text = switch?.note else ""
   var has_submitted = false

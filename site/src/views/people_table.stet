@@ -1,6 +1,6 @@
 // Every sample user, with what the central switch does for them.
 import fields
-import extra/data_table { DataTable }
+import extra/data_table
 import ../rules/census { Outcome }
 import ../rules/trail { Step, steps_passed }
 import ../state/focus
@@ -32,16 +32,29 @@ pub view PeopleTable() {
   ]
   live table = data_table.table(@lines, line => "{line.id}", @columns)
 
-  <DataTable class="people" table={@table} label="Sample users">
-    view cell(line, field) {
-      match field {
-        "name" => <button class="link switch-link" on.click={focus.pick(line.id)}>
-          {line.name}
-        </button>
-        else => "{@table.cell_text(line, field)}"
+  <div class="people">
+    <div class="filters">
+      <data_table.Search table={@table}/>
+      for column in @columns key column.field {
+        if column.filter { <data_table.Filter table={@table} field={column.field}/> }
       }
-    }
-  </DataTable>
+    </div>
+    <data_table.Table
+      table={@table}
+      label="Sample users"
+      empty="No user fits that search and those filters."
+    >
+      view cell(line, field) {
+        match field {
+          "name" => <button class="link switch-link" on.click={focus.pick(line.id)}>
+            {line.name}
+          </button>
+          else => "{@table.cell_text(line, field)}"
+        }
+      }
+    </data_table.Table>
+    <data_table.Footer table={@table}/>
+  </div>
 }
 
 fn line_for(outcome: Outcome, steps: [Step]) -> Line {

@@ -50,5 +50,7 @@ li { min-width: 0; margin: 0; }
   nav { position: static; height: auto; padding: 0.5rem; flex-direction: row; align-items: center; border-inline-end: 0; border-bottom: 1px solid var(--border); }
   .heading { display: none; }
   ul { display: flex; }
-  li { flex: 0 0 11rem; }
+  li { flex: none; min-width: 9.5rem; }
+  .name { flex: auto; }
+  .new { order: -1; margin-inline: 0.25rem; }
 }

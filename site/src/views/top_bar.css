@@ -30,7 +30,13 @@ header {
 .trial-bar b { display: flex; align-items: center; gap: 0.3rem; color: var(--primary-text); }
 .trial-bar p { flex: 1; margin: 0; font-variant-numeric: tabular-nums; }
 
-@media (max-width: 1020px) {
+@media (max-width: 1180px) {
   .trial-bar { position: fixed; inset: auto 0.5rem 0.5rem; flex-wrap: wrap; justify-content: end; padding-block: 0.5rem; box-shadow: 0 4px 20px #0003; }
   .trial-bar p { flex-basis: 16rem; font-size: 0.8125rem; }
+}
+
+@media (max-width: 440px) {
+  header { gap: 0; padding-inline: 0.75rem 0.25rem; }
+  .logo :global(svg) { display: none; }
+  .tools { gap: 0; }
 }

@@ -1,4 +1,4 @@
-.trail { --place-width: 11.5rem; container-type: inline-size; }
+.trail { --place-width: 10.75rem; container-type: inline-size; }
 ol { margin: 0; padding: 0; list-style: none; }
 li { margin: 0; }
 
@@ -42,7 +42,7 @@ li { margin: 0; }
 .counts {
   display: grid;
   flex: 1;
-  grid-template-columns: minmax(0, 1.1fr) minmax(0, 1fr) 3.25rem 3.25rem;
+  grid-template-columns: minmax(12rem, 1.1fr) minmax(0, 1fr) 3.25rem 3.25rem;
   align-items: center;
   padding: 0.35rem 0.5rem;
   text-align: start;
@@ -62,11 +62,12 @@ li { margin: 0; }
 .left { font-weight: 600; }
 
 @container (max-width: 36rem) {
-  .legend { grid-template-columns: 1fr 3.25rem 3.25rem 2rem; }
+  .legend { grid-template-columns: 1fr 2.75rem 2.6rem 2rem; }
   .legend span:first-child { display: none; }
   .stop { grid-template-columns: minmax(0, 1fr); }
   .place { display: flex; flex-wrap: wrap; align-items: baseline; gap: 0 0.5rem; }
   .levels { padding-inline-start: 0.9rem; }
-  .counts { grid-template-columns: minmax(0, 1fr) 3.25rem 3.25rem; row-gap: 0.25rem; }
+  .counts { grid-template-columns: minmax(0, 1fr) 2.75rem 2.6rem; row-gap: 0.25rem; }
+  .excluded { margin-top: 0; }
   .bar { order: 1; grid-column: 1 / -1; height: 0.4rem; }
 }

@@ -80,7 +80,9 @@ view Row(level: Level, number: Int) {
       if level.stopped > 0 { <LiftButton step={level.step}/> }
     </span>
     if level.step.rule is :link(link) and workspace.board.find(link.target) is some(excluded) {
-      <p class="excluded"><SwitchLink switch={excluded}/>" is on for {summary_text(workspace.board, excluded)}"</p>
+      <p class="excluded">
+        <SwitchLink switch={excluded}/>" is on for {summary_text(workspace.board, excluded)}"
+      </p>
     }
   </li>
 }
