@@ -96,3 +96,17 @@ test "the table says where each user is stopped, and picks one" {
     expect tab.texts(css(".profile h2")) == [person.name]
   }
 }
+
+test "a filter on a result that a trial does away with can be cleared" {
+  set_time_limit(120s)
+  tab = open_tab("/")
+  tab.click("Users")
+  tab.click("Filter by Result")
+  tab.click(css("label", text: "Stopped at Media pipeline 191"))
+  tab.press("escape")
+  expect tab.is_visible("1–25 of 191")
+  tab.click("Try it without that rule")
+  expect tab.count(css("tbody .switch-link")) == 0
+  tab.click(css(".filters > button", text: "Clear"))
+  expect tab.is_visible("1–25 of 1,000")
+}

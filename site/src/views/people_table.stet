@@ -38,6 +38,10 @@ pub view PeopleTable() {
       for column in @columns key column.field {
         if column.filter { <data_table.Filter table={@table} field={column.field}/> }
       }
+      // A result that was filtered on can vanish with an edit, and would leave the table empty.
+      if @table.shown_query.is_filtered() {
+        <button class="ghost" on.click={@table.show(@table.shown_query.unfiltered())}>"Clear"</button>
+      }
     </div>
     <data_table.Table
       table={@table}
