@@ -1,5 +1,6 @@
 import icons { Icon }
 import widgets/dialog
+import widgets/shortcuts
 import widgets/toasts
 import widgets/tooltips { Tooltips }
 import ./state/focus
@@ -12,8 +13,22 @@ import ./views/switch_list { SwitchList }
 import ./views/top_bar { TopBar }
 import ./views/trial_report { TrialReport }
 
+type Shortcut = undo | redo
+
 view Page() {
-  <div class="app">
+  var listener = shortcuts.Listener()
+  live commands = [
+    shortcuts.Command { id: Shortcut.undo, label: "Undo", keys: "mod+z" },
+    shortcuts.Command { id: Shortcut.redo, label: "Redo", keys: "mod+shift+z" },
+  ]
+
+  <div class="app" on.keydown={
+    shortcut = @listener.press(event, @commands) else return
+    match shortcut {
+      :undo => workspace.undo_change()
+      :redo => workspace.redo_change()
+    }
+  }>
     <TopBar/>
     <SwitchList/>
     if focus.center is some(center) {

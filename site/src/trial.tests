@@ -118,3 +118,12 @@ test "the report names the change, and each person who gains or loses by it" {
   expect tab.texts(css(".feature:has(.loss)")).has("Retro filters is off lost")
   expect tab.texts(css(".feature:has(.gain)")).has("New camera is on gained")
 }
+
+test "the keyboard undoes and redoes too" {
+  tab = open_tab("/")
+  tab.click("Try it without that rule")
+  tab.press("ctrl+z")
+  expect headline(tab) == as_released
+  tab.press("ctrl+shift+z")
+  expect figures(tab, "Media pipeline") == ["+350", "1,000"]
+}

@@ -20,11 +20,10 @@ var history = undo.History<Boards>.new(max_steps: 200)
 // The switch whose range is being dragged, once that drag has its step in the history.
 var dragged: Id? = none
 
-// Undoing past another tab's change would erase it.
 live store = storage.slot(
   "switches",
   Boards { released: example, trial: example },
-  on.outside_change: @history.clear(),
+  on.outside_change: forget_history(),
 )
 
 pub live released = @store.value.released
@@ -40,6 +39,12 @@ pub live can_undo = @history.can_undo()
 pub live can_redo = @history.can_redo()
 
 pub fn impact_for(id: Id) -> Impact? { @impacts.first_where(impact => impact.switch.id == id) }
+
+// Undoing past another tab's change would erase it.
+fn forget_history() {
+  end_drag()
+  @history.clear()
+}
 
 fn commit(boards: Boards) {
   if boards.released.listed() == @released.listed() and boards.trial.listed() == @board.listed() {
