@@ -22,13 +22,16 @@ view Page() {
     shortcuts.Command { id: Shortcut.redo, label: "Redo", keys: "mod+shift+z" },
   ]
 
-  <div class="app" on.keydown={
-    shortcut = @listener.press(event, @commands) else return
-    match shortcut {
-      :undo => workspace.undo_change()
-      :redo => workspace.redo_change()
+  <div
+    class="app"
+    on.keydown={
+      shortcut = @listener.press(event, @commands) else return
+      match shortcut {
+        :undo => workspace.undo_change()
+        :redo => workspace.redo_change()
+      }
     }
-  }>
+  >
     <TopBar/>
     <SwitchList/>
     if focus.center is some(center) {

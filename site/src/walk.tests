@@ -1,4 +1,4 @@
-import test_tabs { css, open_tab, wait }
+import test_tabs { BrowserTab, css, open_tab, wait }
 import ./rules/sample { everyone }
 
 with test_tabs
@@ -57,3 +57,33 @@ test "opening another switch ends the walk" {
   tab.click("Open Stories")
   expect tab.count(css(".level.current")) == 0
 }
+
+test "bands and bars are drawn to scale" {
+  set_time_limit(120s)
+  tab = open_tab("/")
+  tab.click("Try Ranked feed without “Holdout is off”")
+  wait(1s)
+
+  for (whole, part, start, width) in [
+    (".ranges", ".band:nth-of-type(3)", 350, 650),
+    (".stop:first-child .level:nth-child(2) .bar", ".bar-left", 0, 440),
+    (".stop:first-child .level:nth-child(2) .bar", ".bar-stopped", 440, 60),
+    (`[aria-label="Open Stories"] .meter`, ".promised", 0, 500),
+    (`[aria-label="Open Stories"] .meter`, ".reached", 0, 81),
+  ] {
+    expect extent(tab, whole, part) == (start, width)
+  }
+
+  tab.click("See who")
+  expect extent(tab, ".impact:first-child .bar", ".gained") == (61, 20)
+  expect extent(tab, ".impact:last-child .bar", ".lost") == (919, 20)
+}
+
+// Where a part starts and how wide it is, in thousandths of the whole.
+fn extent(tab: BrowserTab, whole: Str, part: Str) -> (Int, Int) {
+  outer = tab.bounding_box(css(whole))
+  inner = tab.bounding_box(css("{whole} {part}"))
+  (thousandths((inner.x - outer.x) / outer.width), thousandths(inner.width / outer.width))
+}
+
+fn thousandths(fraction: F64) -> Int { (fraction * 1000.0).round().to_int_clamped(-1, 1001) }

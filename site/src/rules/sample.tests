@@ -19,3 +19,16 @@ test "each person is in one group of each attribute, and no group is empty" {
     expect everyone.any(person => person.group(group.attribute) == group)
   }
 }
+
+// Saved switches only mean the same thing next year if the people are the same.
+test "a person keeps their number and groups from one build to the next" {
+  expect everyone[372] == Person {
+    id: 372,
+    name: "Amara Abe",
+    number: 38,
+    platform: :ios,
+    country: :usa,
+    plan: :free,
+    version: :v8,
+  }
+}

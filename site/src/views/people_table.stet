@@ -40,7 +40,9 @@ pub view PeopleTable() {
       }
       // A result that was filtered on can vanish with an edit, and would leave the table empty.
       if @table.shown_query.is_filtered() {
-        <button class="ghost" on.click={@table.show(@table.shown_query.unfiltered())}>"Clear"</button>
+        <button class="ghost" on.click={@table.show(@table.shown_query.unfiltered())}>
+          "Clear"
+        </button>
       }
     </div>
     <data_table.Table
