@@ -77,6 +77,8 @@ pub proof fn widening_never_takes_a_switch_away(
     spec before = switches_on(board, person)
     spec after = switches_on(widened, person)
     prove widened.switches.has(changed)
+
+    // The switches before this one are untouched, and they're all that it can link to.
     prove every i in 0..at { widened.switches.has(board.switches[i]) }
     agree_on_earlier(board, at, person, before, after)
   }

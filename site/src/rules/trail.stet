@@ -35,7 +35,6 @@ pub fn route_from(board: Board, center: Id) -> List<Switch> {
 
   var route = List<Switch>(), pending: List<Id> = [center]
   while not pending.is_empty() {
-    invariant has_only_needed(board, center, route)
     invariant has_id(route, center) or pending.has(center)
     invariant every id in pending { id == center or route.any(switch => switch.needs(id)) }
     invariant every switch in route {

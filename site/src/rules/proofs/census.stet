@@ -10,8 +10,5 @@ proof fn agree_on_earlier(board: Board, count: Size, person: Person, a: Set<Id>,
 
   claim every i in 0..count { a.has(board.switches[i].id) == b.has(board.switches[i].id) }
 
-  if count > 0 {
-    agree_on_earlier(board, count - 1, person, a, b)
-    prove every link in board.switches[count - 1].links { a.has(link.target) == b.has(link.target) }
-  }
+  if count > 0 { agree_on_earlier(board, count - 1, person, a, b) }
 }

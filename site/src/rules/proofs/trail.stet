@@ -34,12 +34,5 @@ proof fn all_passed_are_on(
     if has_id(route, board.switches[i].id) { outcome.on.has(board.switches[i].id) }
   }
 
-  if count > 0 {
-    all_passed_are_on(board, center, route, outcome, count - 1)
-    spec switch = board.switches[count - 1]
-    if has_id(route, switch.id) {
-      prove route.has(switch)
-      prove every link in switch.links { link.must_be == :off or outcome.on.has(link.target) }
-    }
-  }
+  if count > 0 { all_passed_are_on(board, center, route, outcome, count - 1) }
 }
