@@ -24,6 +24,7 @@ test "a prerequisite can be widened while the central switch stays in view" {
   expect headline(tab)
     == "In this trial, Stories is rolled out to 500 people. Only {61 + gained} get it."
   expect figures(tab, "Media pipeline") == ["+150", "800"] and tab.value("First number") == "21"
+  expect tab.texts(css("aside h3 span")) == ["800 people"]
 
   tab.click("Discard")
   expect tab.value("First number") == "36" and tab.value("Start of range") == "36"
@@ -86,6 +87,7 @@ test "disabling a prerequisite takes away all that needs it, and the chain says 
 }
 
 test "a link can be added, turned round and removed" {
+  set_time_limit(120s)
   tab = open_editor("Holdout")
   tab.click("Add prerequisite")
   tab.click(role(:menuitem, "Data saver"))
@@ -95,6 +97,9 @@ test "a link can be added, turned round and removed" {
   expect figures(tab, "Holdout").last() == "{100 - saving}"
   tab.click("Remove the link to Data saver")
   expect figures(tab, "Holdout") == ["100"]
+  tab.click("Add exclusion")
+  tab.click(role(:menuitem, "Data saver"))
+  expect figures(tab, "Holdout").last() == "{100 - saving}"
 }
 
 test "a link that would close a loop is refused, and the loop is spelled out" {

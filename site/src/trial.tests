@@ -92,6 +92,7 @@ test "lifting the last rule under a walk ends the walk" {
 }
 
 test "the report names the change, and each person who gains or loses by it" {
+  set_time_limit(120s)
   tab = open_tab("/")
   tab.click("Gains and losses")
   expect tab.has_text(css(".empty"), "Nothing is on trial.")
@@ -105,6 +106,11 @@ test "the report names the change, and each person who gains or loses by it" {
   ]
   expect tab.texts(css(".totals"))[0] == "61 → {61 + let_in}"
   expect tab.texts(css(".totals"))[5] == "939 → {939 - let_in}"
+
+  gainers = everyone.filter(person => person.number <= 35 and suits_stories(person))
+  tab.click("{let_in} gain Stories")
+  expect tab.texts(css(".names button")) == gainers.map(person => person.name)
+  tab.click("{let_in} gain Stories")
 
   losers = everyone.filter(
     person => person.number <= 35

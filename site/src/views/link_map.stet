@@ -97,5 +97,6 @@ fn shortened(name: Str) -> Text {
   "{text}…"
 }
 
+expect path_through([Point { x: 0, y: 5 }, Point { x: 20, y: 9 }]) == "M0 5 C10 5 10 9 20 9"
 expect shortened("Media pipeline") == "Media pipeline"
 expect shortened("Übermäßig langer Name") == "Übermäßig langer…"
