@@ -32,6 +32,9 @@ main {
   padding: 1.125rem 1.25rem;
 }
 
+.no-switches { grid-column-end: -1; max-width: 52rem; }
+.no-switches > .empty { padding-block: 4rem; }
+
 aside {
   grid-area: panel;
   position: sticky;

@@ -56,7 +56,7 @@ view Page() {
 }
 
 view NoSwitches() {
-  <main>
+  <main class="no-switches">
     <div class="sheet empty">
       <Icon name={icons.toggle_left}/>
       <h1>"There are no switches yet"</h1>
