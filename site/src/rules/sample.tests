@@ -1,3 +1,6 @@
+import codec
+import sha256 { sha256 }
+
 test "there are 1,000 people, and ten have each rollout number" {
   expect everyone.size == 1000
   for number in 1..=100 {
@@ -31,4 +34,16 @@ test "a person keeps their number and groups from one build to the next" {
     plan: :free,
     version: :v8,
   }
+}
+
+// A new seed, name or weight, or a change in how Stet draws random numbers, would fail this. Don't
+// just update the digest, since every count that anyone has relied on would have changed too.
+test "all 1,000 people keep their names, numbers and groups from one build to the next" {
+  lines = everyone.map(person => {
+    groups = [person.platform, person.country, person.plan, person.version]
+    "{person.id},{person.name},{person.number},{groups.map(group => group.name).join(",")}"
+  })
+
+  expect codec.hex(sha256(lines.join("\n")))
+    == "ac3f2d01272a541547e20c5119c9269e1e0448d36c9ba17b18b6ea9cab38c2b3"
 }
