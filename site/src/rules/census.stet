@@ -1,5 +1,6 @@
 // Who has which switch. Every figure on the page is counted from these, person by person.
 import ./board { Board }
+import ./meaning { covers, is_in_range, qualifies }
 import ./people { Person }
 import ./switch { Id, Range, Switch }
 
@@ -7,14 +8,15 @@ part proofs/census
 
 pub data Outcome { person: Person, on: Set<Id> }
 
-// Each switch is on just if the person meets its conditions and all of its links.
+// Each switch is on just if the person meets its conditions and all of its links, and nothing that
+// isn't on the board is on.
 pub spec fn follows_rules(board: Board, person: Person, on: Set<Id>) -> Bool {
-  every switch in board.switches { on.has(switch.id) == switch.is_on_for(person, on) }
+  (every switch in board.switches { on.has(switch.id) == qualifies(switch, person, on) })
+    and every id in on { board.switches.any(switch => switch.id == id) }
 }
 
 pub fn switches_on(board: Board, person: Person) -> Set<Id> {
   claim follows_rules(board, person, result)
-  claim every id in result { board.switches.any(switch => switch.id == id) }
 
   var on = Set<Id>()
   for at, switch in board.switches {
@@ -23,7 +25,7 @@ pub fn switches_on(board: Board, person: Person) -> Set<Id> {
     }
 
     invariant every done in 0..at {
-      on.has(board.switches[done].id) == board.switches[done].is_on_for(person, on)
+      on.has(board.switches[done].id) == qualifies(board.switches[done], person, on)
     }
 
     if switch.is_on_for(person, on) { on.add(switch.id) }
@@ -46,7 +48,17 @@ pub fn reach(census: [Outcome], id: Id) -> Int { census.count(outcome => outcome
 
 // How many people the switch's own range promises it to.
 pub fn promised(census: [Outcome], switch: Switch) -> Int {
+  claim result == census.count(outcome => is_in_range(outcome.person, switch.range))
+
   census.count(outcome => switch.range.has(outcome.person.number))
+}
+
+// The rules leave no choice: any answer that follows them is the one that's counted.
+pub proof fn rules_have_one_answer(board: Board, person: Person, a: Set<Id>, b: Set<Id>) {
+  require follows_rules(board, person, a) and follows_rules(board, person, b)
+  claim every id: Id { a.has(id) == b.has(id) }
+
+  agree_on_earlier(board, board.switches.size, person, a, b)
 }
 
 pub proof fn reach_is_exact(board: Board, people: [Person], switch: Switch) {
@@ -54,7 +66,7 @@ pub proof fn reach_is_exact(board: Board, people: [Person], switch: Switch) {
 
   spec census = take_census(board, people)
   claim reach(census, switch.id)
-    == people.count(person => switch.is_on_for(person, switches_on(board, person)))
+    == people.count(person => qualifies(switch, person, switches_on(board, person)))
   claim reach(census, switch.id) <= promised(census, switch)
 }
 
@@ -65,7 +77,7 @@ pub proof fn widening_never_takes_a_switch_away(
   wider: Range,
   person: Person,
 ) {
-  require at < board.switches.size and wider.covers(board.switches[at].range)
+  require at < board.switches.size and covers(wider, board.switches[at].range)
 
   spec id = board.switches[at].id
   spec changed = Switch { ..board.switches[at], range: wider }

@@ -44,6 +44,10 @@ pub data Person {
   plan: Group,
   version: Group,
 }
+  where platform.attribute == :platform
+    and country.attribute == :country
+    and plan.attribute == :plan
+    and version.attribute == :version
 
 pub fn Person.group(self, attribute: Attribute) -> Group {
   match attribute {

@@ -1,5 +1,6 @@
 // One feature switch, and the rules by which it's on or off for a person.
 import json { Json }
+import ./meaning { covers, meets_rule, qualifies }
 import ./people { Attribute, Group, Person, RolloutNumber, last_number }
 
 pub type Id = Int
@@ -35,13 +36,14 @@ pub Switch is Json
 pub type Rule = enabled | rollout | audience(Attribute) | link(Link)
 
 pub fn Range.between(low: Int, high: Int) -> Range? {
+  claim (result is not none) == (1 <= low <= high <= 100)
+  claim if result is some(range) { range.low == low and range.high == high }
+
   if low > high { return none }
   Range { low: try RolloutNumber.of(low), high: try RolloutNumber.of(high) }
 }
 
 pub fn Range.has(self, number: RolloutNumber) -> Bool { @low <= number <= @high }
-
-pub fn Range.covers(self, other: Range) -> Bool { @low <= other.low and other.high <= @high }
 
 // `on` has the switches that are on for one person, here and below.
 pub fn Link.is_met(self, on: Set<Id>) -> Bool { on.has(@target) == (@must_be == :on) }
@@ -62,10 +64,14 @@ pub fn Switch.is_offered_to(self, person: Person) -> Bool {
 }
 
 pub fn Switch.is_on_for(self, person: Person, on: Set<Id>) -> Bool {
+  claim result == qualifies(self, person, on)
+
   @is_offered_to(person) and @links.all(link => link.is_met(on))
 }
 
 pub fn Switch.passes(self, rule: Rule, person: Person, on: Set<Id>) -> Bool {
+  claim result == meets_rule(self, rule, person, on)
+
   match rule {
     :enabled => @is_enabled
     :rollout => @range.has(person.number)
@@ -99,5 +105,5 @@ pub proof fn own_rules_are_complete(switch: Switch, person: Person, on: Set<Id>)
 }
 
 pub proof fn widening_keeps_everyone_in_range(narrow: Range, wide: Range, person: Person) {
-  claim if wide.covers(narrow) and narrow.has(person.number) { wide.has(person.number) }
+  claim if covers(wide, narrow) and narrow.has(person.number) { wide.has(person.number) }
 }
