@@ -38,6 +38,8 @@ pub fn has_id(switches: [Switch], id: Id) -> Bool { switches.any(switch => switc
 
 // Puts switches in order, or says why they have none.
 pub fn Board.of(switches: [Switch]) -> Board {
+  claim terminates
+  claim never panics
   claim if succeeds { is_permutation(result.switches, switches) }
   claim if fails Refusal.circular(chain) { is_loop(chain, switches) }
   claim if fails Refusal.missing(id) {
@@ -67,7 +69,9 @@ fn is_ready(switch: Switch, placed: [Switch]) -> Bool {
 // Every waiting switch has a link to one that isn't placed. Following such links has to end at a
 // switch that doesn't exist, or come back to one that it has passed.
 fn why_stuck(waiting: [Switch], placed: [Switch]) -> Refusal {
-  proved require not waiting.is_empty()
+  proved require not waiting.is_empty() and waiting.all(switch => not is_ready(switch, placed))
+  claim terminates
+  claim never panics
   claim result is not :repeated(_)
   claim if result is :circular(chain) { is_loop(chain, waiting) }
   claim if result is :missing(id) {
@@ -79,6 +83,7 @@ fn why_stuck(waiting: [Switch], placed: [Switch]) -> Refusal {
   var path: List<Switch> = [waiting[0]]
   loop {
     invariant path.size >= 1 and is_chain(path, waiting)
+    decreases waiting.count(switch => not has_id(path, switch.id))
 
     link = path[path.size - 1].links.first_where(link => not has_id(placed, link.target))
       else panic("a waiting switch waits for something")
@@ -92,7 +97,13 @@ fn why_stuck(waiting: [Switch], placed: [Switch]) -> Refusal {
 pub fn Board.find(self, id: Id) -> read Switch? { @switches.first_where(switch => switch.id == id) }
 
 // For an id that came from this board, such as a link's target.
-pub fn Board.get(self, id: Id) -> read Switch { @find(id) else panic("no switch has this id") }
+pub fn Board.get(self, id: Id) -> read Switch {
+  require has_id(@switches, id)
+  claim never panics
+  claim result.id == id and @switches.has(result)
+
+  @find(id) else panic("no switch has this id")
+}
 
 // The switches in the order of their ids, which doesn't change as links come and go.
 pub fn Board.listed(self) -> List<Switch> { @switches.sorted_by(switch => switch.id) }
@@ -114,7 +125,7 @@ pub proof fn no_switch_depends_on_itself(board: Board, chain: [Switch]) {
   if chain.size >= 2 and is_chain(chain, board.switches) { chain_leads_earlier(board, chain) }
 }
 
-spec fn position(board: Board, id: Id) -> Int {
+pub spec fn position(board: Board, id: Id) -> Int {
   board.switches.find_where(switch => switch.id == id) else -1
 }
 

@@ -16,6 +16,8 @@ pub spec fn follows_rules(board: Board, person: Person, on: Set<Id>) -> Bool {
 }
 
 pub fn switches_on(board: Board, person: Person) -> Set<Id> {
+  claim terminates
+  claim never panics
   claim follows_rules(board, person, result)
 
   var on = Set<Id>()
@@ -35,6 +37,8 @@ pub fn switches_on(board: Board, person: Person) -> Set<Id> {
 }
 
 pub fn take_census(board: Board, people: [Person]) -> List<Outcome> {
+  claim terminates
+  claim never panics
   claim result.size == people.size
   claim every i in 0..people.size {
     result[i].person == people[i] and follows_rules(board, people[i], result[i].on)

@@ -1,5 +1,5 @@
 // Explains why a switch is off for one person.
-import ./board { Board }
+import ./board { Board, has_id, position }
 import ./census { Outcome, switches_on }
 import ./people { Person }
 import ./switch { Id, Link, Rule, Switch, own_rules_are_complete }
@@ -23,6 +23,9 @@ pub spec fn is_blocking(board: Board, chain: [Step], outcome: Outcome) -> Bool {
 // The chain from the central switch down to a rule that this person fails in their own right. It's
 // empty if they have the switch.
 pub fn blocking_chain(board: Board, center: Id, person: Person) -> List<Step> {
+  require has_id(board.switches, center)
+  claim terminates
+  claim never panics
   claim result.is_empty() == switches_on(board, person).has(center)
   claim is_blocking(board, result, Outcome { person, on: switches_on(board, person) })
   claim if not result.is_empty() {
@@ -41,6 +44,9 @@ pub fn blocking_chain(board: Board, center: Id, person: Person) -> List<Step> {
         and not outcome.on.has(id)
         and chain[chain.size - 1].rule == :link(Link { target: id, must_be: :on })
     }
+
+    invariant has_id(board.switches, id)
+    decreases position(board, id)
 
     switch = board.get(id)
     rule = first_broken_rule(switch, outcome) else return chain

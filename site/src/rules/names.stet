@@ -20,10 +20,16 @@ pub fn is_same_name(a: Str, b: Str) -> Bool { unicode.name_key(a) == unicode.nam
 
 // The lowest id that none of these switches has.
 pub fn unused_id(switches: [Switch]) -> Id {
+  claim terminates
   claim every switch in switches { switch.id != result }
 
   var id = 1
-  while switches.any(switch => switch.id == id) { id += 1 }
+  while switches.any(switch => switch.id == id) {
+    decreases switches.count(switch => switch.id >= id)
+
+    id += 1
+  }
+
   id
 }
 

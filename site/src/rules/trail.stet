@@ -31,6 +31,9 @@ pub spec fn has_only_needed(board: Board, center: Id, route: [Switch]) -> Bool {
 
 // It goes depth first, and visits a switch that's needed twice only once.
 pub fn route_from(board: Board, center: Id) -> List<Switch> {
+  require has_id(board.switches, center)
+  claim terminates
+  claim never panics
   claim is_route(board, center, result)
 
   var route = List<Switch>(), pending: List<Id> = [center]
@@ -42,6 +45,8 @@ pub fn route_from(board: Board, center: Id) -> List<Switch> {
         link.must_be == :off or has_id(route, link.target) or pending.has(link.target)
       }
     }
+
+    decreases (board.switches.count(switch => not has_id(route, switch.id)), pending.size)
 
     id = pending.remove(0)
     if has_id(route, id) { continue }
@@ -65,6 +70,8 @@ pub fn steps_passed(steps: [Step], outcome: Outcome) -> Size {
 }
 
 pub fn funnel(steps: [Step], census: [Outcome]) -> List<Level> {
+  claim terminates
+  claim never panics
   claim result.size == steps.size
   claim every i in 0..steps.size { result[i].step == steps[i] }
   claim every i in 0..steps.size {
