@@ -2,6 +2,8 @@
 import json { Json }
 import ./switch { Id, Switch }
 
+part proofs/board
+
 // The switches are in an order in which each comes after all that it links to. That leaves no room
 // for a loop, and lets them be worked out in a single pass.
 pub type Board { pub readonly switches: List<Switch> }
@@ -108,31 +110,44 @@ pub fn Board.get(self, id: Id) -> read Switch {
 // The switches in the order of their ids, which doesn't change as links come and go.
 pub fn Board.listed(self) -> List<Switch> { @switches.sorted_by(switch => switch.id) }
 
+// The switches that a board would have, if this one were added or replaced the one with its id.
+pub spec fn switches_with(board: Board, changed: Switch) -> [Switch] {
+  [changed] + board.switches.filter(switch => switch.id != changed.id)
+}
+
+// Whether each of a switch's links has a target that the board already links it to.
+pub spec fn adds_no_link(board: Board, changed: Switch) -> Bool {
+  every link in changed.links {
+    any was in board.switches { was.id == changed.id and was.links_to(link.target) }
+  }
+}
+
 // Adds a switch, or replaces the one that has its id.
 pub fn Board.with_switch(self, changed: Switch) -> Board {
+  claim terminates
+  claim never panics
   claim if succeeds {
-    is_permutation(result.switches, [changed] + @switches.filter(switch => switch.id != changed.id))
+    is_permutation(result.switches, switches_with(self, changed))
   }
 
+  claim if adds_no_link(self, changed) { succeeds }
+  claim if fails Refusal.circular(chain) {
+    is_loop(chain, switches_with(self, changed)) and chain.has(changed)
+  }
+
+  claim if fails Refusal.missing(id) { changed.links_to(id) and not has_id(@switches, id) }
+  claim never fails Refusal.repeated(_)
+
   // It goes first so that a loop is reported from this switch's side.
-  Board.of([changed] + @switches.filter(switch => switch.id != changed.id))
+  Board.of([changed] + @switches.filter(switch => switch.id != changed.id)) catch refusal {
+    proof if refusal is :circular(chain) { loop_needs_a_new_link(self, chain) }
+    fail refusal
+  }
 }
 
 // However long a chain of links is, it never comes back to the switch that it started from.
 pub proof fn no_switch_depends_on_itself(board: Board, chain: [Switch]) {
   claim not is_loop(chain, board.switches)
 
-  if chain.size >= 2 and is_chain(chain, board.switches) { chain_leads_earlier(board, chain) }
-}
-
-pub spec fn position(board: Board, id: Id) -> Int {
-  board.switches.find_where(switch => switch.id == id) else -1
-}
-
-// Each link leads to an earlier place on the board, so a whole chain does too.
-proof fn chain_leads_earlier(board: Board, chain: [Switch]) {
-  require chain.size >= 2 and is_chain(chain, board.switches)
-  claim position(board, chain[chain.size - 1].id) < position(board, chain[0].id)
-
-  if chain.size > 2 { chain_leads_earlier(board, chain[..chain.size - 1]) }
+  loop_needs_a_new_link(board, chain)
 }
