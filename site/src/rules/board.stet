@@ -130,6 +130,10 @@ pub fn Board.with_switch(self, changed: Switch) -> Board {
     is_permutation(result.switches, switches_with(self, changed))
   }
 
+  claim if succeeds {
+    result.switches.size == @switches.size + if has_id(@switches, changed.id) { 0 } else { 1 }
+  }
+
   claim if adds_no_link(self, changed) { succeeds }
   claim if fails Refusal.circular(chain) {
     is_loop(chain, switches_with(self, changed)) and chain.has(changed)
@@ -137,6 +141,8 @@ pub fn Board.with_switch(self, changed: Switch) -> Board {
 
   claim if fails Refusal.missing(id) { changed.links_to(id) and not has_id(@switches, id) }
   claim never fails Refusal.repeated(_)
+
+  prove @switches.count(switch => switch.id == changed.id) <= 1
 
   // It goes first so that a loop is reported from this switch's side.
   Board.of([changed] + @switches.filter(switch => switch.id != changed.id)) catch refusal {

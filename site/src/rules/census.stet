@@ -1,8 +1,8 @@
 // Who has which switch. Every figure on the page is counted from these, person by person.
 import ./board { Board }
-import ./meaning { covers, is_in_range, qualifies }
+import ./meaning { is_in_range, qualifies }
 import ./people { Person }
-import ./switch { Id, Range, Switch }
+import ./switch { Id, Switch }
 
 part proofs/census
 
@@ -72,30 +72,4 @@ pub proof fn reach_is_exact(board: Board, people: [Person], switch: Switch) {
   claim reach(census, switch.id)
     == people.count(person => qualifies(switch, person, switches_on(board, person)))
   claim reach(census, switch.id) <= promised(census, switch)
-}
-
-// Whatever links there are, nobody loses a switch because its own range was widened.
-pub proof fn widening_never_takes_a_switch_away(
-  board: Board,
-  at: Size,
-  wider: Range,
-  person: Person,
-) {
-  require at < board.switches.size and covers(wider, board.switches[at].range)
-
-  spec id = board.switches[at].id
-  spec changed = Switch { ..board.switches[at], range: wider }
-  claim if board.with_switch(changed) returns widened {
-    if switches_on(board, person).has(id) { switches_on(widened, person).has(id) }
-  }
-
-  if board.with_switch(changed) returns widened {
-    spec before = switches_on(board, person)
-    spec after = switches_on(widened, person)
-    prove widened.switches.has(changed)
-
-    // The switches before this one are untouched, and they're all that it can link to.
-    prove every i in 0..at { widened.switches.has(board.switches[i]) }
-    agree_on_earlier(board, at, person, before, after)
-  }
 }

@@ -1,7 +1,7 @@
 import ./example { example }
 import ./helpers { Tweak, board_from, plainly_has, some_people }
 import ./sample { everyone }
-import ./switch { Link }
+import ./switch { Link, Range }
 
 test "two half releases reach the people that they share, and not a quarter" {
   for (low, high, expected) in [(1, 50, 500), (51, 100, 0), (41, 90, 100)] {

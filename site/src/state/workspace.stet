@@ -5,7 +5,7 @@ import storage
 import extra/undo
 import ../rules/board { Board }
 import ../rules/census { take_census }
-import ../rules/edits { Edit, edited, without_switch }
+import ../rules/edits { Edit, with_edit, with_link, without_switch }
 import ../rules/example { example }
 import ../rules/impact { Impact, impacts_on, switches_of_both }
 import ../rules/names { unused_id }
@@ -59,17 +59,13 @@ fn commit(boards: Boards) {
 pub fn try_board(trial: Board) { commit(Boards { released: @released, trial }) }
 
 // Fails, and changes nothing, if the link would close a loop.
-pub fn try_link(id: Id, link: Link) {
-  try_board(@board.with_switch(edited(@board.get(id), :link(link))))
-}
+pub fn try_link(id: Id, link: Link) { try_board(with_link(@board, id, link)) }
 
 // For an edit that adds no link, and so can't be refused.
-pub fn try_edit(id: Id, change: Edit) { try_board(board_after(id, change)) }
+pub fn try_edit(id: Id, change: Edit) {
+  proved require change is not :link(_)
 
-fn board_after(id: Id, change: Edit) -> Board {
-  @board.with_switch(edited(@board.get(id), change)) catch _ {
-    panic("only a new link can make a loop")
-  }
+  try_board(with_edit(@board, id, change))
 }
 
 // The new id isn't one that the release uses either, or the trial would look like a rename.
@@ -87,7 +83,7 @@ pub fn remove_switch(id: Id) { try_board(without_switch(@board, id)) }
 // A whole drag is one step to undo.
 pub fn drag_range(id: Id, range: Range) {
   if range == @board.get(id).range { return }
-  trial = board_after(id, :roll_out(range))
+  trial = with_edit(@board, id, :roll_out(range))
   if @dragged == id { @store.set(Boards { released: @released, trial }) } else { try_board(trial) }
   @dragged = id
 }

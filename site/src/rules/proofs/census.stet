@@ -2,7 +2,7 @@
 part of census
 
 // Two answers that follow the rules of a board's first switches are the same for those switches.
-proof fn agree_on_earlier(board: Board, count: Size, person: Person, a: Set<Id>, b: Set<Id>) {
+pub proof fn agree_on_earlier(board: Board, count: Size, person: Person, a: Set<Id>, b: Set<Id>) {
   require count <= board.switches.size and follows_rules(board, person, a)
   require every i in 0..count {
     b.has(board.switches[i].id) == qualifies(board.switches[i], person, b)
