@@ -36,13 +36,16 @@ pub fn switches_on(board: Board, person: Person) -> Set<Id> {
   on
 }
 
+pub spec fn is_census(board: Board, people: [Person], census: [Outcome]) -> Bool {
+  census.size == people.size and every i in 0..people.size {
+    census[i].person == people[i] and follows_rules(board, people[i], census[i].on)
+  }
+}
+
 pub fn take_census(board: Board, people: [Person]) -> List<Outcome> {
   claim terminates
   claim never panics
-  claim result.size == people.size
-  claim every i in 0..people.size {
-    result[i].person == people[i] and follows_rules(board, people[i], result[i].on)
-  }
+  claim is_census(board, people, result)
 
   people.map(person => Outcome { person, on: switches_on(board, person) })
 }

@@ -6,11 +6,7 @@ import ./sample { everyone }
 import ./switch { Range }
 
 fn impacts_of(trial: Board) -> List<Impact> {
-  impacts_on(
-    switches_of_both(example, trial),
-    take_census(example, everyone),
-    take_census(trial, everyone),
-  )
+  impacts_of_trial(example, trial, take_census(example, everyone), take_census(trial, everyone))
 }
 
 test "a range that's moved has gainers and losers, though its size is the same" {
@@ -30,8 +26,12 @@ test "everyone who had a removed switch loses it" {
 
 test "the totals count people, and not features" (first: [Tweak], more: [Tweak]) {
   (released, trial) = (board_from(first), board_from(first + more))
-  impacts =
-    impacts_on(trial.switches, take_census(released, some_people), take_census(trial, some_people))
+  impacts = impacts_of_trial(
+    released,
+    trial,
+    take_census(released, some_people),
+    take_census(trial, some_people),
+  )
   expect people_gaining(impacts) == some_people.count(
     person => trial.switches.any(
       it => plainly_has(trial, it.id, person) and not plainly_has(released, it.id, person)

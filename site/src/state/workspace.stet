@@ -7,7 +7,7 @@ import ../rules/board { Board }
 import ../rules/census { take_census }
 import ../rules/edits { Edit, with_edit, with_link, without_switch }
 import ../rules/example { example }
-import ../rules/impact { Impact, impacts_on, switches_of_both }
+import ../rules/impact { Impact, impacts_of_trial, switches_of_both }
 import ../rules/names { unused_id }
 import ../rules/sample { everyone }
 import ../rules/switch { Id, Link, Range, Switch }
@@ -33,7 +33,7 @@ pub live is_trying = @released.listed() != @board.listed()
 
 pub live census = take_census(@board, everyone)
 pub live released_census = take_census(@released, everyone)
-pub live impacts = impacts_on(switches_of_both(@released, @board), @released_census, @census)
+pub live impacts = impacts_of_trial(@released, @board, @released_census, @census)
 
 pub live can_undo = @history.can_undo()
 pub live can_redo = @history.can_redo()
