@@ -12,6 +12,22 @@ import ./views/side_panel { SidePanel }
 import ./views/switch_list { SwitchList }
 import ./views/top_bar { TopBar }
 import ./views/trial_report { TrialReport }
+import ./rules/boards
+
+// An edit, a drag or an opened file can change only the trial. The release is changed just by
+// Apply, by starting over once that's confirmed, and by undoing or redoing.
+claim never uses Storage.set except [workspace.save_trial, workspace.save_both]
+
+claim never uses workspace.save_both except [
+  workspace.apply_trial,
+  workspace.replace_all,
+  workspace.undo_change,
+  workspace.redo_change,
+]
+
+claim never uses boards.Boards.releasing except [workspace.apply_trial, workspace.replace_all]
+claim never uses workspace.apply_trial except [top_bar.ApplyButton]
+claim before workspace.replace_all(_) { dialog.confirm returned true }
 
 type Shortcut = undo | redo
 

@@ -1,12 +1,7 @@
 import test_tabs { BrowserTab, css, open_tab, role }
-import ./helpers { figures, headline }
+import ./helpers { figures, headline, open_file }
 
 with test_tabs
-
-fn open_file(tab: BrowserTab, text: Str) {
-  tab.add_file("switches.json", "application/json", text.bytes)
-  tab.type(css("input[type=file]"), "switches.json")
-}
 
 fn start_over(tab: BrowserTab, choice: Str) {
   tab.click("Start over")

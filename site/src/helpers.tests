@@ -27,3 +27,8 @@ pub fn headline(tab: BrowserTab) -> Text { tab.texts(css("h1")).join("") }
 pub fn figures(tab: BrowserTab, name: Str) -> List<Text> {
   tab.texts(css(`[aria-label="Open ` + name + `"] :is(.delta, .reach)`))
 }
+
+pub fn open_file(tab: BrowserTab, text: Str) {
+  tab.add_file("switches.json", "application/json", text.bytes)
+  tab.type(css("input[type=file]"), "switches.json")
+}

@@ -1,9 +1,9 @@
 // The switches as they're released, and a trial copy that takes every edit. Both are saved in the
 // browser. The page always shows the trial, which equals the release until something is changed.
-import json { Json }
 import storage
 import extra/undo
 import ../rules/board { Board }
+import ../rules/boards { Boards }
 import ../rules/census { take_census }
 import ../rules/edits { Edit, with_edit, with_link, without_switch }
 import ../rules/example { example }
@@ -12,19 +12,14 @@ import ../rules/names { unused_id }
 import ../rules/sample { everyone }
 import ../rules/switch { Id, Link, Range, Switch }
 
-data Boards { released: Board, trial: Board }
-Boards is Json
+const first_boards = Boards.releasing(example)
 
 var history = undo.History<Boards>.new(max_steps: 200)
 
 // The switch whose range is being dragged, once that drag has its step in the history.
 var dragged: Id? = none
 
-live store = storage.slot(
-  "switches",
-  Boards { released: example, trial: example },
-  on.outside_change: forget_history(),
-)
+live store = storage.slot("switches", first_boards, on.outside_change: forget_history())
 
 pub live released = @store.value.released
 pub live board = @store.value.trial
@@ -46,17 +41,27 @@ fn forget_history() {
   @history.clear()
 }
 
-fn commit(boards: Boards) {
-  if boards.released.listed() == @released.listed() and boards.trial.listed() == @board.listed() {
-    return
-  }
+// These two are the only ways to save, and app.stet says who may use the second.
+fn save_trial(trial: Board) { @store.change(it => it.set_trial(trial)) }
 
+fn save_both(boards: Boards) { @store.set(boards) }
+
+fn begin_step() {
   end_drag()
   @history.record(@store.value)
-  @store.set(boards)
 }
 
-pub fn try_board(trial: Board) { commit(Boards { released: @released, trial }) }
+pub fn try_board(trial: Board) {
+  if trial.listed() == @board.listed() { return }
+  begin_step()
+  save_trial(trial)
+}
+
+fn release(board: Board) {
+  if board.listed() == @released.listed() and board.listed() == @board.listed() { return }
+  begin_step()
+  save_both(Boards.releasing(board))
+}
 
 // Fails, and changes nothing, if the link would close a loop.
 pub fn try_link(id: Id, link: Link) { try_board(with_link(@board, id, link)) }
@@ -84,26 +89,26 @@ pub fn remove_switch(id: Id) { try_board(without_switch(@board, id)) }
 pub fn drag_range(id: Id, range: Range) {
   if range == @board.get(id).range { return }
   trial = with_edit(@board, id, :roll_out(range))
-  if @dragged == id { @store.set(Boards { released: @released, trial }) } else { try_board(trial) }
+  if @dragged == id { save_trial(trial) } else { try_board(trial) }
   @dragged = id
 }
 
 pub fn end_drag() { @dragged = none }
 
-pub fn apply_trial() { commit(Boards { released: @board, trial: @board }) }
+pub fn apply_trial() { release(@board) }
 
-pub fn replace_all(board: Board) { commit(Boards { released: board, trial: board }) }
+pub fn replace_all(board: Board) { release(board) }
 
 pub fn discard_trial() { try_board(@released) }
 
 pub fn undo_change() {
   end_drag()
   var boards = copy @store.value
-  if @history.undo(edit boards) { @store.set(boards) }
+  if @history.undo(edit boards) { save_both(boards) }
 }
 
 pub fn redo_change() {
   end_drag()
   var boards = copy @store.value
-  if @history.redo(edit boards) { @store.set(boards) }
+  if @history.redo(edit boards) { save_both(boards) }
 }

@@ -41,8 +41,12 @@ view TrialBar() {
     </p>
     <button class="ghost small" on.click={show_report()}>"See who"</button>
     <button class="ghost small" on.click={workspace.discard_trial()}>"Discard"</button>
-    <button class="primary small" on.click={workspace.apply_trial()}>"Apply"</button>
+    <ApplyButton/>
   </section>
+}
+
+view ApplyButton() {
+  <button class="primary small" on.click={workspace.apply_trial()}>"Apply"</button>
 }
 
 fn show_report() {
