@@ -1,5 +1,5 @@
 import test_tabs { css, open_tab, wait }
-import ./helpers { find_user, saves_data, someone, suits_stories }
+import ./helpers { find_user, open_file, saves_data, someone, suits_stories }
 
 with test_tabs
 
@@ -109,4 +109,25 @@ test "a filter on a result that a trial does away with can be cleared" {
   expect tab.count(css("tbody .switch-link")) == 0
   tab.click(css(".filters > button", text: "Clear"))
   expect tab.is_visible("1–25 of 1,000")
+}
+
+test "a rule isn't called the only one in someone's way if lifting it would leave them out" {
+  tab = open_tab("/")
+  name = someone(it => it.number == 23 and it.platform == :ios and it.version == :v9).first_name()
+  open_file(
+    tab,
+    `{"switches": [{"name": "A", "needs": {"B": "on", "C": "on"}}, {"name": "B", "enabled": false}, {"name": "C", "needs": {"B": "off"}}]}`,
+  )
+  expect tab.texts(css(".root p")) == ["It’s disabled for everyone."]
+  expect tab.texts(css(".others .switch-link")) == ["C"] and tab.count(css(".only")) == 0
+  expect tab.texts(css(".others p"))
+    == ["It needs B to be off, and {name} would have that without the other rules."]
+
+  tab.click("Trail")
+  tab.click("Try B without “Disabled for everyone”")
+  expect tab.texts(css(".root p")) == ["It needs B to be off, and {name} has that."]
+  expect tab.texts(css(".only")) == ["That’s the only rule in {name}’s way."]
+  tab.click("Try C without “B is off”")
+  expect tab.texts(css(".verdict")) == ["A is on for {name}"]
+  expect tab.count(css(".only, .others")) == 0
 }

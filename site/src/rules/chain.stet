@@ -67,8 +67,3 @@ fn first_broken_rule(switch: Switch, outcome: Outcome) -> Rule? {
   if own is some(rule) { return rule }
   :link(try switch.prerequisites().first_where(link => not link.is_met(outcome.on)))
 }
-
-// The steps of a trail that this person fails. Mending only some of them doesn't let them in.
-pub fn obstacles(steps: [Step], outcome: Outcome) -> List<Step> {
-  steps.filter(step => not step.admits(outcome))
-}

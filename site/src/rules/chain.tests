@@ -44,8 +44,7 @@ test "a chain ends at the step where the trail loses that person" (tweaks: [Twea
     steps = steps_along(route_from(board, center.id))
     for outcome in census {
       chain = blocking_chain(board, center.id, outcome.person)
-      blocks = obstacles(steps, outcome)
-      expect chain.last() == blocks.first()
+      expect chain.last() == steps.first_where(step => not step.admits(outcome))
     }
   }
 }

@@ -15,7 +15,7 @@ pub type Edit =
   | toggle(Group)
   | allow_any(Attribute)
   | link(Link)  // This replaces any other link to the same target.
-  | unlink(Id)
+  | unlink(Link)
 
 // Each edit does what it says, and leaves the rest of the switch alone.
 pub spec fn is_edit_of(was: Switch, change: Edit, now: Switch) -> Bool {
@@ -36,8 +36,8 @@ pub spec fn is_edit_of(was: Switch, change: Edit, now: Switch) -> Bool {
       now.links.has(link)
         == if link.target == added.target { link == added } else { was.links.has(link) }
     }
-    :unlink(target) => now == Switch { ..was, links: now.links } and every link: Link {
-      now.links.has(link) == (was.links.has(link) and link.target != target)
+    :unlink(dropped) => now == Switch { ..was, links: now.links } and every link: Link {
+      now.links.has(link) == (was.links.has(link) and link != dropped)
     }
   }
 }
@@ -62,7 +62,7 @@ pub fn edited(switch: Switch, change: Edit) -> Switch {
       ..switch,
       links: (links_except(switch, added.target) + [added]).sorted_by(link => link.target),
     }
-    :unlink(target) => Switch { ..switch, links: links_except(switch, target) }
+    :unlink(dropped) => Switch { ..switch, links: switch.links.filter(link => link != dropped) }
   }
 }
 
@@ -75,7 +75,7 @@ pub table lifting(rule: Rule) -> Edit {
   :enabled             => :enable(true)
   :rollout             => :roll_out(full_range)
   :audience(attribute) => :allow_any(attribute)
-  :link(link)          => :unlink(link.target)
+  :link(link)          => :unlink(link)
 }
 
 // One switch has had the edit, and the others are as they were.
@@ -126,12 +126,16 @@ pub fn without_switch(board: Board, id: Id) -> Board {
   claim never panics
   claim result.switches.size <= board.switches.size
   claim every now in result.switches {
-    now.id != id and any was in board.switches { is_edit_of(was, :unlink(id), now) }
+    now.id != id and any was in board.switches {
+      now == Switch { ..was, links: was.links.filter(link => link.target != id) }
+    }
   }
 
   claim every was in board.switches { was.id == id or has_id(result.switches, was.id) }
 
-  rest = board.switches.filter(switch => switch.id != id).map(switch => edited(switch, :unlink(id)))
+  rest = board.switches
+    .filter(switch => switch.id != id)
+    .map(switch => Switch { ..switch, links: links_except(switch, id) })
   prove rest.all_distinct(switch => switch.id)
   prove every switch in rest { adds_no_link(board, switch) }
   prove every switch in rest {

@@ -8,7 +8,7 @@ test "a change that's taken back leaves the switch as it was" {
     }
 
     for link in switch.links {
-      expect edited(edited(switch, :unlink(link.target)), :link(link)) == switch
+      expect edited(edited(switch, :unlink(link)), :link(link)) == switch
     }
   }
 }

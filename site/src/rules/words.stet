@@ -1,5 +1,6 @@
 // The rules, put into plain English.
 import ./board { Board }
+import ./census { Outcome }
 import ./people { Attribute, Person }
 import ./switch { Link, Range, Switch, full_range }
 import ./trail { Step }
@@ -62,6 +63,16 @@ pub fn failure_text(board: Board, step: Step, person: Person) -> Text {
     :link(link) if link.must_be == :on => "It needs {board.get(link.target).name} to be on."
     :link(link) => "It needs {board.get(link.target).name} to be off, and {name} has that."
   }
+}
+
+// An exclusion may not stop them until other rules have been lifted.
+pub fn obstacle_text(board: Board, step: Step, outcome: Outcome) -> Text {
+  if step.rule is :link(link) and step.admits(outcome) {
+    (target, name) = (board.get(link.target).name, outcome.person.first_name())
+    return "It needs {target} to be off, and {name} would have that without the other rules."
+  }
+
+  failure_text(board, step, outcome.person)
 }
 
 // Why a switch is on for this person.

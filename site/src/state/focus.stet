@@ -1,5 +1,6 @@
 // What the page is looking at.
 import ../rules/chain { blocking_chain }
+import ../rules/obstacles { other_obstacles }
 import ../rules/sample { everyone }
 import ../rules/switch { Id, Switch }
 import ../rules/trail { Step, funnel, route_from, steps_along }
@@ -47,6 +48,12 @@ pub live levels = funnel(@steps, workspace.census)
 
 pub live chain: List<Step> = if @center is some(center) {
   blocking_chain(workspace.board, center.id, @person)
+} else {
+  []
+}
+
+pub live also_in_the_way: List<Step> = if @center is some(center) {
+  other_obstacles(workspace.board, center.id, @person)
 } else {
   []
 }

@@ -1,9 +1,8 @@
 // The chain that blocks one person, or else the rules that they pass.
 import icons { Icon }
 import ../rules/census { Outcome }
-import ../rules/chain { obstacles }
 import ../rules/switch { Link, State, Switch }
-import ../rules/words { failure_text, success_text }
+import ../rules/words { failure_text, obstacle_text, success_text }
 import ../state/focus
 import ../state/workspace
 import ./switch_link { SwitchLink }
@@ -57,16 +56,14 @@ view Title(switch: Switch, state: State) {
 }
 
 view OtherObstacles(outcome: Outcome) {
-  live others = obstacles(focus.steps, outcome).filter(step => step != focus.chain.last())
-
-  if not @others.is_empty() {
+  if not focus.also_in_the_way.is_empty() {
     <section>
       <h3>"Also in the way"</h3>
       <ul class="others">
-        for index, step in @others key index {
+        for index, step in focus.also_in_the_way key index {
           <li>
             <SwitchLink switch={step.switch}/>
-            <p>{failure_text(workspace.board, step, outcome.person)}</p>
+            <p>{obstacle_text(workspace.board, step, outcome)}</p>
           </li>
         }
       </ul>

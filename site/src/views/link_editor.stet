@@ -30,7 +30,7 @@ pub view LinkEditor(switch: Switch) {
         <LinkRow
           link={link}
           on.change={add(value)}
-          on.remove={workspace.try_edit(switch.id, :unlink(link.target))}
+          on.remove={workspace.try_edit(switch.id, :unlink(link))}
         />
       }
     </ul>
