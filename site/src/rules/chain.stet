@@ -1,6 +1,7 @@
 // Explains why a switch is off for one person.
 import ./board { Board, has_id, position }
 import ./census { Outcome, switches_on }
+import ./meaning { is_own_rule }
 import ./people { Person }
 import ./switch { Id, Link, Rule, Switch, own_rules_are_complete }
 import ./trail { Step }
@@ -28,6 +29,7 @@ pub fn blocking_chain(board: Board, center: Id, person: Person) -> List<Step> {
   claim never panics
   claim result.is_empty() == switches_on(board, person).has(center)
   claim is_blocking(board, result, Outcome { person, on: switches_on(board, person) })
+  claim if result.last() is some(root) { is_own_rule(root.switch, root.rule) }
   claim if not result.is_empty() {
     result[0].switch.id == center and not is_prerequisite(result[result.size - 1].rule)
   }
@@ -60,6 +62,7 @@ pub fn blocking_chain(board: Board, center: Id, person: Person) -> List<Step> {
 fn first_broken_rule(switch: Switch, outcome: Outcome) -> Rule? {
   claim (result is none) == switch.is_on_for(outcome.person, outcome.on)
   claim if result is some(rule) { not switch.passes(rule, outcome.person, outcome.on) }
+  claim if result is some(rule) { is_prerequisite(rule) or is_own_rule(switch, rule) }
   claim if result is some(:link(link)) { switch.links.has(link) }
 
   proof own_rules_are_complete(switch, outcome.person, outcome.on)

@@ -48,3 +48,13 @@ pub spec fn qualifies(switch: Switch, person: Person, on: Set<Id>) -> Bool {
     and (every attribute: Attribute { fits(person, switch.audience, attribute) })
     and every link in switch.links { is_satisfied(link, on) }
 }
+
+// What a switch asks besides its prerequisites, leaving out what it doesn't limit.
+pub spec fn is_own_rule(switch: Switch, rule: Rule) -> Bool {
+  match rule {
+    :enabled => not switch.is_enabled
+    :rollout => true
+    :audience(attribute) => any chosen in switch.audience { chosen.attribute == attribute }
+    :link(link) => link.must_be == :off and switch.links.has(link)
+  }
+}

@@ -1,6 +1,6 @@
 // One feature switch, and the rules by which it's on or off for a person.
 import json { Json }
-import ./meaning { covers, meets_rule, qualifies }
+import ./meaning { covers, is_own_rule, meets_rule, qualifies }
 import ./people { Attribute, Group, Person, RolloutNumber, last_number }
 
 pub type Id = Int
@@ -90,6 +90,8 @@ pub fn Switch.prerequisites(self) -> List<Link> { @links.filter(link => link.mus
 
 // All that the switch asks besides its prerequisites, in the order in which it's explained.
 pub fn Switch.own_rules(self) -> List<Rule> {
+  claim every rule: Rule { result.has(rule) == is_own_rule(self, rule) }
+
   var rules: List<Rule> = if @is_enabled { [:rollout] } else { [:enabled, :rollout] }
   rules += Attribute.all
     .filter(attribute => @restricts(attribute))

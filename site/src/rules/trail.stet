@@ -1,6 +1,7 @@
 // Follows the links from a central switch, and counts who is left after each rule on the way.
 import ./board { Board, has_id }
 import ./census { Outcome, follows_rules }
+import ./meaning { is_own_rule }
 import ./switch { Id, Rule, Switch, own_rules_are_complete }
 
 part proofs/trail
@@ -58,11 +59,19 @@ pub fn route_from(board: Board, center: Id) -> List<Switch> {
   route
 }
 
+pub spec fn is_on_trail(step: Step, route: [Switch]) -> Bool {
+  route.has(step.switch) and is_own_rule(step.switch, step.rule)
+}
+
 pub fn own_steps(switch: Switch) -> List<Step> {
   switch.own_rules().map(rule => Step { switch, rule })
 }
 
-pub fn steps_along(route: [Switch]) -> List<Step> { route.flat_map(own_steps) }
+pub fn steps_along(route: [Switch]) -> List<Step> {
+  claim every step: Step { result.has(step) == is_on_trail(step, route) }
+
+  route.flat_map(own_steps)
+}
 
 // How many steps someone gets past before the first one that stops them.
 pub fn steps_passed(steps: [Step], outcome: Outcome) -> Size {
