@@ -1,5 +1,9 @@
+import json
 import test_tabs { BrowserTab, css, open_tab, role }
 import ./helpers { figures, headline, open_file }
+import ./rules/board { Board }
+import ./rules/boards { Boards }
+import ./rules/switch { Switch }
 
 with test_tabs
 
@@ -73,4 +77,41 @@ test "saved switches that can't be read give way to the example, and the page sa
   tab.reload()
   expect headline(tab) == "Stories is rolled out to 500 people. Only 61 get it."
   expect tab.has_text(css(".alert"), "couldn’t be read")
+}
+
+fn open_with_switches(count: Int) -> BrowserTab {
+  board = Board.of(List.filled_by(count, i => Switch { id: i + 1, name: "S{i + 1}" }))
+  tab = open_tab("/")
+  tab.store(:local, "switches", json.encode(Boards.releasing(board)))
+  tab
+}
+
+test "switches can be added up to the limit on files, so what's downloaded opens again" {
+  set_time_limit(240s)
+  tab = open_with_switches(199)
+  tab.click("New switch")
+  tab.type("Name", "The last")
+  tab.click("Add")
+  tab.click("New switch")
+  expect tab.texts(css(".problem"))
+    == ["There can be at most 200 switches. Remove one to make room."]
+  expect tab.is_disabled("Add")
+  tab.type("Name", "One more")
+  tab.press("enter")
+  tab.click("Cancel")
+  tab.click("Download")
+  expect not tab.has_text(css("body"), "won’t open here")
+
+  other = open_tab("/", browser: "colleague")
+  open_file(other, tab.downloads()[0].text())
+  expect other.texts(css(".entry .name")) == tab.texts(css(".entry .name"))
+  expect other.count(css(".entry")) == 200
+}
+
+test "more switches than that, saved by an earlier version, are kept and download with a warning" {
+  set_time_limit(240s)
+  tab = open_with_switches(201)
+  tab.click("Download")
+  expect tab.count(css(".entry")) == 201 and tab.downloads()[0].text().contains("S201")
+  expect tab.has_text(css("body"), "won’t open here")
 }

@@ -8,6 +8,10 @@ import ./meaning { covers, is_in_range, meets_rule }
 import ./people { Attribute, Group, Person }
 import ./switch { Id, Link, Range, Rule, Switch, full_range }
 
+// The page recounts everything at each edit, and would crawl with many more than this. Files and
+// New switch share the limit, so that whatever is downloaded can be opened again.
+pub const most_switches = 200
+
 pub type Edit =
   | describe(name: Text, note: Text)
   | enable(Bool)
@@ -118,6 +122,20 @@ pub fn with_edit(board: Board, id: Id, change: Edit) -> Board {
   board.with_switch(edited(board.get(id), change)) catch _ {
     panic("only a new link can make a loop")
   }
+}
+
+// It's none if the board is full.
+pub fn with_new_switch(board: Board, id: Id, name: Str, note: Str) -> Board? {
+  proved require not has_id(board.switches, id)
+  claim terminates
+  claim never panics
+  claim (result is none) == (board.switches.size >= 200)
+  claim if result is some(now) {
+    is_permutation(now.switches, [Switch { id, name, note }] + board.switches)
+  }
+
+  if board.switches.size >= most_switches { return none }
+  board.with_switch(Switch { id, name, note }) catch _ { panic("a new switch has no links") }
 }
 
 // Removes a switch, along with the links to it.

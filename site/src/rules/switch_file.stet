@@ -2,13 +2,11 @@
 import json { Json }
 import unicode
 import ./board { Board }
+import ./edits { most_switches }
 import ./names { is_same_name, name_problem, unused_id }
 import ./people { Group }
 import ./switch { Link, Range, State, Switch, full_range }
 import ./words { loop_text }
-
-// The page recounts everything at each edit, and would crawl with many more than this.
-pub const most_switches = 200
 
 data Entry {
   name: Text,

@@ -5,12 +5,12 @@ import extra/undo
 import ../rules/board { Board }
 import ../rules/boards { Boards }
 import ../rules/census { take_census }
-import ../rules/edits { Edit, with_edit, with_link, without_switch }
+import ../rules/edits { Edit, with_edit, with_link, with_new_switch, without_switch }
 import ../rules/example { example }
 import ../rules/impact { Impact, impacts_of_trial, switches_of_both }
 import ../rules/names { unused_id }
 import ../rules/sample { everyone }
-import ../rules/switch { Id, Link, Range, Switch }
+import ../rules/switch { Id, Link, Range }
 
 const first_boards = Boards.releasing(example)
 
@@ -73,13 +73,11 @@ pub fn try_edit(id: Id, change: Edit) {
   try_board(with_edit(@board, id, change))
 }
 
-// The new id isn't one that the release uses either, or the trial would look like a rename.
-pub fn add_switch(name: Str, note: Str) -> Id {
+// The new id isn't one that the release uses either, or the trial would look like a rename. It's
+// none if the trial is full.
+pub fn add_switch(name: Str, note: Str) -> Id? {
   id = unused_id(switches_of_both(@released, @board))
-  try_board(@board.with_switch(Switch { id, name, note }) catch _ {
-    panic("a new switch has no links")
-  })
-
+  try_board(try with_new_switch(@board, id, name, note))
   id
 }
 

@@ -6,6 +6,7 @@ import widgets/dialog
 import widgets/menus
 import widgets/toasts
 import ../rules/board { Board }
+import ../rules/edits { most_switches }
 import ../rules/example { example }
 import ../rules/switch_file { read_file, write_file }
 import ../state/focus
@@ -26,7 +27,7 @@ pub view FileTools() {
     class="ghost icon"
     aria-label="Download"
     data-tip="Download the switches as shown"
-    on.click={Files.download(File([write_file(workspace.board)], "switches.json"))}
+    on.click={download()}
   >
     <Icon name={icons.download}/>
   </button>
@@ -35,6 +36,19 @@ pub view FileTools() {
     <menus.MenuItem on.click={start_over(Board.empty())}>"Start with no switches"</menus.MenuItem>
     <menus.MenuItem on.click={start_over(example)}>"Start with the example"</menus.MenuItem>
   </menus.Menu>
+}
+
+fn download() {
+  Files.download(File([write_file(workspace.board)], "switches.json"))
+
+  // An earlier version of the page let people add any number, and they may still be saved.
+  if workspace.board.switches.size > most_switches {
+    toasts.show(
+      "This file won’t open here, since it has more than {most_switches} switches. Remove some, and download it again.",
+      kind: :error,
+      duration: 0s,
+    )
+  }
 }
 
 action open_file(file: File) {

@@ -1,6 +1,7 @@
 import icons { Icon }
 import unicode
 import widgets/dialog
+import ../rules/edits { most_switches }
 import ../rules/names { name_problem }
 import ../rules/switch { Switch }
 import ../state/focus
@@ -35,6 +36,7 @@ view NameDialog(switch: read Switch?, on.close) {
   live other_names =
     workspace.board.switches.filter(other => other.id != switch?.id).map(other => other.name)
   live problem = name_problem(@name, @other_names)
+  live is_full = switch is none and workspace.board.switches.size >= most_switches
 
   fn submit() {
     @has_submitted = true
@@ -43,7 +45,7 @@ view NameDialog(switch: read Switch?, on.close) {
     if switch is some(renamed) {
       workspace.try_edit(renamed.id, :describe(unicode.trim(@name), unicode.trim(@note)))
     } else {
-      focus.center_on(workspace.add_switch(unicode.trim(@name), unicode.trim(@note)))
+      focus.center_on(workspace.add_switch(unicode.trim(@name), unicode.trim(@note)) else return)
       focus.show_panel(:editor)
     }
   }
@@ -51,6 +53,11 @@ view NameDialog(switch: read Switch?, on.close) {
   <dialog.Dialog aria-label={@title} on.close={on.close()}>
     <form on.submit={submit()}>
       <h2>{@title}</h2>
+      if @is_full {
+        <p class="problem" role="alert">
+          "There can be at most {most_switches} switches. Remove one to make room."
+        </p>
+      }
       <label>
         "Name"
         <input autofocus value={edit @name} aria-invalid={@has_submitted and @problem is not none}/>
@@ -61,7 +68,7 @@ view NameDialog(switch: read Switch?, on.close) {
       <label>"Description (optional)" <input value={edit @note}/></label>
       <footer>
         <button type="button" on.click={on.close()}>"Cancel"</button>
-        <button class="primary">
+        <button class="primary" disabled={@is_full}>
           if switch is none { "Add" } else { "Save" }
         </button>
       </footer>
