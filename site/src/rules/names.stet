@@ -4,15 +4,30 @@ import ./switch { Id, Switch }
 
 pub const longest_name = 40
 
+spec fn is_fit_name(name: Str) -> Bool { not name.is_empty() and name.char_count() <= 40 }
+
+// A name's key is the same whatever its case.
+pub spec fn has_good_names(switches: [Switch]) -> Bool {
+  every later in 0..switches.size {
+    is_fit_name(switches[later].name) and every earlier in 0..later {
+      unicode.name_key(switches[earlier].name) != unicode.name_key(switches[later].name)
+    }
+  }
+}
+
 // Says what's wrong with a name for a switch that stands beside these others.
 pub fn name_problem(name: Str, others: [Text]) -> Text? {
+  claim (result is none)
+    == (is_fit_name(unicode.trim(name))
+      and others.all(other => unicode.name_key(other) != unicode.name_key(unicode.trim(name))))
+
   trimmed = unicode.trim(name)
   if trimmed.is_empty() { return "A switch needs a name." }
   if trimmed.char_count() > longest_name {
     return "A name can have at most {longest_name} characters."
   }
 
-  clash = try others.first_where(other => is_same_name(other, name))
+  clash = try others.first_where(other => is_same_name(other, trimmed))
   "There’s already a switch called {clash}."
 }
 

@@ -3,7 +3,7 @@ import json { Json }
 import unicode
 import ./board { Board }
 import ./edits { most_switches }
-import ./names { is_same_name, name_problem, unused_id }
+import ./names { has_good_names, is_same_name, name_problem, unused_id }
 import ./people { Group }
 import ./switch { Link, Range, State, Switch, full_range }
 import ./words { loop_text }
@@ -37,6 +37,10 @@ pub fn write_file(board: Board) -> Text {
 
 // A switch takes the id of the released one that has its name, so that the two can be compared.
 pub fn read_file(text: Str, released: Board) -> Board {
+  claim if succeeds {
+    result.switches.size <= 200 and has_good_names(result.switches)
+  }
+
   document = json.decode_strict<Document>(text) catch e {
     fail BadFile { reason: "It isn’t a list of switches: {e}" }
   }
@@ -46,8 +50,17 @@ pub fn read_file(text: Str, released: Board) -> Board {
   }
 
   var switches = List<Switch>()
-  for entry in document.switches { switches.push(unlinked_switch(entry, switches, released)) }
-  for i, entry in document.switches { switches[i].links = links_of(entry, switches) }
+  for i, entry in document.switches {
+    invariant switches.size == i and has_good_names(switches)
+
+    switches.push(unlinked_switch(entry, switches, released))
+  }
+
+  for i, entry in document.switches {
+    invariant switches.size == document.switches.size and has_good_names(switches)
+
+    switches[i].links = links_of(entry, switches)
+  }
 
   Board.of(switches) catch refusal {
     :circular(chain) =

@@ -1,5 +1,5 @@
 import ./example { example }
-import ./helpers { Tweak, board_from }
+import ./helpers { Tweak, board_from, plainly_has, some_people }
 
 fn reason_for(switches: Str) -> Text {
   _ = read_file(`{"switches": [` + switches + "]}", example) catch problem { return problem.reason }
@@ -47,4 +47,56 @@ test "a file may have 200 switches, and no more" {
   entries = List.filled_by(201, i => `{"name": "S` + "{i}" + `"}`)
   expect reason_for(entries[..200].join(",")) == "accepted"
   expect reason_for(entries.join(",")) == "It has more than 200 switches."
+}
+
+// Pieces that JSON, a JavaScript object, trimming or comparing names might each get wrong.
+table Piece  | text: Str {
+  letter     | "a"
+  capital    | "A"
+  space      | " "
+  quote      | "\""
+  backslash  | "\\"
+  newline    | "\n"
+  wide_space | "\u{3000}"
+  mark       | "\u{FEFF}"
+  accent     | "\u{301}"
+  accented   | "á"
+  sharp_s    | "ß"
+  dotted     | "İ"
+  emoji      | "🎉"
+  proto      | "__proto__"
+}
+
+test "any names that the page accepts read back, with the links between them" (typed: [[Piece]]) {
+  var switches = List<Switch>()
+  for pieces in typed {
+    name = pieces.map(piece => piece.text).join("")
+    if name_problem(name, switches.map(switch => switch.name)) is not none { continue }
+    links = switches.map(switch => Link { target: switch.id, must_be: :off })
+    switches.push(Switch { id: switches.size + 1, name: unicode.trim(name), note: name, links })
+  }
+
+  board = Board.of(switches)
+  expect read_file(write_file(board), Board.empty()).listed() == board.listed()
+}
+
+type Naming = Int where 0 <= it < 9
+
+test "a file means the same whatever was released under its names" (
+  tweaks: [Tweak],
+  shift: Naming,
+) {
+  written = board_from(tweaks)
+  released = Board.of(List.filled_by(6, i => Switch { id: 2 * i, name: "s{(i + shift) % 9}" }))
+  opened = read_file(write_file(written), released)
+  expect opened.switches.size == 6
+  for switch in opened.switches {
+    namesake = released.switches.first_where(it => it.name == switch.name.lower_ascii())
+    expect released.find(switch.id) == namesake
+    source =
+      written.switches.first_where(it => it.name == switch.name) else panic("a name was made up")
+    for person in some_people {
+      expect plainly_has(opened, switch.id, person) == plainly_has(written, source.id, person)
+    }
+  }
 }
