@@ -102,6 +102,12 @@ pub fn funnel(steps: [Step], census: [Outcome]) -> List<Level> {
 // The step that stops the most people, other than the central switch's own range, which is meant
 // to.
 pub fn biggest_drop(levels: [Level], center: Id) -> Level? {
+  spec drops = levels.filter(level => level.step.switch.id != center or level.step.rule != :rollout)
+  claim (result is none) == drops.all(level => level.stopped <= 0)
+  claim if result is some(biggest) {
+    drops.has(biggest) and drops.all(level => level.stopped <= biggest.stopped)
+  }
+
   levels
     .filter(
       level => level.stopped > 0
