@@ -47,15 +47,7 @@ proof fn same_as_let_in(
   if count > 0 {
     same_as_let_in(board, route, lifted, person, on, let_in, count - 1)
     spec switch = board.switches[count - 1]
-    prove every link in switch.links { on.has(link.target) == let_in.has(link.target) }
-    only_links_matter(lifted, switch, person, on, let_in)
     unlifted_is_the_same(lifted, switch, person, let_in)
-  }
-}
-
-proof fn only_links_matter(lifted: [Step], switch: Switch, person: Person, a: Set<Id>, b: Set<Id>) {
-  claim if switch.links.all(link => a.has(link.target) == b.has(link.target)) {
-    qualifies_but(lifted, switch, person, a) == qualifies_but(lifted, switch, person, b)
   }
 }
 
@@ -93,11 +85,6 @@ proof fn lifting_obstacles_lets_in(
 
   if on.has(center) or passes_the_rest(lifted, route, person, let_in) {
     same_as_let_in(board, route, lifted, person, on, let_in, board.switches.size)
-    prove every switch in route {
-      qualifies_but(lifted, switch, person, on) == qualifies_but(lifted, switch, person, let_in)
-    } by {
-      only_links_matter(lifted, switch, person, on, let_in)
-    }
   }
 }
 
@@ -146,10 +133,6 @@ proof fn no_obstacle_to_what_is_on(
   } by {
     unlifted_is_the_same([], switch, person, on)
   }
-
-  spec nothing: [Step] = []
-  prove follows_rules_but(nothing, board, person, on)
-  prove found.all(step => nothing.has(step))
 }
 
 proof fn chain_stays_on_route(
@@ -229,6 +212,4 @@ proof fn lifting_just_the_root(
   require are_the_rest(others, root, board, center, route, person)
   require route.has(root.switch) and follows_rules_but([root], board, person, on)
   claim others.is_empty() == on.has(center)
-
-  prove on.has(center) == others.all(step => [root].has(step))
 }
