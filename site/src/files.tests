@@ -1,17 +1,11 @@
 import json
 import test_tabs { BrowserTab, css, open_tab, role }
-import ./helpers { figures, headline, open_file }
+import ./helpers { figures, headline, open_file, start_over }
 import ./rules/board { Board }
 import ./rules/boards { Boards }
 import ./rules/switch { Switch }
 
 with test_tabs
-
-fn start_over(tab: BrowserTab, choice: Str) {
-  tab.click("Start over")
-  tab.click(choice)
-  tab.click("Replace them")
-}
 
 test "a downloaded trial opens as the same trial in another browser" {
   tab = open_tab("/")

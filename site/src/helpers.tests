@@ -1,4 +1,4 @@
-import test_tabs { BrowserTab, css }
+import test_tabs { BrowserTab, css, open_tab, role }
 import ./rules/people { Person }
 import ./rules/sample { everyone }
 
@@ -31,4 +31,79 @@ pub fn figures(tab: BrowserTab, name: Str) -> List<Text> {
 pub fn open_file(tab: BrowserTab, text: Str) {
   tab.add_file("switches.json", "application/json", text.bytes)
   tab.type(css("input[type=file]"), "switches.json")
+}
+
+pub fn start_over(tab: BrowserTab, choice: Str) {
+  tab.click("Start over")
+  tab.click(choice)
+  tab.click("Replace them")
+}
+
+// Every control that saves.
+pub table Control | is_edit: Bool {
+  lift | true
+  range | true
+  slider | true
+  audience | true
+  enabled | true
+  link | true
+  unlink | true
+  rename | true
+  add | true
+  remove | true
+  file | true
+  apply | false
+  discard | false
+  undo | false
+  redo | false
+  start_over | false
+}
+
+pub fn use_control(tab: BrowserTab, control: Control) {
+  match control {
+    :lift => tab.click("Try it without that rule")
+    :range => {
+      tab.type("Last number", "70")
+      tab.press("enter")
+    }
+    :slider => {
+      tab.type("End of range", "60")
+      tab.type("End of range", "80")
+    }
+    :audience => tab.click("Japan")
+    :enabled => tab.click("Enabled")
+    :link => {
+      tab.click("Add exclusion")
+      tab.click(role(:menuitem, "Holdout"))
+    }
+    :unlink => tab.click("Remove the link to New camera")
+    :rename => {
+      tab.click("Rename")
+      tab.type("Name", "Clips")
+      tab.click("Save")
+    }
+    :add => {
+      tab.click("New switch")
+      tab.type("Name", "Polls")
+      tab.click("Add")
+    }
+    :remove => {
+      tab.click("Remove")
+      tab.click("Remove it")
+    }
+    :file => open_file(tab, `{"switches": [{"name": "Stories"}]}`)
+    :apply => tab.click("Apply")
+    :discard => tab.click("Discard")
+    :undo => tab.click("Undo")
+    :redo => tab.click("Redo")
+    :start_over => start_over(tab, "Start with no switches")
+  }
+}
+
+// A tab with a trial and a step to redo, so that any control can be used.
+pub fn open_busy_tab() -> BrowserTab {
+  tab = open_tab("/")
+  tab.click("Edit switch")
+  for label in ["Plus", "Creator", "Undo"] { tab.click(label) }
+  tab
 }
