@@ -54,7 +54,7 @@ view Page() {
       <main>
         if workspace.is_unreadable {
           <p class="alert warning">
-            "The switches saved in this browser couldn’t be read, so this is the example."
+            "The switches last saved in this browser couldn’t be read, so they aren’t shown."
           </p>
         }
         <Headline center={center}/>

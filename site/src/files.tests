@@ -66,8 +66,8 @@ test "someone can start from nothing, and enter two switches that don't overlap"
 test "saved switches that can't be read give way to the example, and the page says so" {
   tab = open_tab("/")
   tab.click("Try it without that rule")
-  saved = tab.stored(:local, "switches") else panic("the trial was saved")
-  tab.store(:local, "switches", saved.replace(`"target":3`, `"target":1`))
+  saved = tab.stored(:unsent, "switches") else panic("the trial was saved")
+  tab.store(:unsent, "switches", saved.replace(`"target":3`, `"target":1`))
   tab.reload()
   expect headline(tab) == "Stories is rolled out to 500 people. Only 61 get it."
   expect tab.has_text(css(".alert"), "couldn’t be read")
@@ -76,7 +76,7 @@ test "saved switches that can't be read give way to the example, and the page sa
 fn open_with_switches(count: Int) -> BrowserTab {
   board = Board.of(List.filled_by(count, i => Switch { id: i + 1, name: "S{i + 1}" }))
   tab = open_tab("/")
-  tab.store(:local, "switches", json.encode(Boards.releasing(board)))
+  tab.store(:unsent, "switches", json.encode(Boards.releasing(board)))
   tab
 }
 

@@ -41,22 +41,22 @@ pub fn start_over(tab: BrowserTab, choice: Str) {
 
 // Every control that saves.
 pub table Control | is_edit: Bool {
-  lift | true
-  range | true
-  slider | true
-  audience | true
-  enabled | true
-  link | true
-  unlink | true
-  rename | true
-  add | true
-  remove | true
-  file | true
-  apply | false
-  discard | false
-  undo | false
-  redo | false
-  start_over | false
+  lift            | true
+  range           | true
+  slider          | true
+  audience        | true
+  enabled         | true
+  link            | true
+  unlink          | true
+  rename          | true
+  add             | true
+  remove          | true
+  file            | true
+  apply           | false
+  discard         | false
+  undo            | false
+  redo            | false
+  start_over      | false
 }
 
 pub fn use_control(tab: BrowserTab, control: Control) {

@@ -7,7 +7,7 @@ import ./rules/example { example }
 with test_tabs
 
 fn saved(tab: BrowserTab) -> Boards {
-  json.decode<Boards>(tab.stored(:local, "switches") else panic("an edit was saved"))
+  json.decode<Boards>(tab.stored(:unsent, "switches") else panic("an edit was saved"))
 }
 
 test "each control changes the trial, and the release only changes with Apply" {

@@ -1,5 +1,9 @@
-import test_tabs { open_tab }
-import ./helpers { Control, open_busy_tab, use_control }
+import json
+import test_tabs { BrowserTab, css, open_blank_tab, open_tab }
+import ./helpers { Control, figures, open_busy_tab, use_control }
+import ./rules/board { Board }
+import ./rules/boards { Boards }
+import ./rules/switch { Switch }
 
 with test_tabs
 
@@ -18,4 +22,28 @@ test "whichever control is used, it saves there and nowhere else" {
   use_control(tab, each(Control.all))
   expect tab.stored(:unsent, "switches") != before
   expect tab.stored_keys(:local).is_empty()
+}
+
+fn open_with_earlier_save(text: Str) -> BrowserTab {
+  tab = open_blank_tab()
+  tab.store(:local, "switches", text)
+  tab.visit("/")
+  tab
+}
+
+test "what an earlier version saved is shown, edited and kept" {
+  text = json.encode(Boards.releasing(Board.of([Switch { id: 1, name: "Polls" }])))
+  tab = open_with_earlier_save(text)
+  expect figures(tab, "Polls") == ["1,000"]
+  tab.click("Edit switch")
+  tab.click("Enabled")
+  tab.reload()
+  expect figures(tab, "Polls") == ["−1,000", "0"] and tab.stored(:local, "switches") == text
+}
+
+test "the page says if that can't be read, until something is saved" {
+  tab = open_with_earlier_save("nonsense")
+  expect tab.has_text(css(".alert"), "couldn’t be read")
+  tab.click("Try it without that rule")
+  expect tab.count(css(".alert")) == 0 and tab.stored(:local, "switches") == "nonsense"
 }

@@ -19,11 +19,18 @@ var history = undo.History<Boards>.new(max_steps: 200)
 // The switch whose range is being dragged, once that drag has its step in the history.
 var dragged: Id? = none
 
-live store = storage.slot("switches", first_boards, on.outside_change: forget_history())
+// Earlier versions of the page saved here. It's only read, and stands in until the next save.
+live earlier_store = storage.slot("switches", first_boards)
+
+live store =
+  storage.slot("switches", @earlier_store.value, area: :unsent, on.outside_change: forget_history())
 
 pub live released = @store.value.released
 pub live board = @store.value.trial
-pub live is_unreadable = @store.is_unreadable
+
+pub live is_unreadable =
+  @store.is_unreadable or (@store.found is none and @earlier_store.is_unreadable)
+
 pub live is_trying = @released.listed() != @board.listed()
 
 pub live census = take_census(@board, everyone)
