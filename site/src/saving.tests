@@ -3,6 +3,7 @@ import test_tabs { BrowserTab, css, open_blank_tab, open_tab }
 import ./helpers { Control, figures, open_busy_tab, use_control }
 import ./rules/board { Board }
 import ./rules/boards { Boards }
+import ./rules/example { example }
 import ./rules/switch { Switch }
 
 with test_tabs
@@ -46,4 +47,19 @@ test "the page says if that can't be read, until something is saved" {
   expect tab.has_text(css(".alert"), "couldn’t be read")
   tab.click("Try it without that rule")
   expect tab.count(css(".alert")) == 0 and tab.stored(:local, "switches") == "nonsense"
+}
+
+// What another tab would save, once it had added Polls and applied that.
+fn release_with_polls() -> Text {
+  json.encode(Boards.releasing(example.with_switch(Switch { id: 13, name: "Polls" })))
+}
+
+// A tab that's frozen, or in the back/forward cache, can miss another's save.
+test "Apply in a tab that missed another's release doesn't erase that release" {
+  tab = open_tab("/")
+  tab.click("Try it without that rule")
+  tab.store(:unsent, "switches", release_with_polls(), is_heard: false)
+  tab.click("Apply")
+  tab.reload()
+  expect figures(tab, "Polls") == ["1,000"]
 }
