@@ -29,6 +29,9 @@ claim never uses boards.Boards.releasing except [workspace.apply_trial, workspac
 claim never uses workspace.apply_trial except [top_bar.ApplyButton]
 claim before workspace.replace_all(_) { dialog.confirm returned true }
 
+// A tab looks for another's save before each of its own, and so never erases what it hasn't shown.
+claim before Storage.set(_, _, _) { workspace.is_up_to_date returned true }
+
 type Shortcut = undo | redo
 
 view Page() {

@@ -44,6 +44,7 @@ pub table Control | is_edit: Bool {
   lift            | true
   range           | true
   slider          | true
+  slider_again | true
   audience        | true
   enabled         | true
   link            | true
@@ -66,10 +67,8 @@ pub fn use_control(tab: BrowserTab, control: Control) {
       tab.type("Last number", "70")
       tab.press("enter")
     }
-    :slider => {
-      tab.type("End of range", "60")
-      tab.type("End of range", "80")
-    }
+    :slider => tab.type("End of range", "60")
+    :slider_again => tab.type("End of range", "80")
     :audience => tab.click("Japan")
     :enabled => tab.click("Enabled")
     :link => {

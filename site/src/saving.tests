@@ -63,3 +63,12 @@ test "Apply in a tab that missed another's release doesn't erase that release" {
   tab.reload()
   expect figures(tab, "Polls") == ["1,000"]
 }
+
+test "no control saves over a change that its tab hasn't shown" {
+  set_time_limit(240s)
+  tab = open_busy_tab()
+  tab.store(:unsent, "switches", release_with_polls(), is_heard: false)
+  use_control(tab, each(Control.all))
+  expect tab.stored(:unsent, "switches") == release_with_polls()
+  expect figures(tab, "Polls") == ["1,000"] and tab.has_text(css("body"), "changed in another tab")
+}

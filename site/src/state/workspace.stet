@@ -2,6 +2,7 @@
 // browser. The page always shows the trial, which equals the release until something is changed.
 import storage
 import extra/undo
+import widgets/toasts
 import ../rules/board { Board }
 import ../rules/boards { Boards }
 import ../rules/census { take_census }
@@ -46,6 +47,15 @@ pub fn impact_for(id: Id) -> Impact? { @impacts.first_where(impact => impact.swi
 fn forget_history() {
   end_drag()
   @history.clear()
+}
+
+// A tab can miss another's save, as when it's frozen. If this one has, it catches up and says so.
+fn is_up_to_date() -> Bool {
+  shown = copy @store.value
+  @store.read_again()
+  if @store.value == shown { return true }
+  toasts.show("That wasn’t done, since the switches were changed in another tab.", kind: :warning)
+  false
 }
 
 // These two are the only ways to save, and app.stet says who may use the second.
