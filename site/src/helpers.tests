@@ -44,7 +44,7 @@ pub table Control | is_edit: Bool {
   lift            | true
   range           | true
   slider          | true
-  slider_again | true
+  slider_again    | true
   audience        | true
   enabled         | true
   link            | true

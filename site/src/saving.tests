@@ -72,3 +72,30 @@ test "no control saves over a change that its tab hasn't shown" {
   expect tab.stored(:unsent, "switches") == release_with_polls()
   expect figures(tab, "Polls") == ["1,000"] and tab.has_text(css("body"), "changed in another tab")
 }
+
+test "after such a refusal, the range's fields are right and a typed name can be sent again" {
+  tab = open_busy_tab()
+  before = tab.stored(:unsent, "switches")
+  tab.store(:unsent, "switches", release_with_polls(), is_heard: false)
+  use_control(tab, :range)
+  expect tab.value("Last number") == "50"
+
+  tab.store(:unsent, "switches", before, is_heard: false)
+  use_control(tab, :slider)
+  expect tab.value("End of range") == "50"
+
+  tab.store(:unsent, "switches", release_with_polls(), is_heard: false)
+  use_control(tab, :rename)
+  tab.click("Save")
+  expect figures(tab, "Clips") == ["61"] and figures(tab, "Polls") == ["1,000"]
+}
+
+test "changes that couldn't be saved aren't taken for another tab's" {
+  tab = open_tab("/")
+  tab.click("Try it without that rule")
+  tab.set_storage_full(true)
+  tab.click("Apply")
+  tab.click("Try Ranked feed without “Holdout is off”")
+  expect figures(tab, "Media pipeline") == ["1,000"]
+  expect figures(tab, "Ranked feed") == ["+100", "900"]
+}

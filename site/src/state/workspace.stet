@@ -68,13 +68,19 @@ fn begin_step() {
   @history.record(@store.value)
 }
 
-pub fn try_board(trial: Board) {
-  if trial.listed() == @board.listed() { return }
-  begin_step()
-  save_trial(trial)
+// This and the edits below return false if another tab's change got in the way.
+pub fn try_board(trial: Board) -> ignorable Bool {
+  if not is_up_to_date() { return false }
+  if trial.listed() != @board.listed() {
+    begin_step()
+    save_trial(trial)
+  }
+
+  true
 }
 
 fn release(board: Board) {
+  if not is_up_to_date() { return }
   if board.listed() == @released.listed() and board.listed() == @board.listed() { return }
   begin_step()
   save_both(Boards.releasing(board))
@@ -84,28 +90,30 @@ fn release(board: Board) {
 pub fn try_link(id: Id, link: Link) { try_board(with_link(@board, id, link)) }
 
 // For an edit that adds no link, and so can't be refused.
-pub fn try_edit(id: Id, change: Edit) {
+pub fn try_edit(id: Id, change: Edit) -> ignorable Bool {
   proved require change is not :link(_)
 
   try_board(with_edit(@board, id, change))
 }
 
 // The new id isn't one that the release uses either, or the trial would look like a rename. It's
-// none if the trial is full.
+// none if the switch wasn't added.
 pub fn add_switch(name: Str, note: Str) -> Id? {
   id = unused_id(switches_of_both(@released, @board))
-  try_board(try with_new_switch(@board, id, name, note))
-  id
+  if try_board(try with_new_switch(@board, id, name, note)) { id } else { none }
 }
 
 pub fn remove_switch(id: Id) { try_board(without_switch(@board, id)) }
 
 // A whole drag is one step to undo.
-pub fn drag_range(id: Id, range: Range) {
-  if range == @board.get(id).range { return }
+pub fn drag_range(id: Id, range: Range) -> Bool {
+  if not is_up_to_date() { return false }
+  if range == @board.get(id).range { return true }
   trial = with_edit(@board, id, :roll_out(range))
-  if @dragged == id { save_trial(trial) } else { try_board(trial) }
+  if @dragged != id { begin_step() }
+  save_trial(trial)
   @dragged = id
+  true
 }
 
 pub fn end_drag() { @dragged = none }
@@ -117,12 +125,14 @@ pub fn replace_all(board: Board) { release(board) }
 pub fn discard_trial() { try_board(@released) }
 
 pub fn undo_change() {
+  if not is_up_to_date() { return }
   end_drag()
   var boards = copy @store.value
   if @history.undo(edit boards) { save_both(boards) }
 }
 
 pub fn redo_change() {
+  if not is_up_to_date() { return }
   end_drag()
   var boards = copy @store.value
   if @history.redo(edit boards) { save_both(boards) }

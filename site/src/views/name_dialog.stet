@@ -41,11 +41,12 @@ view NameDialog(switch: read Switch?, on.close) {
   fn submit() {
     @has_submitted = true
     if @problem is not none { return }
-    on.close()
+    (new_name, new_note) = (unicode.trim(@name), unicode.trim(@note))
     if switch is some(renamed) {
-      workspace.try_edit(renamed.id, :describe(unicode.trim(@name), unicode.trim(@note)))
+      if workspace.try_edit(renamed.id, :describe(new_name, new_note)) { on.close() }
     } else {
-      focus.center_on(workspace.add_switch(unicode.trim(@name), unicode.trim(@note)) else return)
+      focus.center_on(workspace.add_switch(new_name, new_note) else return)
+      on.close()
       focus.show_panel(:editor)
     }
   }

@@ -16,6 +16,10 @@ pub view RangeEditor(switch: Switch) {
   task follow_switch {
     restart on switch.range
 
+    show_range()
+  }
+
+  fn show_range() {
     @thumbs = range_slider.Range { low: switch.range.low, high: switch.range.high }
     (@low, @high, @is_refused) = ("{switch.range.low}", "{switch.range.high}", false)
   }
@@ -23,7 +27,12 @@ pub view RangeEditor(switch: Switch) {
   fn use_fields() {
     range = read_range(@low, @high)
     @is_refused = range is none
-    workspace.try_edit(switch.id, :roll_out(range else return))
+    if not workspace.try_edit(switch.id, :roll_out(range else return)) { show_range() }
+  }
+
+  fn use_thumbs() {
+    range = Range.between(@thumbs.low, @thumbs.high) else return
+    if not workspace.drag_range(switch.id, range) { show_range() }
   }
 
   <section>
@@ -43,10 +52,7 @@ pub view RangeEditor(switch: Switch) {
         min={1}
         max={last_number}
         value={edit @thumbs}
-        on.input={workspace.drag_range(
-          switch.id,
-          Range.between(@thumbs.low, @thumbs.high) else return,
-        )}
+        on.input={use_thumbs()}
         on.change={workspace.end_drag()}
       />
       <input
