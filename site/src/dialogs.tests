@@ -1,5 +1,5 @@
 import test_tabs { css, open_tab }
-import ./helpers { figures, use_control }
+import ./helpers { Control, figures, open_busy_tab, use_control }
 
 with test_tabs
 
@@ -29,4 +29,40 @@ test "renaming keeps a description that another tab has written meanwhile" {
   first.click("Save")
   expect second.texts(css(".identity p")) == ["Short videos."]
   expect figures(second, "Clips") == ["61"]
+}
+
+table Question | opening: List<Text>                      | yes: Str {
+  remove       | ["Remove"]                               | "Remove it"
+  start_over   | ["Start over", "Start with no switches"] | "Replace them"
+}
+
+test "a yes counts only for the switches as they were when the question was asked" {
+  set_time_limit(240s)
+  (first, second) = (open_busy_tab(), open_tab("/"))
+  second.click("Edit switch")
+  question = each(Question.all)
+  for label in question.opening { first.click(label) }
+  use_control(second, each(Control.link, Control.rename, Control.apply))
+  saved = second.stored(:unsent, "switches")
+  first.click(question.yes)
+  expect first.stored(:unsent, "switches") == saved
+  expect first.has_text(css("body"), "changed in another tab")
+}
+
+test "each field of a switch's name dialog follows another tab until it's typed in" {
+  (first, second) = (open_tab("/"), open_tab("/"))
+  fields = ["Name", "Description (optional)"]
+  (mine, theirs) = (each(fields), each(fields))
+  for tab in [first, second] {
+    tab.click("Edit switch")
+    tab.click("Rename")
+  }
+
+  first.type(mine, "Mine")
+  second.type(theirs, "Theirs")
+  second.click("Save")
+  first.click("Save")
+  second.click("Rename")
+  expect second.value(mine) == "Mine"
+  expect theirs == mine or second.value(theirs) == "Theirs"
 }
