@@ -32,6 +32,9 @@ claim before workspace.replace_all(_) { dialog.confirm returned true }
 // A tab looks for another's save before each of its own, and so never erases what it hasn't shown.
 claim before Storage.set(_, _, _) { workspace.is_up_to_date returned true }
 
+// Every question goes through the one function that checks for such a save once it's answered.
+claim never uses dialog.confirm except [workspace.confirm]
+
 type Shortcut = undo | redo
 
 view Page() {

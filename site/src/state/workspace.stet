@@ -2,6 +2,7 @@
 // browser. The page always shows the trial, which equals the release until something is changed.
 import storage
 import extra/undo
+import widgets/dialog
 import widgets/toasts
 import ../rules/board { Board }
 import ../rules/boards { Boards }
@@ -50,12 +51,20 @@ fn forget_history() {
 }
 
 // A tab can miss another's save, as when it's frozen. If this one has, it catches up and says so.
-fn is_up_to_date() -> Bool {
-  shown = copy @store.value
+fn is_up_to_date() -> Bool { is_still(copy @store.value) }
+
+fn is_still(take seen: Boards) -> Bool {
   @store.read_again()
-  if @store.value == shown { return true }
+  if @store.value == seen { return true }
   toasts.show("That wasn’t done, since the switches were changed in another tab.", kind: :warning)
   false
+}
+
+// Asks before something is thrown away. A yes doesn't count if the switches changed meanwhile.
+pub fn confirm(title: Str, detail: Str, accept: Str) -> Bool {
+  seen = copy @store.value
+  await dialog.confirm(title, detail: detail, accept: accept, is_destructive: true)
+    and is_still(seen)
 }
 
 // These two are the only ways to save, and app.stet says who may use the second.

@@ -1,7 +1,6 @@
 // Edits one switch in the trial. It needn't be the central one, so that someone can change a
 // prerequisite while they watch what depends on it.
 import icons { Icon }
-import widgets/dialog
 import ../rules/people { Attribute }
 import ../rules/switch { Switch }
 import ../rules/words { series }
@@ -56,12 +55,7 @@ fn remove(switch: Switch) {
     "The links to it from {series(linking, "and")} go with it."
   }
 
-  if await dialog.confirm(
-    "Remove {switch.name} in the trial?",
-    detail: detail,
-    accept: "Remove it",
-    is_destructive: true,
-  ) {
+  if await workspace.confirm("Remove {switch.name} in the trial?", detail, "Remove it") {
     workspace.remove_switch(switch.id)
   }
 }

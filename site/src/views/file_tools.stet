@@ -2,7 +2,6 @@
 import browser
 import icons { Icon }
 import uploads
-import widgets/dialog
 import widgets/menus
 import widgets/toasts
 import ../rules/board { Board }
@@ -74,12 +73,7 @@ action start_over(board: Board) {
 
   detail =
     "This replaces the released switches and any trial. You can undo it until you leave the page."
-  if await dialog.confirm(
-    "Start over?",
-    detail: detail,
-    accept: "Replace them",
-    is_destructive: true,
-  ) {
+  if await workspace.confirm("Start over?", detail, "Replace them") {
     workspace.replace_all(board)
     focus.start_over()
   }

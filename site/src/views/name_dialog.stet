@@ -29,9 +29,12 @@ pub view RenameButton(switch: Switch) {
 
 // Renames a switch, or adds one if it's given none.
 view NameDialog(switch: read Switch?, on.close) {
-  var name: Text = switch?.name else ""
-  var note: Text = switch?.note else ""
+  // Until a field is typed in, it follows the switch, which another tab may change.
+  var typed_name: Text? = none
+  var typed_note: Text? = none
   var has_submitted = false
+  live name: Text = @typed_name else switch?.name else ""
+  live note: Text = @typed_note else switch?.note else ""
   live title = if switch is none { "Add a switch" } else { "Rename this switch" }
   live other_names =
     workspace.board.switches.filter(other => other.id != switch?.id).map(other => other.name)
@@ -61,12 +64,17 @@ view NameDialog(switch: read Switch?, on.close) {
       }
       <label>
         "Name"
-        <input autofocus value={edit @name} aria-invalid={@has_submitted and @problem is not none}/>
+        <input
+          autofocus
+          value={@name}
+          on.input={@typed_name = value}
+          aria-invalid={@has_submitted and @problem is not none}
+        />
       </label>
       if @has_submitted and @problem is some(problem) {
         <p class="problem" role="alert">{problem}</p>
       }
-      <label>"Description (optional)" <input value={edit @note}/></label>
+      <label>"Description (optional)" <input value={@note} on.input={@typed_note = value}/></label>
       <footer>
         <button type="button" on.click={on.close()}>"Cancel"</button>
         <button class="primary" disabled={@is_full}>
