@@ -1,6 +1,6 @@
 import json
 import test_tabs { BrowserTab, css, open_tab, role }
-import ./helpers { figures, headline, open_file, start_over }
+import ./helpers { figures, headline, open_file, start_over, use_control }
 import ./rules/board { Board }
 import ./rules/boards { Boards }
 import ./rules/switch { Switch }
@@ -108,4 +108,13 @@ test "more switches than that, saved by an earlier version, are kept and downloa
   tab.click("Download")
   expect tab.count(css(".entry")) == 201 and tab.downloads()[0].text().contains("S201")
   expect tab.has_text(css("body"), "won’t open here")
+}
+
+test "opening the release's file doesn't wipe out a trial unasked" {
+  tab = open_tab("/")
+  tab.click("Download")
+  use_control(tab, :add)
+  open_file(tab, tab.downloads()[0].text())
+  tab.reload()
+  expect figures(tab, "Polls") == ["+1,000", "1,000"]
 }
