@@ -4,6 +4,7 @@ import ./helpers { figures, headline, open_file, start_over, use_control }
 import ./rules/board { Board }
 import ./rules/boards { Boards }
 import ./rules/switch { Switch }
+import ./rules/switch_file { write_file }
 
 with test_tabs
 
@@ -117,4 +118,31 @@ test "opening the release's file doesn't wipe out a trial unasked" {
   open_file(tab, tab.downloads()[0].text())
   tab.reload()
   expect figures(tab, "Polls") == ["+1,000", "1,000"]
+}
+
+test "a file asks first just if it would replace a trial that differs from it" {
+  set_time_limit(240s)
+  tab = open_tab("/")
+  tab.click("Download")
+  has_trial = each(false, true)
+  if has_trial { tab.click("Try it without that rule") }
+  tab.click("Download")
+  texts = tab.downloads().map(file => file.text())
+  (shown, text) = (texts[1], each(texts + [write_file(Board.empty())]))
+
+  open_file(tab, text)
+  expect tab.is_visible("Replace the trial?") == (has_trial and text != shown)
+  if tab.is_visible("Replace the trial?") {
+    tab.click("Cancel")
+    expect downloaded(tab) == shown
+    open_file(tab, text)
+    tab.click("Replace it")
+  }
+
+  expect downloaded(tab) == text
+}
+
+fn downloaded(tab: BrowserTab) -> Text {
+  tab.click("Download")
+  tab.downloads().last().map(file => file.text()) else panic("a file was downloaded")
 }
