@@ -1,5 +1,5 @@
-import test_tabs { css, open_tab }
-import ./helpers { Control, figures, open_busy_tab, use_control }
+import test_tabs { BrowserTab, css, open_tab }
+import ./helpers { Control, figures, open_busy_tab, open_file, use_control }
 
 with test_tabs
 
@@ -31,9 +31,21 @@ test "renaming keeps a description that another tab has written meanwhile" {
   expect figures(second, "Clips") == ["61"]
 }
 
-table Question | opening: List<Text>                      | yes: Str {
-  remove       | ["Remove"]                               | "Remove it"
-  start_over   | ["Start over", "Start with no switches"] | "Replace them"
+table Question | yes: Str {
+  remove       | "Remove it"
+  start_over   | "Replace them"
+  open_file    | "Replace it"
+}
+
+fn ask(tab: BrowserTab, question: Question) {
+  match question {
+    :remove => tab.click("Remove")
+    :start_over => {
+      tab.click("Start over")
+      tab.click("Start with no switches")
+    }
+    :open_file => open_file(tab, `{"switches": []}`)
+  }
 }
 
 test "a yes counts only for the switches as they were when the question was asked" {
@@ -41,7 +53,7 @@ test "a yes counts only for the switches as they were when the question was aske
   (first, second) = (open_busy_tab(), open_tab("/"))
   second.click("Edit switch")
   question = each(Question.all)
-  for label in question.opening { first.click(label) }
+  ask(first, question)
   use_control(second, each(Control.link, Control.rename, Control.apply))
   saved = second.stored(:unsent, "switches")
   first.click(question.yes)

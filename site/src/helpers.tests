@@ -90,7 +90,10 @@ pub fn use_control(tab: BrowserTab, control: Control) {
       tab.click("Remove")
       tab.click("Remove it")
     }
-    :file => open_file(tab, `{"switches": [{"name": "Stories"}]}`)
+    :file => {
+      open_file(tab, `{"switches": [{"name": "Stories"}]}`)
+      tab.click("Replace it")
+    }
     :apply => tab.click("Apply")
     :discard => tab.click("Discard")
     :undo => tab.click("Undo")

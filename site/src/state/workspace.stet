@@ -78,7 +78,7 @@ fn begin_step() {
 }
 
 // This and the edits below return false if another tab's change got in the way.
-pub fn try_board(trial: Board) -> ignorable Bool {
+fn try_board(trial: Board) -> ignorable Bool {
   if not is_up_to_date() { return false }
   if trial.listed() != @board.listed() {
     begin_step()
@@ -93,6 +93,16 @@ fn release(board: Board) {
   if board.listed() == @released.listed() and board.listed() == @board.listed() { return }
   begin_step()
   save_both(Boards.releasing(board))
+}
+
+// A trial may hold work that's nowhere else, so this asks first. It returns false for a no.
+pub fn replace_trial(trial: Board) -> Bool {
+  if @is_trying and trial.listed() != @board.listed() {
+    detail = "Its changes haven’t been applied. To keep them, cancel and download them first."
+    if not await confirm("Replace the trial?", detail, "Replace it") { return false }
+  }
+
+  try_board(trial)
 }
 
 // Fails, and changes nothing, if the link would close a loop.

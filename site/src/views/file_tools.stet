@@ -55,7 +55,7 @@ action open_file(file: File) {
 
   text = await Files.read_text(file) else return refuse("It isn’t text.")
   board = read_file(text, workspace.released) catch problem { return refuse(problem.reason) }
-  if not workspace.try_board(board) { return }
+  if not await workspace.replace_trial(board) { return }
   if workspace.is_trying {
     focus.show_detail(:trial)
     toasts.show("The file is open as a trial.")
