@@ -1,5 +1,5 @@
 import test_tabs { css, open_tab }
-import ./helpers { figures, headline, suits_stories }
+import ./helpers { figures, headline, suits_stories, use_control }
 import ./rules/sample { everyone }
 
 with test_tabs
@@ -132,4 +132,24 @@ test "the keyboard undoes and redoes too" {
   expect headline(tab) == as_released
   tab.press("ctrl+shift+z")
   expect figures(tab, "Media pipeline") == ["+350", "1,000"]
+}
+
+test "a switch that's removed and entered again isn't lost by those who keep it" {
+  tab = open_tab("/")
+  tab.click("Open Holdout")
+  tab.click("Edit switch")
+  use_control(tab, :remove)
+  tab.click("New switch")
+  tab.type("Name", "Holdout")
+  tab.click("Add")
+  tab.click("See who")
+
+  // Holdout goes from 100 people to everyone, and Status notes is lost by the 20 who gain Stories.
+  expect figures(tab, "Holdout") == ["+900", "1,000"]
+  expect tab.texts(css(".trial-bar p")) == ["1,000 people gain something, and 20 lose something"]
+  expect tab.texts(css(".changes li")) == [
+    "Ranked feed No longer needs Holdout to be off",
+    "Holdout Description changed",
+    "Holdout Rollout: 46–55 → 1–100",
+  ]
 }
