@@ -1,6 +1,7 @@
 // What a trial would do: who has a switch under it and not as released, and the other way round.
 import ./board { Board, has_id }
 import ./census { Outcome, follows_rules, reach }
+import ./matching { are_matched }
 import ./switch { Id, Switch }
 
 pub type Shift = gains | loses | same
@@ -88,6 +89,7 @@ pub fn impacts_of_trial(
   before: [Outcome],
   after: [Outcome],
 ) -> List<Impact> {
+  proved require are_matched(released, trial)
   proved require before.size == after.size and every i in 0..after.size {
     before[i].person == after[i].person
       and follows_rules(released, before[i].person, before[i].on)
