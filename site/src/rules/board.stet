@@ -151,6 +151,13 @@ pub fn Board.with_switch(self, changed: Switch) -> Board {
   }
 }
 
+// Gives a switch another id. The links to it follow.
+pub fn Board.renumbered(self, from: Id, to: Id) -> Board {
+  proved require not has_id(@switches, to)
+
+  Board { switches: @switches.map(switch => switch.renumbered(from, to)) }
+}
+
 // However long a chain of links is, it never comes back to the switch that it started from.
 pub proof fn no_switch_depends_on_itself(board: Board, chain: [Switch]) {
   claim not is_loop(chain, board.switches)

@@ -2,12 +2,93 @@
 // compared as one.
 import unicode
 import ./board { Board, has_id }
+import ./census { follows_rules }
+import ./names { is_same_name }
+import ./people { Person }
+import ./switch { Id, Switch }
 
 // No name is both removed and added.
 pub spec fn are_matched(released: Board, trial: Board) -> Bool {
-  every was in released.switches {
-    has_id(trial.switches, was.id) or every now in trial.switches {
-      has_id(released.switches, now.id) or unicode.name_key(now.name) != unicode.name_key(was.name)
+  every was in released.switches { is_matched(was, released, trial) }
+}
+
+spec fn is_matched(was: Switch, released: Board, trial: Board) -> Bool {
+  has_id(trial.switches, was.id) or every now in trial.switches {
+    has_id(released.switches, now.id) or unicode.name_key(now.name) != unicode.name_key(was.name)
+  }
+}
+
+// Place by place, the boards have the same switches and the same links. Only ids may differ.
+spec fn are_alike(a: Board, b: Board) -> Bool {
+  a.switches.size == b.switches.size and every i in 0..a.switches.size {
+    (one, other) = (a.switches[i], b.switches[i])
+    one == Switch { ..other, id: one.id, links: one.links } and every j in 0..a.switches.size {
+      one.needs(a.switches[j].id) == other.needs(b.switches[j].id)
+        and one.excludes(a.switches[j].id) == other.excludes(b.switches[j].id)
     }
   }
+}
+
+// A switch keeps its id, unless the trial dropped it and has another of that name.
+spec fn is_rightly_numbered(id: Id, was: Switch, trial: Board) -> Bool {
+  id == was.id
+    or (not has_id(trial.switches, was.id) and any now in trial.switches {
+      now.id == id and unicode.name_key(now.name) == unicode.name_key(was.name)
+    })
+}
+
+// The release, with each such switch under the id that the trial has for it.
+pub fn matched_release(released: Board, trial: Board) -> Board {
+  claim terminates
+  claim never panics
+  claim are_matched(result, trial) and are_alike(result, released)
+  claim every i in 0..released.switches.size {
+    is_rightly_numbered(result.switches[i].id, released.switches[i], trial)
+  }
+
+  var board = copy released
+  for at, was in released.switches {
+    invariant are_alike(board, released)
+    invariant every i in at..released.switches.size {
+      board.switches[i].id == released.switches[i].id
+    }
+
+    invariant every i in 0..at {
+      is_rightly_numbered(board.switches[i].id, released.switches[i], trial)
+    }
+
+    invariant every i in 0..at { is_matched(board.switches[i], board, trial) }
+
+    if has_id(trial.switches, was.id) { continue }
+    namesake = trial.switches.first_where(
+      now => not has_id(board.switches, now.id) and is_same_name(now.name, was.name)
+    ) else continue
+    proof renumbered_board_is_alike(board, was.id, namesake.id)
+    board = board.renumbered(was.id, namesake.id)
+  }
+
+  board
+}
+
+// Whichever ids they have, the switches go to the same people. `count` is for the induction.
+pub proof fn alike_boards_agree(
+  a: Board,
+  b: Board,
+  person: Person,
+  on_a: Set<Id>,
+  on_b: Set<Id>,
+  count: Size,
+) {
+  require are_alike(a, b) and count <= a.switches.size
+  require follows_rules(a, person, on_a) and follows_rules(b, person, on_b)
+  claim every i in 0..count { on_a.has(a.switches[i].id) == on_b.has(b.switches[i].id) }
+
+  if count > 0 { alike_boards_agree(a, b, person, on_a, on_b, count - 1) }
+}
+
+proof fn renumbered_board_is_alike(board: Board, from: Id, to: Id) {
+  require not has_id(board.switches, to)
+  claim if board.renumbered(from, to) returns other { are_alike(other, board) }
+
+  prove every switch in board.switches { not switch.links_to(to) }
 }

@@ -88,6 +88,22 @@ pub fn Switch.excludes(self, target: Id) -> Bool { @links.has(Link { target, mus
 
 pub fn Switch.prerequisites(self) -> List<Link> { @links.filter(link => link.must_be == :on) }
 
+// The switch with one id in place of another, whether that's its own or a link's target.
+pub fn Switch.renumbered(self, from: Id, to: Id) -> Switch {
+  claim every link: Link {
+    result.links.has(link)
+      == ((link.target != from and @links.has(link))
+        or (link.target == to and @links.has(Link { ..link, target: from })))
+  }
+
+  links = @links.map(link => if link.target == from { Link { ..link, target: to } } else { link })
+  Switch {
+    ..self,
+    id: if @id == from { to } else { @id },
+    links: links.sorted_by(link => link.target),
+  }
+}
+
 // All that the switch asks besides its prerequisites, in the order in which it's explained.
 pub fn Switch.own_rules(self) -> List<Rule> {
   claim every rule: Rule { result.has(rule) == is_own_rule(self, rule) }

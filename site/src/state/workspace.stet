@@ -6,10 +6,11 @@ import widgets/dialog
 import widgets/toasts
 import ../rules/board { Board }
 import ../rules/boards { Boards }
-import ../rules/census { take_census }
+import ../rules/census { Outcome, take_census }
 import ../rules/edits { Edit, with_edit, with_link, with_new_switch, without_switch }
 import ../rules/example { example }
 import ../rules/impact { Impact, impacts_of_trial, switches_of_both }
+import ../rules/matching { matched_release }
 import ../rules/names { unused_id }
 import ../rules/sample { everyone }
 import ../rules/switch { Id, Link, Range }
@@ -33,11 +34,21 @@ pub live board = @store.value.trial
 pub live is_unreadable =
   @store.is_unreadable or (@store.found is none and @earlier_store.is_unreadable)
 
-pub live is_trying = @released.listed() != @board.listed()
+// The release as the trial is compared with it.
+pub live baseline = matched_release(@released, @board)
+pub live is_trying = @baseline.listed() != @board.listed()
 
 pub live census = take_census(@board, everyone)
-pub live released_census = take_census(@released, everyone)
-pub live impacts = impacts_of_trial(@released, @board, @released_census, @census)
+pub live released_census = @counted_baseline.1
+
+pub live impacts = match @counted_baseline {
+  (before, counted) => impacts_of_trial(before, @board, counted, @census)
+}
+
+// The two are read as one value, so that the prover knows whose census it is.
+live counted_baseline = with_census(@baseline)
+
+fn with_census(board: Board) -> (Board, List<Outcome>) { (board, take_census(board, everyone)) }
 
 pub live can_undo = @history.can_undo()
 pub live can_redo = @history.can_redo()

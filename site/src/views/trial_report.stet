@@ -8,7 +8,7 @@ import ../state/workspace
 import ./switch_link { SwitchLink }
 
 pub view TrialReport() {
-  live changes = changes_between(workspace.released, workspace.board)
+  live changes = changes_between(workspace.baseline, workspace.board)
 
   if workspace.is_trying {
     <div class="report">
