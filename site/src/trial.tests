@@ -153,3 +153,15 @@ test "a switch that's removed and entered again isn't lost by those who keep it"
     "Holdout Rollout: 46–55 → 1–100",
   ]
 }
+
+test "someone who loses a removed switch sees that among their own" {
+  tab = open_tab("/")
+  tab.click("Open Holdout")
+  tab.click("Edit switch")
+  use_control(tab, :remove)
+  tab.click("See who")
+  tab.click("100 lose Holdout")
+  tab.click(css(".names button:first-child"))
+  expect tab.texts(css(".feature:has(.loss)"))
+    == ["Holdout is off lost", "Status notes is off lost"]
+}
