@@ -82,6 +82,18 @@ pub fn switches_of_both(released: Board, trial: Board) -> List<Switch> {
   (trial.switches + removed).sorted_by(switch => switch.id)
 }
 
+// The switches to list for one person: all of the trial's, and any other that they had.
+pub fn switches_to_list(released: Board, trial: Board, before: Outcome) -> List<Switch> {
+  claim every id: Id {
+    has_id(result, id)
+      == (has_id(trial.switches, id) or (has_id(released.switches, id) and before.on.has(id)))
+  }
+
+  claim result.all_distinct(switch => switch.id)
+
+  trial.listed()
+}
+
 // The impact on each switch that anyone gains or loses.
 pub fn impacts_of_trial(
   released: Board,

@@ -3,7 +3,7 @@ import avatar { Avatar }
 import text_search
 import widgets/combobox { Combobox }
 import ../rules/census { Outcome }
-import ../rules/impact { shift }
+import ../rules/impact { shift, switches_to_list }
 import ../rules/people { Attribute, Person }
 import ../rules/sample { everyone }
 import ../rules/switch { Switch }
@@ -81,12 +81,14 @@ view Profile(person: Person) {
 }
 
 view Features(outcome: Outcome) {
+  live before = workspace.released_census[outcome.person.id]
+
   <section>
     <h3>"Every switch for {outcome.person.first_name()}"</h3>
     <ul class="features">
-      for switch in workspace.board.listed() {
+      for switch in switches_to_list(workspace.baseline, workspace.board, @before) {
         is_on = outcome.on.has(switch.id)
-        change = shift(workspace.released_census[outcome.person.id], outcome, switch.id)
+        change = shift(@before, outcome, switch.id)
         <li>
           <button class="plain feature" class.is-on={is_on} on.click={focus.center_on(switch.id)}>
             {switch.name}
