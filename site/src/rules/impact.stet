@@ -91,7 +91,8 @@ pub fn switches_to_list(released: Board, trial: Board, before: Outcome) -> List<
 
   claim result.all_distinct(switch => switch.id)
 
-  trial.listed()
+  switches_of_both(released, trial)
+    .filter(switch => has_id(trial.switches, switch.id) or before.on.has(switch.id))
 }
 
 // The impact on each switch that anyone gains or loses.

@@ -28,6 +28,7 @@
 }
 
 .feature::before { content: ""; flex: none; width: 0.5rem; height: 0.5rem; border: 1.5px solid var(--input); border-radius: 50%; }
-.feature:hover { border-color: var(--dot-in); }
+.feature:disabled { opacity: 1; }
+.feature:enabled:hover { border-color: var(--dot-in); }
 .feature.is-on { background: var(--selected); color: var(--foreground); }
 .feature.is-on::before { border-color: var(--dot-in); background: var(--dot-in); }

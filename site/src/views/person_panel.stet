@@ -88,10 +88,11 @@ view Features(outcome: Outcome) {
     <ul class="features">
       for switch in switches_to_list(workspace.baseline, workspace.board, @before) {
         is_on = outcome.on.has(switch.id)
+        is_removed = workspace.board.find(switch.id) is none
         change = shift(@before, outcome, switch.id)
         <li>
-          <button class="plain feature" class.is-on={is_on} on.click={focus.center_on(switch.id)}>
-            {switch.name}
+          <button class="plain feature" class.is-on={is_on} disabled={is_removed} on.click={focus.center_on(switch.id)}>
+            if is_removed { <del>{switch.name}</del> } else { {switch.name} }
             <span class="sr-only">
               if is_on { " is on" } else { " is off" }
             </span>
