@@ -87,3 +87,13 @@ fn extent(tab: BrowserTab, whole: Str, part: Str) -> (Int, Int) {
 }
 
 fn thousandths(fraction: F64) -> Int { (fraction * 1000.0).round().to_int_clamped(-1, 1001) }
+
+test "a walk that an edit has ended doesn't start again at the next edit" {
+  tab = open_tab("/")
+  tab.click(css(".level .rule", text: "Holdout is off"))
+  tab.click("Try Ranked feed without “Holdout is off”")
+  tab.click("Edit switch")
+  tab.click("Japan")
+  expect tab.texts(css(".caption b")) == ["1,000 sample users"]
+  expect tab.count(css(".crowd > svg .loses")) > 0
+}
