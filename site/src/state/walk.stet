@@ -9,6 +9,9 @@ var position: Int? = none
 // An edit can shorten the trail under the walk.
 pub live taken: Int? = if (@position else 0) <= focus.steps.size { @position } else { none }
 
+// A walk that isn't shown is over, so nothing but the person can bring it back.
+tested claim @position == @taken
+
 fn move_to(count: Int) {
   @position = if 0 <= count <= focus.steps.size { count } else { none }
 }
