@@ -12,6 +12,12 @@ pub live taken: Int? = if (@position else 0) <= focus.steps.size { @position } e
 // A walk that isn't shown is over, so nothing but the person can bring it back.
 tested claim @position == @taken
 
+task end_if_cut_short {
+  run while @position != @taken
+
+  finish()
+}
+
 fn move_to(count: Int) {
   @position = if 0 <= count <= focus.steps.size { count } else { none }
 }
