@@ -39,3 +39,16 @@ test "the example and an empty board are laid out too" {
   check_layout(example)
   check_layout(Board.empty())
 }
+
+// Each of these excludes all before it, as the arms of one experiment might.
+fn rivals(count: Int) -> Board {
+  Board.of(List.filled_by(count, id => Switch {
+    id,
+    name: "S{id}",
+    links: List.filled_by(id, target => Link { target, must_be: :off }),
+  }))
+}
+
+test "200 switches that exclude each other are laid out in good time" {
+  expect lay_out(rivals(200)).wires.size == 19_900
+}
