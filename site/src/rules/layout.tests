@@ -52,3 +52,24 @@ fn rivals(count: Int) -> Board {
 test "200 switches that exclude each other are laid out in good time" {
   expect lay_out(rivals(200)).wires.size == 19_900
 }
+
+// The time goes on lanes, so this has as many columns as there can be, and links of every length.
+test "so are other boards at the limit, whichever way their long links run" {
+  shape = each("to the first ones", "from the last ones", "evenly")
+  board = Board.of(List.filled_by(200, id => Switch {
+    id,
+    name: "S{id}",
+    links: List
+      .filled_by(id, target => Link { target, must_be: :on })
+      .filter(
+        link => link.target == id - 1 or match shape {
+          "to the first ones" => link.target < 60
+          "from the last ones" => id >= 140
+          else => (id + link.target) % 2 == 0
+        }
+      ),
+  }))
+
+  layout = lay_out(board)
+  expect layout.cards.size == 200 and layout.wires.size == board.switches.sum(it => it.links.size)
+}
