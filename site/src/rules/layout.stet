@@ -29,11 +29,13 @@ pub fn lay_out(board: Board) -> Layout {
   tracks = board.listed()
     .flat_map(switch => switch.links.map(link => track_of(switch.id, link, column_of)))
   var columns = fill_columns(board, tracks, column_of)
-  untangle(edit columns, tracks)
-  middles = place(columns)
+  height = tallest(columns)
+  var middles = Map<Cell, Point>()
+  for i, cells in columns { place(edit middles, i, cells, height) }
+  untangle(edit columns, edit middles, tracks, height)
   Layout {
     width: columns.size * (box_width + column_gap) - column_gap + 2 * margin,
-    height: tallest(columns) + 2 * margin,
+    height: height + 2 * margin,
     cards: board.listed().map(switch => {
       middle = middle_of(middles, :card(switch.id))
       Card { switch, corner: Point { x: middle.x - box_width / 2, y: middle.y - box_height / 2 } }
@@ -78,7 +80,12 @@ fn fill_columns(board: Board, tracks: [Track], column_of: Map<Id, Int>) -> List<
 }
 
 // Sorts each column by the average height of its cells' neighbors, which removes most crossings.
-fn untangle(edit columns: List<List<Cell>>, tracks: [Track]) {
+fn untangle(
+  edit columns: List<List<Cell>>,
+  edit middles: Map<Cell, Point>,
+  tracks: [Track],
+  height: Int,
+) {
   var neighbors = Map<Cell, List<Cell>>()
   for track in tracks {
     for i in 1..track.cells.size {
@@ -89,11 +96,12 @@ fn untangle(edit columns: List<List<Cell>>, tracks: [Track]) {
 
   for _ in 0..3 {
     for i in 0..columns.size {
-      middles = place(columns)
       columns[i].sort_by(cell => {
         near = neighbors.get(cell) else return Int.max_value()
         near.sum(other => middle_of(middles, other).y) / near.size
       })
+
+      place(edit middles, i, columns[i], height)
     }
   }
 }
@@ -104,23 +112,17 @@ fn height_of(cell: Cell) -> Int {
 
 fn tallest(columns: [List<Cell>]) -> Int { columns.map(cells => cells.sum(height_of)).max() else 0 }
 
-// The middle of each cell, with every column centered on the tallest.
-fn place(columns: [List<Cell>]) -> Map<Cell, Point> {
-  var middles = Map<Cell, Point>()
-  height = tallest(columns)
-  for i, cells in columns {
-    var top = margin + (height - cells.sum(height_of)) / 2
-    for cell in cells {
-      middles[cell] = Point {
-        x: margin + i * (box_width + column_gap) + box_width / 2,
-        y: top + height_of(cell) / 2,
-      }
-
-      top += height_of(cell)
+// Sets the middle of each of one column's cells, with the column centered in the map's height.
+fn place(edit middles: Map<Cell, Point>, at: Int, cells: [Cell], height: Int) {
+  var top = margin + (height - cells.sum(height_of)) / 2
+  for cell in cells {
+    middles[cell] = Point {
+      x: margin + at * (box_width + column_gap) + box_width / 2,
+      y: top + height_of(cell) / 2,
     }
-  }
 
-  middles
+    top += height_of(cell)
+  }
 }
 
 fn middle_of(middles: Map<Cell, Point>, cell: Cell) -> Point {
