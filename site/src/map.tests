@@ -1,5 +1,9 @@
-import test_tabs { css, open_tab }
-import ./helpers { headline }
+import test_tabs { BrowserTab, css, open_tab, wait }
+import ./helpers { headline, open_file }
+import ./rules/board { Board }
+import ./rules/layout { box_width }
+import ./rules/switch { Link, Switch }
+import ./rules/switch_file { write_file }
 
 with test_tabs
 
@@ -30,4 +34,27 @@ test "the map follows the trial" {
   tab.click("Edit switch")
   tab.click("Remove the link to New camera")
   expect tab.count(css(".wire")) == 11 and tab.count(css(".blocking.node")) == 0
+}
+
+// How wide a box can be made, on the map of a chain of this many switches.
+fn widest_box(tab: BrowserTab, length: Int) -> F64 {
+  switches = List.filled_by(length, id => Switch {
+    id,
+    name: "S{id}",
+    links: if id == 0 { [] } else { [Link { target: id - 1, must_be: :on }] },
+  })
+
+  open_file(tab, write_file(Board.of(switches)))
+  tab.click("Map")
+  while tab.is_enabled("Zoom in") {
+    tab.click("Zoom in")
+    wait(1s)
+  }
+
+  tab.bounding_boxes(css(".node .box"))[0].width
+}
+
+test "the map of a long chain zooms in far enough to be read" {
+  set_time_limit(120s)
+  expect widest_box(open_tab("/"), 100) >= F64(box_width)
 }
