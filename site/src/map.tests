@@ -1,4 +1,4 @@
-import test_tabs { BrowserTab, css, open_tab, wait }
+import test_tabs { BoundingBox, BrowserTab, css, open_tab, wait }
 import ./helpers { headline, open_file }
 import ./rules/board { Board }
 import ./rules/layout { box_width }
@@ -36,8 +36,8 @@ test "the map follows the trial" {
   expect tab.count(css(".wire")) == 11 and tab.count(css(".blocking.node")) == 0
 }
 
-// How wide a box can be made, on the map of a chain of this many switches.
-fn widest_box(tab: BrowserTab, length: Int) -> F64 {
+// The boxes on the map of a chain of this many switches, zoomed in as far as it goes.
+fn zoomed_boxes(tab: BrowserTab, length: Int) -> List<BoundingBox> {
   switches = List.filled_by(length, id => Switch {
     id,
     name: "S{id}",
@@ -51,10 +51,19 @@ fn widest_box(tab: BrowserTab, length: Int) -> F64 {
     wait(1s)
   }
 
-  tab.bounding_boxes(css(".node .box"))[0].width
+  tab.bounding_boxes(css(".node .box"))
 }
 
 test "the map of a long chain zooms in far enough to be read" {
   set_time_limit(120s)
-  expect widest_box(open_tab("/"), 100) >= F64(box_width)
+  expect zoomed_boxes(open_tab("/"), 100)[0].width >= F64(box_width)
+}
+
+test "at any length, on a phone too, zooming in brings a box into view at full size" {
+  set_time_limit(240s)
+  tab = open_tab("/")
+  tab.resize(each(360, 1280), 800)
+  boxes = zoomed_boxes(tab, each(3, 25, 200))
+  frame = tab.bounding_box(css(".zoomable-frame"))
+  expect boxes[0].width >= F64(box_width) and boxes.any(box => box.overlaps(frame))
 }
