@@ -1,6 +1,9 @@
 /* The padding keeps the zoom buttons off the boxes. */
 svg { display: block; width: 100%; padding-bottom: 2.75rem; }
 
+/* A thin strip has to be in the middle, or zooming in would miss it. */
+.wide { padding-block: 2.75rem; }
+
 .key { display: flex; flex-wrap: wrap; gap: 0.1rem 1rem; margin: 0 0 0.5rem; padding: 0; color: var(--muted-foreground); font-size: 0.8125rem; list-style: none; }
 .key li { display: flex; align-items: center; gap: 0.4rem; margin: 0; }
 .sample { width: 1.4rem; border-top: 2px solid var(--input); }

@@ -9,11 +9,14 @@ import ../state/workspace
 
 // A small map is given this much room, so that it isn't blown up to fill the page.
 const least_width = 780
+const narrowest_frame = 250
 const longest_label = 18
 
 pub view LinkMap() {
   live layout = lay_out(workspace.board)
   live width = max(@layout.width, least_width)
+  // Far enough to show the boxes at full size, even on a phone.
+  live most_zoom = max(8.0, F64(@width) / F64(narrowest_frame))
   live name = focus.person.first_name()
 
   <ul class="key">
@@ -22,8 +25,9 @@ pub view LinkMap() {
     <li><span class="sample blocking"></span>"blocks {@name}"</li>
     <li><span class="sample-lamp"></span>"on for {@name}"</li>
   </ul>
-  <Zoomable label="Map of the switches">
+  <Zoomable label="Map of the switches" most={@most_zoom}>
     <svg
+      class.wide={@layout.width > 5 * @layout.height}
       viewBox="{(@layout.width - @width) / 2} 0 {@width} {@layout.height}"
       role="group"
       aria-label="Switches and their links"
