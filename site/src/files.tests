@@ -3,6 +3,7 @@ import test_tabs { BrowserTab, css, open_tab, role }
 import ./helpers { figures, headline, open_file, start_over, use_control }
 import ./rules/board { Board }
 import ./rules/boards { Boards }
+import ./rules/example { example }
 import ./rules/switch { Switch }
 import ./rules/switch_file { write_file }
 
@@ -145,4 +146,17 @@ test "a file asks first just if it would replace a trial that differs from it" {
 fn downloaded(tab: BrowserTab) -> Text {
   tab.click("Download")
   tab.downloads().last().map(file => file.text()) else panic("a file was downloaded")
+}
+
+// Downloads the example, after its saved text has been changed by hand.
+fn download_after_replacing(was: Str, now: Str) -> BrowserTab {
+  tab = open_tab("/")
+  tab.store(:unsent, "switches", json.encode(Boards.releasing(example)).replace(was, now))
+  tab.click("Download")
+  tab
+}
+
+test "a download that won't open, since two saved switches share a name, comes with a warning" {
+  tab = download_after_replacing("Ranked feed", "New camera")
+  expect tab.has_text(css("body"), "won’t open here")
 }
