@@ -5,7 +5,7 @@ import ./rules/board { Board }
 import ./rules/boards { Boards }
 import ./rules/example { example }
 import ./rules/switch { Switch }
-import ./rules/switch_file { write_file }
+import ./rules/switch_file { read_file, write_file }
 
 with test_tabs
 
@@ -159,4 +159,20 @@ fn download_after_replacing(was: Str, now: Str) -> BrowserTab {
 test "a download that won't open, since two saved switches share a name, comes with a warning" {
   tab = download_after_replacing("Ranked feed", "New camera")
   expect tab.has_text(css("body"), "won’t open here")
+}
+
+test "a download has a warning just if it doesn't open again with the same links" {
+  set_time_limit(240s)
+  (was, now) = each(
+    ("Holdout", "Control group"),
+    ("Holdout", "STORIES"),
+    ("Holdout", ""),
+    ("Holdout", "H".repeat(41)),
+    (`"target":4`, `"target":6`),
+    (`"target":5`, `"target":4`),
+  )
+  tab = download_after_replacing(was, now)
+  opened = read_file(tab.downloads()[0].text(), example) catch _ { Board.empty() }
+  is_whole = opened.switches.sum(switch => switch.links.size) == 12
+  expect tab.has_text(css("body"), "won’t open here") == not is_whole
 }
