@@ -2,6 +2,7 @@
 import json { Json }
 import unicode
 import ./board { Board }
+import ./changes { changes_between }
 import ./edits { most_switches }
 import ./names { has_good_names, is_same_name, name_problem, unused_id }
 import ./people { Group }
@@ -67,6 +68,13 @@ pub fn read_file(text: Str, released: Board) -> Board {
       refusal else panic("names were checked, so ids are distinct and links have targets")
     fail BadFile { reason: "{chain[0].name} depends on itself: {loop_text(chain)}." }
   }
+}
+
+// Says why a board's file wouldn't read back as that board. The page can't make such a board, but
+// an earlier version could save too many switches, and anything can be saved by hand.
+pub fn reopening_problem(board: Board) -> Text? {
+  opened = read_file(write_file(board), board) catch problem { return problem.reason }
+  "{(try changes_between(board, opened).first()).name} would come back changed."
 }
 
 fn unlinked_switch(entry: Entry, earlier: [Switch], released: Board) -> Switch {

@@ -9,6 +9,7 @@ fn reason_for(switches: Str) -> Text {
 test "a board reads back as it was written" (tweaks: [Tweak]) {
   board = board_from(tweaks)
   expect read_file(write_file(board), board).listed() == board.listed()
+  expect reopening_problem(board) is none
   expect read_file(write_file(board), Board.empty()).listed() == board.listed()
 }
 

@@ -5,9 +5,8 @@ import uploads
 import widgets/menus
 import widgets/toasts
 import ../rules/board { Board }
-import ../rules/edits { most_switches }
 import ../rules/example { example }
-import ../rules/switch_file { read_file, write_file }
+import ../rules/switch_file { read_file, reopening_problem, write_file }
 import ../state/focus
 import ../state/workspace
 
@@ -39,14 +38,8 @@ pub view FileTools() {
 
 fn download() {
   Files.download(File([write_file(workspace.board)], "switches.json"))
-
-  // An earlier version of the page let people add any number, and they may still be saved.
-  if workspace.board.switches.size > most_switches {
-    toasts.show(
-      "This file won’t open here, since it has more than {most_switches} switches. Remove some, and download it again.",
-      kind: :error,
-      duration: 0s,
-    )
+  if reopening_problem(workspace.board) is some(reason) {
+    toasts.show("This file won’t open here as it should. {reason}", kind: :error, duration: 0s)
   }
 }
 
