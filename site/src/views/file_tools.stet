@@ -64,8 +64,7 @@ fn refuse(reason: Str) {
 action start_over(board: Board) {
   skip if running
 
-  detail =
-    "This replaces the released switches and any trial. You can undo it until you leave the page."
+  detail = "This replaces the released switches and any trial. Undo only lasts a while, so download any that you want to keep."
   if await workspace.confirm("Start over?", detail, "Replace them") {
     workspace.replace_all(board)
     focus.start_over()

@@ -15,6 +15,7 @@ const longest_label = 18
 pub view LinkMap() {
   live layout = lay_out(workspace.board)
   live width = max(@layout.width, least_width)
+
   // Far enough to show the boxes at full size, even on a phone.
   live most_zoom = max(8.0, F64(@width) / F64(narrowest_frame))
   live name = focus.person.first_name()

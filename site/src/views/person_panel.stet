@@ -91,7 +91,12 @@ view Features(outcome: Outcome) {
         is_removed = workspace.board.find(switch.id) is none
         change = shift(@before, outcome, switch.id)
         <li>
-          <button class="plain feature" class.is-on={is_on} disabled={is_removed} on.click={focus.center_on(switch.id)}>
+          <button
+            class="plain feature"
+            class.is-on={is_on}
+            disabled={is_removed}
+            on.click={focus.center_on(switch.id)}
+          >
             if is_removed { <del>{switch.name}</del> } else { {switch.name} }
             <span class="sr-only">
               if is_on { " is on" } else { " is off" }
