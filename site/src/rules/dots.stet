@@ -27,6 +27,8 @@ pub fn final_dots(released: [Outcome], census: [Outcome], center: Switch) -> Lis
       and (result[i] == :loses) == (had and not has)
       and (result[i] == :blocked)
         == (not had and not has and is_in_range(census[i].person, center.range))
+      and (result[i] == :outside)
+        == (not had and not has and not is_in_range(census[i].person, center.range))
   }
 
   List.filled_by(census.size, i => match shift(released[i], census[i], center.id) {
@@ -44,6 +46,14 @@ pub fn dots_after(census: [Outcome], steps: [Step], taken: Int) -> List<Dot> {
   claim if 0 <= taken <= steps.size {
     every i in 0..census.size {
       (result[i] == :still_in) == steps[..taken].all(step => step.admits(census[i]))
+    }
+  }
+
+  claim if 1 <= taken <= steps.size {
+    every i in 0..census.size {
+      was_in = steps[..taken - 1].all(step => step.admits(census[i]))
+      (result[i] == :gone) == not was_in
+        and (result[i] == :just_stopped) == (was_in and not steps[taken - 1].admits(census[i]))
     }
   }
 

@@ -77,6 +77,7 @@ pub fn switches_of_both(released: Board, trial: Board) -> List<Switch> {
   }
 
   claim result.all_distinct(switch => switch.id)
+  claim every switch in trial.switches { result.has(switch) }
 
   removed = released.switches.filter(switch => not has_id(trial.switches, switch.id))
   (trial.switches + removed).sorted_by(switch => switch.id)

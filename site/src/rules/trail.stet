@@ -36,6 +36,7 @@ pub fn route_from(board: Board, center: Id) -> List<Switch> {
   claim terminates
   claim never panics
   claim is_route(board, center, result)
+  claim result.all_distinct(switch => switch.id)
 
   var route = List<Switch>(), pending: List<Id> = [center]
   while not pending.is_empty() {
