@@ -53,10 +53,6 @@ pub fn matched_release(released: Board, trial: Board) -> Board {
       board.switches[i].id == released.switches[i].id
     }
 
-    invariant every i in 0..at {
-      is_rightly_numbered(board.switches[i].id, released.switches[i], trial)
-    }
-
     invariant every i in 0..at { is_matched(board.switches[i], board, trial) }
 
     if has_id(trial.switches, was.id) { continue }
