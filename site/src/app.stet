@@ -29,7 +29,7 @@ claim never uses boards.Boards.releasing except [workspace.apply_trial, workspac
 claim never uses workspace.apply_trial except [top_bar.ApplyButton]
 claim before workspace.replace_all(_) { dialog.confirm returned true }
 
-// A tab looks for another's save before each of its own, and so never erases what it hasn't shown.
+// A tab looks for another's save before each of its own, so as not to erase it unseen.
 claim before Storage.set(_, _, _) { workspace.is_up_to_date returned true }
 
 // Every question goes through the one function that checks for such a save once it's answered.

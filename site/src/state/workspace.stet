@@ -25,6 +25,7 @@ var dragged: Id? = none
 // Earlier versions of the page saved here. It's only read, and stands in until the next save.
 live earlier_store = storage.slot("switches", first_boards)
 
+// Any other area can lose its last minute of saves if the browser is killed.
 live store =
   storage.slot("switches", @earlier_store.value, area: :unsent, on.outside_change: forget_history())
 
@@ -88,7 +89,7 @@ fn begin_step() {
   @history.record(@store.value)
 }
 
-// This and the edits below return false if another tab's change got in the way.
+// Returns false, as do the edits that pass its answer on, if another tab's change got in the way.
 fn try_board(trial: Board) -> ignorable Bool {
   if not is_up_to_date() { return false }
   if trial.listed() != @board.listed() {
