@@ -1,9 +1,8 @@
 // Nobody sees an id. So if a trial drops a switch and adds one of the same name, the two have to be
 // compared as one.
-import unicode
 import ./board { Board, has_id }
 import ./census { follows_rules }
-import ./names { is_same_name }
+import ./names { ByName, is_same_spelling, name_key }
 import ./people { Person }
 import ./switch { Id, Switch }
 
@@ -14,7 +13,7 @@ pub spec fn are_matched(released: Board, trial: Board) -> Bool {
 
 spec fn is_matched(was: Switch, released: Board, trial: Board) -> Bool {
   has_id(trial.switches, was.id) or every now in trial.switches {
-    has_id(released.switches, now.id) or unicode.name_key(now.name) != unicode.name_key(was.name)
+    has_id(released.switches, now.id) or name_key(now.name) != name_key(was.name)
   }
 }
 
@@ -32,9 +31,8 @@ spec fn are_alike(a: Board, b: Board) -> Bool {
 // A switch keeps its id, unless the trial dropped it and has another of that name.
 spec fn is_rightly_numbered(id: Id, was: Switch, trial: Board) -> Bool {
   id == was.id
-    or (not has_id(trial.switches, was.id) and any now in trial.switches {
-      now.id == id and unicode.name_key(now.name) == unicode.name_key(was.name)
-    })
+    or (not has_id(trial.switches, was.id)
+      and any now in trial.switches { now.id == id and name_key(now.name) == name_key(was.name) })
 }
 
 // The release, with each such switch under the id that the trial has for it.
@@ -46,6 +44,22 @@ pub fn matched_release(released: Board, trial: Board) -> Board {
     is_rightly_numbered(result.switches[i].id, released.switches[i], trial)
   }
 
+  // Where saved names clash, none may take the match of one that's spelled the same.
+  matched(matched(released, trial, :same_spelling), trial, :any_spelling)
+}
+
+type Pass = same_spelling | any_spelling
+
+fn matched(released: Board, trial: Board, pass: Pass) -> Board {
+  claim terminates
+  claim never panics
+  claim are_alike(result, released)
+  claim if pass == :any_spelling { are_matched(result, trial) }
+  claim every i in 0..released.switches.size {
+    is_rightly_numbered(result.switches[i].id, released.switches[i], trial)
+  }
+
+  in_trial = ByName(trial.switches)
   var board = copy released
   for at, was in released.switches {
     invariant are_alike(board, released)
@@ -53,11 +67,14 @@ pub fn matched_release(released: Board, trial: Board) -> Board {
       board.switches[i].id == released.switches[i].id
     }
 
-    invariant every i in 0..at { is_matched(board.switches[i], board, trial) }
+    invariant every i in 0..at {
+      pass == :same_spelling or is_matched(board.switches[i], board, trial)
+    }
 
     if has_id(trial.switches, was.id) { continue }
-    namesake = trial.switches.first_where(
-      now => not has_id(board.switches, now.id) and is_same_name(now.name, was.name)
+    namesake = in_trial.namesakes(was.name).first_where(
+      now => not has_id(board.switches, now.id)
+        and (pass == :any_spelling or is_same_spelling(now.name, was.name))
     ) else continue
     proof renumbered_board_is_alike(board, was.id, namesake.id)
     board = board.renumbered(was.id, namesake.id)

@@ -24,8 +24,8 @@ test "each character of a name is left out, counts as a space, or is kept, as Un
     char = Char.of(u32(code)) else continue
     is_space = is_white_space(code)
     is_left_out = is_ignorable(code) or (code is 0..=0x1F | 0x7F..=0x9F and not is_space)
-    expect (code, is_same_name("a{char}b", "ab")) == (code, is_left_out)
-    expect (code, is_same_name("a{char}b", "a b")) == (code, is_space)
+    expect (code, name_key("a{char}b") == name_key("ab")) == (code, is_left_out)
+    expect (code, name_key("a{char}b") == name_key("a b")) == (code, is_space)
     expect (code, name_problem("{char}", []) is none) == (code, not is_left_out and not is_space)
   }
 }

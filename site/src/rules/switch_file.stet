@@ -4,7 +4,7 @@ import unicode
 import ./board { Board }
 import ./changes { changes_between }
 import ./edits { most_switches }
-import ./names { has_good_names, is_same_name, name_problem, unused_id }
+import ./names { ByName, has_good_names, name_problem, unused_id }
 import ./people { Group }
 import ./switch { Link, Range, State, Switch, full_range }
 import ./words { loop_text }
@@ -50,17 +50,19 @@ pub fn read_file(text: Str, released: Board) -> Board {
     fail BadFile { reason: "It has more than {most_switches} switches." }
   }
 
+  released_by_name = ByName(released.listed())
   var switches = List<Switch>()
   for i, entry in document.switches {
     invariant switches.size == i and has_good_names(switches)
 
-    switches.push(unlinked_switch(entry, switches, released))
+    switches.push(unlinked_switch(entry, switches, released, released_by_name))
   }
 
+  targets = ByName(switches)
   for i, entry in document.switches {
     invariant switches.size == document.switches.size and has_good_names(switches)
 
-    switches[i].links = links_of(entry, switches)
+    switches[i].links = links_of(entry, targets)
   }
 
   Board.of(switches) catch refusal {
@@ -77,14 +79,19 @@ pub fn reopening_problem(board: Board) -> Text? {
   "{(try changes_between(board, opened).first()).name} would come back changed."
 }
 
-fn unlinked_switch(entry: Entry, earlier: [Switch], released: Board) -> Switch {
+fn unlinked_switch(
+  entry: Entry,
+  earlier: [Switch],
+  released: Board,
+  released_by_name: ByName,
+) -> Switch {
   if name_problem(entry.name, earlier.map(switch => switch.name)) is some(reason) {
     fail BadFile { reason }
   }
 
-  namesake = released.switches.find_where(switch => is_same_name(switch.name, entry.name))
+  namesake = released_by_name.find(entry.name)
   Switch {
-    id: namesake.map(at => released.switches[at].id) else unused_id(released.switches + earlier),
+    id: namesake?.id else unused_id(released.switches + earlier),
     name: unicode.trim(entry.name),
     note: entry.note,
     is_enabled: entry.enabled,
@@ -93,10 +100,10 @@ fn unlinked_switch(entry: Entry, earlier: [Switch], released: Board) -> Switch {
   }
 }
 
-fn links_of(entry: Entry, switches: [Switch]) -> List<Link> {
+fn links_of(entry: Entry, targets: ByName) -> List<Link> {
   var links = List<Link>()
   for name, must_be in entry.needs {
-    target = switches.first_where(switch => is_same_name(switch.name, name))
+    target = targets.find(name)
       else fail BadFile { reason: "{entry.name} links to {name}, which isn’t in the file." }
     if links.any(link => link.target == target.id) {
       fail BadFile { reason: "{entry.name} links to {target.name} twice." }
