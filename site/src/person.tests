@@ -1,4 +1,4 @@
-import test_tabs { css, open_tab, wait }
+import test_tabs { css, open_tab, role, wait }
 import ./helpers { find_user, open_file, saves_data, someone, suits_stories }
 
 with test_tabs
@@ -70,6 +70,33 @@ test "the buttons pick someone of the kind that they say, if there is anyone" {
   expect tab.is_disabled("Someone blocked")
   tab.type("Find a user", "zzz")
   expect tab.is_visible("Nobody has that name.")
+}
+
+test "a full name picks that user, and not one whose name contains it" {
+  tab = open_tab("/")
+  tab.type("Find a user", "Ana Park")
+  expect tab.texts(role(:option)) == ["Ana Park no. 48", "Dana Park no. 44"]
+  tab.press("enter")
+  expect tab.texts(css(".profile h2, .rollout-number b")) == ["Ana Park", "48"]
+  expect tab.texts(css(".verdict")) == ["Stories is off for Ana"]
+  expect tab.texts(css(".cause p"))
+    == ["It needs New camera to be on.", "It’s only for v8 or v9, and Ana is on v7."]
+
+  tab.type("Find a user", " lara novak ")
+  tab.press("enter")
+  expect tab.texts(css(".profile h2, .rollout-number b")) == ["Lara Novak", "73"]
+}
+
+test "names that begin with what's typed are listed before the others" {
+  tab = open_tab("/")
+  for (typed, first) in [
+    ("ana p", "Ana Patel, Ana Park, Dana Patel, Dana Park"),
+    ("Park", "Lucas Park"),
+  ] {
+    tab.type("Find a user", typed)
+    names = tab.texts(role(:option)).map(row => Text(row.cut_text(" no. ").0))
+    expect names.join(", ").starts_with(first)
+  }
 }
 
 test "the table says where each user is stopped, and picks one" {
