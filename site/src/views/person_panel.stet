@@ -1,11 +1,11 @@
 // One user's experience: who they are, and why the central switch is on or off for them.
 import avatar { Avatar }
-import text_search
 import widgets/combobox { Combobox }
 import ../rules/census { Outcome }
 import ../rules/impact { shift, switches_to_list }
 import ../rules/people { Attribute, Person }
 import ../rules/sample { everyone }
+import ../rules/search { people_found }
 import ../rules/switch { Switch }
 import ../state/focus
 import ../state/workspace
@@ -26,7 +26,7 @@ pub view PersonPanel(center: Switch) {
 
 view Finder(center: Switch) {
   var query = ""
-  live matches = everyone.filter(person => text_search.contains(person.name, @query.trim()))
+  live matches = people_found(everyone, @query)
   live blocked = workspace.census.filter_map(
     outcome => if center.range.has(outcome.person.number) and not outcome.on.has(center.id) {
       some(outcome.person.id)
