@@ -67,3 +67,36 @@ test "at any length, on a phone too, zooming in brings a box into view at full s
   frame = tab.bounding_box(css(".zoomable-frame"))
   expect boxes[0].width >= F64(box_width) and boxes.any(box => box.overlaps(frame))
 }
+
+fn open_zoomed_map(tab: BrowserTab, presses: Int) {
+  tab.click("Map")
+  for _ in 0..presses {
+    tab.click("Zoom in")
+    wait(1s)
+  }
+}
+
+fn middle(box: BoundingBox) -> BoundingBox {
+  BoundingBox { x: box.x + box.width / 2.0, y: box.y + box.height / 2.0, width: 0.1, height: 0.1 }
+}
+
+// Tabs through this many boxes and back. Each has to be in view, and no larger or smaller.
+fn tab_through_boxes(tab: BrowserTab, count: Int) {
+  width = tab.bounding_boxes(css(".node .box"))[0].width
+  tab.focus(css(".zoomable-frame"))
+  for press in 1..2 * count {
+    tab.press(if press <= count { "tab" } else { "shift+tab" })
+    box = tab.bounding_box(css(".node:focus .box"))
+    expect middle(box).overlaps(tab.bounding_box(css(".zoomable-frame")))
+    expect (tab.bounding_boxes(css(".node .box"))[0].width / width - 1.0).abs() < 0.03
+  }
+}
+
+test "on a zoomed map, each box comes into view as Tab reaches it" {
+  set_time_limit(240s)
+  tab = open_tab("/")
+  (width, height) = each((1440, 900), (360, 800))
+  tab.resize(width, height)
+  open_zoomed_map(tab, each(1, 2))
+  tab_through_boxes(tab, 12)
+}
