@@ -36,15 +36,20 @@ test "the map follows the trial" {
   expect tab.count(css(".wire")) == 11 and tab.count(css(".blocking.node")) == 0
 }
 
-// The boxes on the map of a chain of this many switches, zoomed in as far as it goes.
-fn zoomed_boxes(tab: BrowserTab, length: Int) -> List<BoundingBox> {
-  switches = List.filled_by(length, id => Switch {
+// Opens chains of switches, each of which is a row of the map.
+fn open_chains(tab: BrowserTab, count: Int, length: Int) {
+  switches = List.filled_by(count * length, id => Switch {
     id,
     name: "S{id}",
-    links: if id == 0 { [] } else { [Link { target: id - 1, must_be: :on }] },
+    links: if id % length == 0 { [] } else { [Link { target: id - 1, must_be: :on }] },
   })
 
   open_file(tab, write_file(Board.of(switches)))
+}
+
+// The boxes on the map of a chain of this many switches, zoomed in as far as it goes.
+fn zoomed_boxes(tab: BrowserTab, length: Int) -> List<BoundingBox> {
+  open_chains(tab, 1, length)
   tab.click("Map")
   while tab.is_enabled("Zoom in") {
     tab.click("Zoom in")
@@ -81,13 +86,16 @@ fn middle(box: BoundingBox) -> BoundingBox {
 }
 
 // Tabs through this many boxes and back. Each has to be in view, and no larger or smaller.
-fn tab_through_boxes(tab: BrowserTab, count: Int) {
+fn tab_through_boxes(tab: BrowserTab, count: Int, window_height: Int) {
   width = tab.bounding_boxes(css(".node .box"))[0].width
   tab.focus(css(".zoomable-frame"))
   for press in 1..2 * count {
     tab.press(if press <= count { "tab" } else { "shift+tab" })
-    box = tab.bounding_box(css(".node:focus .box"))
-    expect middle(box).overlaps(tab.bounding_box(css(".zoomable-frame")))
+    spot = middle(tab.bounding_box(css(".node:focus .box")))
+    expect spot.overlaps(tab.bounding_box(css(".zoomable-frame")))
+    expect 0.0 < spot.y < F64(window_height)
+    expect not tab.bounding_boxes(css("header, .trial-bar, .zoomable-buttons"))
+      .any(cover => cover.overlaps(spot))
     expect (tab.bounding_boxes(css(".node .box"))[0].width / width - 1.0).abs() < 0.03
   }
 }
@@ -98,5 +106,39 @@ test "on a zoomed map, each box comes into view as Tab reaches it" {
   (width, height) = each((1440, 900), (360, 800))
   tab.resize(width, height)
   open_zoomed_map(tab, each(1, 2))
-  tab_through_boxes(tab, 12)
+  tab_through_boxes(tab, 12, height)
+}
+
+test "Tab shows each box on a wide map and on one that's taller than the window, at any zoom" {
+  set_time_limit(240s)
+  tab = open_tab("/")
+  (width, height) = each((1280, 800), (360, 500))
+  tab.resize(width, height)
+  (count, length) = each((1, 14), (24, 1))
+  open_chains(tab, count, length)
+  open_zoomed_map(tab, each(0, 1, 3))
+  tab_through_boxes(tab, count * length, height)
+}
+
+test "clicking or tapping a box that the frame cuts off doesn't move the map" {
+  set_time_limit(120s)
+  tab = open_tab("/")
+  tab.resize(1440, 900)
+  open_zoomed_map(tab, 1)
+  tab.click("Open Holdout")
+  (frame, before) = (tab.bounding_box(css(".zoomable-frame")), place_in_frame(tab))
+  at = tab.bounding_boxes(css(".node .box"))
+      .find_where(box => box.y < frame.y and middle(box).overlaps(frame))
+    else panic("the frame cuts off the top of a box")
+  name = tab.texts(css(".node .name"))[at]
+  target = css(".node", showing: name)
+  if each(true, false) { tab.click(target) } else { tab.tap(target) }
+  wait(1s)
+  expect tab.texts(css(".node.central .name")) == [name] and place_in_frame(tab) == before
+}
+
+fn place_in_frame(tab: BrowserTab) -> (F64, F64, F64) {
+  (map, frame) =
+    (tab.bounding_box(css(".zoomable-picture")), tab.bounding_box(css(".zoomable-frame")))
+  (map.x - frame.x, map.y - frame.y, map.width)
 }
