@@ -107,6 +107,11 @@ test "on a zoomed map, each box comes into view as Tab reaches it" {
   tab.resize(width, height)
   open_zoomed_map(tab, each(1, 2))
   tab_through_boxes(tab, 12, height)
+
+  // The map stops at its edge, even for a box in the first column.
+  tab.press("tab")
+  tab.press("tab")
+  expect tab.is_focused("Media pipeline, 650 people") and place_in_frame(tab).0.abs() < 1.0
 }
 
 test "Tab shows each box on a wide map and on one that's taller than the window, at any zoom" {

@@ -27,3 +27,9 @@ svg { display: block; width: 100%; padding-bottom: 2.75rem; }
 .reached { fill: var(--dot-in); }
 .lamp { fill: none; stroke: var(--input); }
 .is-on .lamp { fill: var(--dot-in); stroke: var(--dot-in); }
+
+/* The map doesn't glide under the keyboard, since a box is measured and scrolled to at once. */
+:global(.zoomable .zoomable-picture:has(.node:focus-visible)) { transition: none; }
+
+/* The page scrolls a box clear of the top bar, and of the trial's bar at the foot of the window. */
+.node { scroll-margin-block: var(--top-height) 6.5rem; }

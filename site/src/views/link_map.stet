@@ -1,8 +1,12 @@
 // Every switch and link at once, with the picked person's blocking chain drawn over them.
-import extra/zoomable { Zoomable }
+import page { Rect }
+import extra/gestures { Motion }
+import extra/zoomable { Zoom, Zoomable }
+import extra/zoomable/zoom { Extent }
 import ../rules/census { reach }
 import ../rules/layout { Card, Point, Wire, box_height, box_width, lay_out }
 import ../rules/sample { share }
+import ../rules/switch { Id }
 import ../rules/words { link_text, people_count }
 import ../state/focus
 import ../state/workspace
@@ -13,6 +17,7 @@ const narrowest_frame = 250
 const longest_label = 18
 
 pub view LinkMap() {
+  var zoom = Zoom()
   live layout = lay_out(workspace.board)
   live width = max(@layout.width, least_width)
 
@@ -20,13 +25,30 @@ pub view LinkMap() {
   live most_zoom = max(8.0, F64(@width) / F64(narrowest_frame))
   live name = focus.person.first_name()
 
+  // A box that's clicked gets the focus too, but doesn't match :focus-visible.
+  fn show_focused_box(id: Id) {
+    box = page.rect(".node:focus-visible .box") else return
+    frame = page.rect(".zoomable-frame") else return
+    buttons = page.rect(".zoomable-buttons") else return
+    if is_inside(box, frame) and not box.overlaps(buttons) { return }
+
+    // This is like dragging the box to the middle, so it stops at the map's edges.
+    dx = frame.x - box.x + (frame.width - box.width) / 2.0
+    dy = frame.y - box.y + (frame.height - box.height) / 2.0
+    (across, down) = (Extent(frame.width, frame.width), Extent(frame.height, frame.height))
+    @zoom.follow(Motion { x: 0.0, y: 0.0, dx, dy }, across, down, @zoom.scale)
+
+    // The frame may be only partly in the window.
+    Window.scroll_into_view("box-{id}")
+  }
+
   <ul class="key">
     <li><span class="sample"></span>"The switch on the left must be on"</li>
     <li><span class="sample must-be-off"></span>"must be off"</li>
     <li><span class="sample blocking"></span>"blocks {@name}"</li>
     <li><span class="sample-lamp"></span>"on for {@name}"</li>
   </ul>
-  <Zoomable label="Map of the switches" most={@most_zoom}>
+  <Zoomable label="Map of the switches" most={@most_zoom} zoom={edit @zoom}>
     <svg
       class.wide={@layout.width > 5 * @layout.height}
       viewBox="{(@layout.width - @width) / 2} 0 {@width} {@layout.height}"
@@ -34,9 +56,16 @@ pub view LinkMap() {
       aria-label="Switches and their links"
     >
       for index, wire in @layout.wires key index { <Line wire={wire}/> }
-      for card in @layout.cards key card.switch.id { <Node card={card}/> }
+      for card in @layout.cards key card.switch.id {
+        <Node card={card} on.focus={show_focused_box(card.switch.id)}/>
+      }
     </svg>
   </Zoomable>
+}
+
+fn is_inside(inner: Rect, outer: Rect) -> Bool {
+  outer.x <= inner.x <= outer.x + outer.width - inner.width
+    and outer.y <= inner.y <= outer.y + outer.height - inner.height
 }
 
 view Line(wire: Wire) {
@@ -65,11 +94,12 @@ fn path_through(points: [Point]) -> Text {
   path
 }
 
-view Node(card: Card) {
+view Node(card: Card, on.focus) {
   live id = card.switch.id
   live count = reach(workspace.census, @id)
 
   <g
+    id="box-{@id}"
     class="node"
     class.central={focus.center?.id == @id}
     class.blocking={focus.chain.any(step => step.switch.id == @id)}
@@ -78,6 +108,7 @@ view Node(card: Card) {
     role="button"
     tabindex="0"
     aria-label="{card.switch.name}, {people_count(@count)}"
+    on.focus={on.focus()}
     on.click={focus.center_on(@id)}
     on.keydown.enter={focus.center_on(@id)}
     on.keydown.space.prevent={focus.center_on(@id)}
