@@ -27,9 +27,12 @@ test "an exclusion is followed to why the other switch is on, and other obstacle
   find_user(tab, person)
   expect tab.texts(css(".profile p")) == ["Android · India · {person.plan.label} · v9"]
   expect tab.texts(css(".cause .badge")) == ["off", "on"]
-  expect tab.texts(css(".cause p"))
-    == ["It needs Data saver to be off, and {name} has that.", "{name} is on Android and in India."]
-  expect tab.texts(css(".others p")) == ["It needs Holdout to be off, and {name} has that."]
+  expect tab.texts(css(".cause p")) == [
+    "It needs Data saver to be off, but Data saver is on for {name}.",
+    "{name} is on Android and in India.",
+  ]
+  expect tab.texts(css(".others p"))
+    == ["It needs Holdout to be off, but Holdout is on for {name}."]
   expect tab.count(css(".only")) == 0
 }
 
@@ -148,13 +151,35 @@ test "a rule isn't called the only one in someone's way if lifting it would leav
   expect tab.texts(css(".root p")) == ["It’s disabled for everyone."]
   expect tab.texts(css(".others .switch-link")) == ["C"] and tab.count(css(".only")) == 0
   expect tab.texts(css(".others p"))
-    == ["It needs B to be off, and {name} would have that without the other rules."]
+    == ["It needs B to be off, but B would be on for {name} once the other rules were lifted."]
 
   tab.click("Trail")
   tab.click("Try B without “Disabled for everyone”")
-  expect tab.texts(css(".root p")) == ["It needs B to be off, and {name} has that."]
+  expect tab.texts(css(".root p")) == ["It needs B to be off, but B is on for {name}."]
   expect tab.texts(css(".only")) == ["That’s the only rule in {name}’s way."]
   tab.click("Try C without “B is off”")
   expect tab.texts(css(".verdict")) == ["A is on for {name}"]
   expect tab.count(css(".only, .others")) == 0
+}
+
+test "an exclusion that stops someone says that the other switch is on" {
+  tab = open_tab("/")
+  find_user(tab, someone(it => it.name == "Hana Gupta"))
+  expect tab.texts(css(".cause p"))[0]
+    == "It needs Data saver to be off, but Data saver is on for Hana."
+}
+
+test "an exclusion that would stop someone later says that the other switch would be on" {
+  tab = open_tab("/")
+  open_file(
+    tab,
+    `{"switches": [{"name": "Editor", "rollout": {"low": 1, "high": 10}}, {"name": "Lite mode", "needs": {"Editor": "on"}}, {"name": "Polls", "needs": {"Editor": "on", "Lite mode": "off"}}]}`,
+  )
+  tab.click("Open Polls")
+  find_user(tab, someone(it => it.name == "Dana Park"))
+  expect tab.texts(css(".root p")) == ["It’s rolled out to 1–10, and Dana’s number is 44."]
+  expect tab.texts(css(".others .switch-link")) == ["Polls"]
+  expect tab.texts(css(".others p")) == [
+    "It needs Lite mode to be off, but Lite mode would be on for Dana once the other rules were lifted.",
+  ]
 }
