@@ -61,7 +61,10 @@ pub fn failure_text(board: Board, step: Step, person: Person) -> Text {
       "It’s rolled out to {range_text(step.switch.range)}, and {name}’s number is {person.number}."
     :audience(attribute) => "It’s only for {audience_text(step.switch, attribute)}, and {name} is {membership(person, attribute)}."
     :link(link) if link.must_be == :on => "It needs {board.get(link.target).name} to be on."
-    :link(link) => "It needs {board.get(link.target).name} to be off, and {name} has that."
+    :link(link) => {
+      target = board.get(link.target).name
+      "It needs {target} to be off, but {target} is on for {name}."
+    }
   }
 }
 
@@ -69,7 +72,7 @@ pub fn failure_text(board: Board, step: Step, person: Person) -> Text {
 pub fn obstacle_text(board: Board, step: Step, outcome: Outcome) -> Text {
   if step.rule is :link(link) and step.admits(outcome) {
     (target, name) = (board.get(link.target).name, outcome.person.first_name())
-    return "It needs {target} to be off, and {name} would have that without the other rules."
+    return "It needs {target} to be off, but {target} would be on for {name} once the other rules were lifted."
   }
 
   failure_text(board, step, outcome.person)
