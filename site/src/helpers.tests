@@ -39,6 +39,15 @@ pub fn start_over(tab: BrowserTab, choice: Str) {
   tab.click("Replace them")
 }
 
+pub fn tick_protected(tab: BrowserTab) { tab.click(role(:checkbox, "Protected")) }
+
+// Ticks or unticks a switch's Protected, and leaves the central switch as it is.
+pub fn toggle_protection(tab: BrowserTab, name: Str) {
+  tab.click("Edit switch")
+  tab.type("Switch to edit", name)
+  tick_protected(tab)
+}
+
 // Every control that saves.
 pub table Control | is_edit: Bool {
   lift            | true
@@ -47,6 +56,7 @@ pub table Control | is_edit: Bool {
   slider_again    | true
   audience        | true
   enabled         | true
+  protected       | true
   link            | true
   unlink          | true
   rename          | true
@@ -71,6 +81,7 @@ pub fn use_control(tab: BrowserTab, control: Control) {
     :slider_again => tab.type("End of range", "80")
     :audience => tab.click("Japan")
     :enabled => tab.click("Enabled")
+    :protected => tick_protected(tab)
     :link => {
       tab.click("Add exclusion")
       tab.click(role(:menuitem, "Holdout"))

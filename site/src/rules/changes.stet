@@ -28,6 +28,10 @@ fn setting_changes(before: Switch, after: Switch) -> List<Text> {
     texts.push(if after.is_enabled { "Enabled" } else { "Disabled" })
   }
 
+  if before.is_protected != after.is_protected {
+    texts.push(if after.is_protected { "Protected" } else { "No longer protected" })
+  }
+
   if before.range != after.range {
     texts.push("Rollout: {range_text(before.range)} → {range_text(after.range)}")
   }

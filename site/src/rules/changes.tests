@@ -11,6 +11,7 @@ test "each kind of edit is described" {
   for change in [
     Edit.describe("Lens", ""),
     :enable(false),
+    :protect(true),
     :toggle(:ios),
     :allow_any(:version),
     :link(Link { target: 3, must_be: :off }),
@@ -22,6 +23,7 @@ test "each kind of edit is described" {
     "Lens / Renamed from New camera",
     "Lens / Description changed",
     "Lens / Disabled",
+    "Lens / Protected",
     "Lens / Platform: any → iOS",
     "Lens / App version: v8 or v9 → any",
     "Lens / No longer needs Media pipeline to be on",

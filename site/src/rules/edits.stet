@@ -15,6 +15,7 @@ pub const most_switches = 200
 pub type Edit =
   | describe(name: Text, note: Text)
   | enable(Bool)
+  | protect(Bool)
   | roll_out(Range)
   | toggle(Group)
   | allow_any(Attribute)
@@ -26,6 +27,7 @@ pub spec fn is_edit_of(was: Switch, change: Edit, now: Switch) -> Bool {
   match change {
     :describe(name, note) => now == Switch { ..was, name, note }
     :enable(is_enabled) => now == Switch { ..was, is_enabled }
+    :protect(is_protected) => now == Switch { ..was, is_protected }
     :roll_out(range) => now == Switch { ..was, range }
     :toggle(toggled) => now == Switch { ..was, audience: now.audience }
       and now.audience.has(toggled) != was.audience.has(toggled)
@@ -53,6 +55,7 @@ pub fn edited(switch: Switch, change: Edit) -> Switch {
   match change {
     :describe(name, note) => Switch { ..switch, name, note }
     :enable(is_enabled) => Switch { ..switch, is_enabled }
+    :protect(is_protected) => Switch { ..switch, is_protected }
     :roll_out(range) => Switch { ..switch, range }
     :toggle(toggled) => Switch {
       ..switch,

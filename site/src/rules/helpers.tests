@@ -13,6 +13,7 @@ pub type Tweak =
   | link(Slot, Slot, State)
   | needs(Slot, Slot)
   | disable(Slot, Luck)
+  | protect(Slot)
 
 // Six switches, after those tweaks that don't make a loop.
 pub fn board_from(tweaks: [Tweak]) -> Board {
@@ -34,6 +35,7 @@ fn tweaked(board: Board, tweak: Tweak) -> Switch {
     :link(id, target, must_be) => linked(board.get(id), Link { target, must_be })
     :needs(id, target) => linked(board.get(id), Link { target, must_be: :on })
     :disable(id, luck) => Switch { ..board.get(id), is_enabled: luck != 7 }
+    :protect(id) => Switch { ..board.get(id), is_protected: true }
   }
 }
 

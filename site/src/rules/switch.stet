@@ -25,6 +25,8 @@ pub data Switch {
   // A person must be in one of these groups for each attribute that they mention.
   audience: List<Group> = [],
   links: List<Link> = [],
+  // Apply won't take a protected switch from anyone.
+  is_protected: Bool = false,
 }
 
 pub State is Json

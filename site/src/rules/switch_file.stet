@@ -13,6 +13,8 @@ data Entry {
   name: Text,
   note: Text = "",
   enabled: Bool = true,
+  // It's written only if it's true, so other downloads still open in earlier versions.
+  protected: Bool? = none,
   rollout: Range = full_range,
   audience: List<Group> = [],
   needs: Map<Text, State> = Map(),
@@ -28,6 +30,7 @@ pub fn write_file(board: Board) -> Text {
     name: switch.name,
     note: switch.note,
     enabled: switch.is_enabled,
+    protected: if switch.is_protected { true } else { none },
     rollout: switch.range,
     audience: switch.audience,
     needs: Map.of(switch.links, link => (board.get(link.target).name, link.must_be)),
@@ -95,6 +98,7 @@ fn unlinked_switch(
     name: unicode.trim(entry.name),
     note: entry.note,
     is_enabled: entry.enabled,
+    is_protected: entry.protected == true,
     range: entry.rollout,
     audience: Group.all.filter(group => entry.audience.has(group)),
   }

@@ -44,6 +44,18 @@ test "a misspelled field or a bad range is refused, and not taken to mean everyo
   }
 }
 
+test "a protected switch is written as such, and no other mentions it" {
+  text = `{"switches": [{"name": "A", "protected": true}, {"name": "B", "protected": false}, {"name": "C"}]}`
+  board = read_file(text, example)
+  expect board.listed().map(switch => switch.is_protected) == [true, false, false]
+  expect write_file(board)
+      .lines()
+      .map(line => line.trim())
+      .filter(line => line.contains("protected"))
+    == [`"protected": true,`]
+  expect reason_for(`{"name": "A", "protected": "yes"}`).starts_with("It isn’t a list of switches")
+}
+
 test "a file may have 200 switches, and no more" {
   entries = List.filled_by(201, i => `{"name": "S` + "{i}" + `"}`)
   expect reason_for(entries[..200].join(",")) == "accepted"

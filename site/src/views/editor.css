@@ -5,6 +5,8 @@ p { margin: 0; color: var(--muted-foreground); font-size: 0.8125rem; overflow-wr
 .identity select { flex: 1; width: 0; font-weight: 600; }
 .identity p { flex-basis: 100%; }
 
+.ticks { display: flex; flex-wrap: wrap; align-items: center; gap: 0.5rem 1.5rem; }
+
 .condition { display: grid; grid-template-columns: 5rem 1fr; align-items: baseline; margin-top: 0.4rem; font-size: 0.8125rem; }
 .condition > span { color: var(--muted-foreground); }
 .choices { display: flex; flex-wrap: wrap; gap: 0.25rem; }

@@ -27,15 +27,25 @@ pub view Editor(switch: Switch) {
       </button>
       if not switch.note.is_empty() { <p>{switch.note}</p> }
     </div>
-    <label>
-      <input
-        type="checkbox"
-        role="switch"
-        checked={switch.is_enabled}
-        on.change={workspace.try_edit(switch.id, :enable(checked))}
-      />
-      "Enabled"
-    </label>
+    <div class="ticks">
+      <label>
+        <input
+          type="checkbox"
+          role="switch"
+          checked={switch.is_enabled}
+          on.change={workspace.try_edit(switch.id, :enable(checked))}
+        />
+        "Enabled"
+      </label>
+      <label data-tip="Apply won’t take a protected switch from anyone">
+        <input
+          type="checkbox"
+          checked={switch.is_protected}
+          on.change={workspace.try_edit(switch.id, :protect(checked))}
+        />
+        "Protected"
+      </label>
+    </div>
     <RangeEditor key={switch.id} switch={switch}/>
     <section>
       <h3>"Audience"</h3>

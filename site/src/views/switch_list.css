@@ -38,6 +38,8 @@ li { min-width: 0; margin: 0; }
 .entry:hover { background: var(--secondary); }
 .entry[aria-current="true"] { background: var(--selected); font-weight: 600; }
 .name { flex: 1; min-width: 0; overflow: hidden; text-overflow: ellipsis; white-space: nowrap; }
+.protected { position: relative; color: var(--primary-text); line-height: 1; }
+.protected :global(svg) { vertical-align: -0.15em; }
 .reach { font-variant-numeric: tabular-nums; }
 .meter { position: relative; flex-basis: 100%; height: 4px; border-radius: 2px; background: var(--dot-out); }
 .meter span { position: absolute; inset: 0 auto 0 0; border-radius: inherit; transition: width 0.3s; }

@@ -1,3 +1,4 @@
+import icons { Icon }
 import ../rules/census { promised, reach }
 import ../rules/sample { share }
 import ../rules/switch { Switch }
@@ -22,10 +23,17 @@ view Entry(switch: Switch) {
   <button
     class="plain entry"
     aria-label="Open {switch.name}"
+    aria-describedby={if switch.is_protected { some("protected-{switch.id}") } else { none }}
     aria-current={focus.center?.id == switch.id}
     on.click={focus.center_on(switch.id)}
   >
     <span class="name">{switch.name}</span>
+    if switch.is_protected {
+      <span id="protected-{switch.id}" class="protected" data-tip="Protected">
+        <Icon name={icons.shield_check}/>
+        <span class="sr-only">"Protected"</span>
+      </span>
+    }
     <Delta id={switch.id}/>
     <span class="reach">{@count.with_commas()}</span>
     <span class="meter">
