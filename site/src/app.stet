@@ -19,13 +19,14 @@ import ./rules/boards
 claim never uses Storage.set except [workspace.save_trial, workspace.save_both]
 
 claim never uses workspace.save_both except [
-  workspace.apply_trial,
+  workspace.release_trial,
   workspace.replace_all,
   workspace.undo_change,
   workspace.redo_change,
 ]
 
-claim never uses boards.Boards.releasing except [workspace.apply_trial, workspace.replace_all]
+claim never uses boards.Boards.releasing except [workspace.release_trial, workspace.replace_all]
+claim never uses workspace.release_trial except [workspace.apply_trial]
 claim never uses workspace.apply_trial except [top_bar.ApplyButton]
 claim before workspace.replace_all(_) { dialog.confirm returned true }
 

@@ -48,6 +48,9 @@ pub fn toggle_protection(tab: BrowserTab, name: Str) {
   tick_protected(tab)
 }
 
+// The reasons why Apply is refused, on whichever tab gives them.
+pub fn refusal(tab: BrowserTab) -> List<Text> { tab.texts(css(".refusal li")) }
+
 // Every control that saves.
 pub table Control | is_edit: Bool {
   lift            | true

@@ -15,6 +15,14 @@ pub spec fn follows_rules(board: Board, person: Person, on: Set<Id>) -> Bool {
     and every id in on { board.switches.any(switch => switch.id == id) }
 }
 
+// Whether the rules give someone a switch. Unlike `switches_on`, it can be asked of a board that
+// the page never counts.
+pub spec fn gets(board: Board, person: Person, id: Id) -> Bool {
+  opaque
+
+  any on: Set<Id> { follows_rules(board, person, on) and on.has(id) }
+}
+
 pub fn switches_on(board: Board, person: Person) -> Set<Id> {
   claim terminates
   claim never panics
@@ -66,6 +74,28 @@ pub proof fn rules_have_one_answer(board: Board, person: Person, a: Set<Id>, b: 
   claim every id: Id { a.has(id) == b.has(id) }
 
   agree_on_earlier(board, board.switches.size, person, a, b)
+}
+
+pub proof fn gets_what_is_on(board: Board, person: Person, on: Set<Id>) {
+  require follows_rules(board, person, on)
+  claim every id: Id { gets(board, person, id) == on.has(id) }
+
+  prove every other: Set<Id> {
+    if follows_rules(board, person, other) {
+      every id: Id { other.has(id) == on.has(id) }
+    }
+  } by {
+    rules_have_one_answer(board, person, other, on)
+  }
+}
+
+pub proof fn census_tells_who_gets(board: Board, people: [Person], census: [Outcome]) {
+  require is_census(board, people, census)
+  claim every i in 0..people.size {
+    every id: Id { gets(board, people[i], id) == census[i].on.has(id) }
+  } by {
+    gets_what_is_on(board, people[i], census[i].on)
+  }
 }
 
 pub proof fn reach_is_exact(board: Board, people: [Person], switch: Switch) {

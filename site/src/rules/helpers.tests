@@ -63,3 +63,7 @@ pub fn plainly_has(board: Board, id: Id, person: Person) -> Bool {
 
   true
 }
+
+pub fn plainly_loses(was: Board, now: Board, id: Id, person: Person) -> Bool {
+  plainly_has(was, id, person) and (now.find(id) is none or not plainly_has(now, id, person))
+}

@@ -21,7 +21,7 @@ pub fn shift(before: Outcome, after: Outcome, id: Id) -> Shift {
 }
 
 // The lists have just those who gain and lose the switch, each once and in order.
-spec fn is_exact(impact: Impact, before: [Outcome], after: [Outcome]) -> Bool {
+pub spec fn is_exact(impact: Impact, before: [Outcome], after: [Outcome]) -> Bool {
   id = impact.switch.id
   positions = range_list(0, min(before.size, after.size))
   impact.gainers == positions.filter(i => after[i].on.has(id) and not before[i].on.has(id))

@@ -12,6 +12,7 @@ import ../rules/example { example }
 import ../rules/impact { Impact, impacts_of_trial, switches_of_both }
 import ../rules/matching { matched_release }
 import ../rules/names { unused_id }
+import ../rules/protection
 import ../rules/sample { everyone }
 import ../rules/switch { Id, Link, Range }
 
@@ -45,6 +46,12 @@ pub live released_census = @counted_baseline.1
 pub live impacts = match @counted_baseline {
   (before, counted) => impacts_of_trial(before, @board, counted, @census)
 }
+
+pub live protected_losses = match @counted_baseline {
+  (before, counted) => protection.protected_losses(before, @board, everyone, counted, @census)
+}
+
+pub live can_apply = @protected_losses.is_empty()
 
 // The two are read as one value, so that the prover knows whose census it is.
 live counted_baseline = with_census(@baseline)
@@ -149,7 +156,15 @@ pub fn drag_range(id: Id, range: Range) -> Bool {
 
 pub fn end_drag() { @dragged = none }
 
-pub fn apply_trial() { release(@board) }
+pub fn apply_trial() {
+  if @can_apply { release_trial() }
+}
+
+fn release_trial() {
+  proved require protection.keeps_protected(@baseline, @board, everyone)
+
+  release(@board)
+}
 
 pub fn replace_all(board: Board) { release(board) }
 

@@ -21,6 +21,7 @@ header {
   display: flex;
   align-items: center;
   gap: 0.25rem 0.5rem;
+  min-width: 0;
   padding: 0.3rem 0.3rem 0.3rem 0.75rem;
   border: 1px solid color-mix(in srgb, var(--dot-in) 35%, transparent);
   border-radius: 0.625rem;
@@ -28,11 +29,13 @@ header {
 }
 
 .trial-bar b { display: flex; align-items: center; gap: 0.3rem; color: var(--primary-text); }
-.trial-bar p { flex: 1; margin: 0; font-variant-numeric: tabular-nums; }
+.summary { display: grid; flex: 1; min-width: 0; margin-block: -0.2rem; font-variant-numeric: tabular-nums; line-height: 1.25; }
+.summary p { margin: 0; }
+.summary small { overflow: hidden; font-size: 0.75rem; font-weight: 600; text-overflow: ellipsis; white-space: nowrap; }
 
 @media (max-width: 1180px) {
   .trial-bar { position: fixed; inset: auto 0.5rem 0.5rem; flex-wrap: wrap; justify-content: end; padding-block: 0.5rem; box-shadow: 0 4px 20px #0003; }
-  .trial-bar p { flex-basis: 16rem; font-size: 0.8125rem; }
+  .summary { flex-basis: 16rem; margin-block: 0; font-size: 0.8125rem; }
 }
 
 @media (max-width: 440px) {

@@ -1,5 +1,5 @@
 import icons { Icon }
-import ../rules/impact { people_gaining, people_losing }
+import ../rules/impact { Impact, people_gaining, people_losing }
 import ../rules/words { people_count }
 import ../state/focus
 import ../state/workspace
@@ -36,9 +36,12 @@ pub view TopBar() {
 view TrialBar() {
   <section class="trial-bar" aria-label="Trial">
     <b><Icon name={icons.flask_conical}/>"Trial"</b>
-    <p role="status">
-      {trial_summary(people_gaining(workspace.impacts), people_losing(workspace.impacts))}
-    </p>
+    <div class="summary" role="status">
+      <p>{trial_summary(people_gaining(workspace.impacts), people_losing(workspace.impacts))}</p>
+      if not workspace.can_apply {
+        <small class="loss">"Can’t be applied: {loss_summary(workspace.protected_losses)}"</small>
+      }
+    </div>
     <button class="ghost small" on.click={show_report()}>"See who"</button>
     <button class="ghost small" on.click={workspace.discard_trial()}>"Discard"</button>
     <ApplyButton/>
@@ -46,12 +49,25 @@ view TrialBar() {
 }
 
 view ApplyButton() {
-  <button class="primary small" on.click={workspace.apply_trial()}>"Apply"</button>
+  <button
+    class="primary small"
+    disabled={not workspace.can_apply}
+    on.click={workspace.apply_trial()}
+  >
+    "Apply"
+  </button>
 }
 
 fn show_report() {
   focus.show_detail(:trial)
   Window.scroll_into_view("details-sheet")
+}
+
+// The bar has room for one switch. Gains and losses has the figure for each.
+fn loss_summary(losses: [Impact]) -> Text {
+  people = people_count(people_losing(losses))
+  if losses is [only] { return "{people} would lose {only.switch.name}" }
+  "{people} would lose at least one of {losses.size} protected switches"
 }
 
 fn trial_summary(gaining: Int, losing: Int) -> Text {

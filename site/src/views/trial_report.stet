@@ -5,6 +5,7 @@ import ../rules/impact { Impact }
 import ../rules/sample { everyone, share }
 import ../state/focus
 import ../state/workspace
+import ./refusal { ApplyRefusal }
 import ./switch_link { SwitchLink }
 
 pub view TrialReport() {
@@ -12,6 +13,7 @@ pub view TrialReport() {
 
   if workspace.is_trying {
     <div class="report">
+      <ApplyRefusal/>
       <section>
         <h3>"What changes"</h3>
         <ul class="changes">
