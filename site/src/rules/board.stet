@@ -1,6 +1,6 @@
 // A set of switches in which none depends on itself.
 import json { Json }
-import ./switch { Id, Switch }
+import ./switch { Id, Range, Switch }
 
 part proofs/board
 
@@ -156,6 +156,17 @@ pub fn Board.renumbered(self, from: Id, to: Id) -> Board {
   proved require not has_id(@switches, to)
 
   Board { switches: @switches.map(switch => switch.renumbered(from, to)) }
+}
+
+// Widens the ranges of some of the switches, just enough to cover a band.
+pub fn Board.widened(self, chosen: [Switch], band: Range) -> Board {
+  Board {
+    switches: @switches.map(switch => if has_id(chosen, switch.id) {
+      Switch { ..switch, range: switch.range.covering(band) }
+    } else {
+      switch
+    }),
+  }
 }
 
 // However long a chain of links is, it never comes back to the switch that it started from.

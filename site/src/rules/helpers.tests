@@ -67,3 +67,58 @@ pub fn plainly_has(board: Board, id: Id, person: Person) -> Bool {
 pub fn plainly_loses(was: Board, now: Board, id: Id, person: Person) -> Bool {
   plainly_has(was, id, person) and (now.find(id) is none or not plainly_has(now, id, person))
 }
+
+// The switches that a central one needs, directly or not, and that switch itself.
+pub fn plainly_needs(board: Board, center: Id, id: Id) -> Bool {
+  if id == center { return true }
+  for link in board.get(center).links {
+    if link.must_be == :on and plainly_needs(board, link.target, id) { return true }
+  }
+
+  false
+}
+
+// One band's plan, with its figures counted person by person.
+pub data PlainPlan {
+  band: Range,
+  board: Board,
+  audience: Int,
+  affected: Int,
+  losses: Int,
+  added: Int,
+  is_accepted: Bool,
+}
+
+pub fn plain_plan(
+  released: Board,
+  was: Board,
+  center: Id,
+  people: [Person],
+  band: Range,
+) -> PlainPlan {
+  var switches = copy was.switches, added = 0
+  for edit switch in switches {
+    if not plainly_needs(was, center, switch.id) { continue }
+    (low, high) = (switch.range.low, switch.range.high)
+    if band.low < low { added += low - band.low }
+    if band.high > high { added += band.high - high }
+    switch.range = Range { low: min(low, band.low), high: max(high, band.high) }
+  }
+
+  now = Board.of(switches)
+  ids = switches.map(switch => switch.id)
+  protected = ids.filter(id => released.get(id).is_protected or was.get(id).is_protected)
+  PlainPlan {
+    band,
+    board: now,
+    audience: people.count(person => plainly_has(now, center, person)),
+    affected: people.count(
+      person => ids.any(id => plainly_has(was, id, person) != plainly_has(now, id, person))
+    ),
+    losses: ids.sum(id => people.count(person => plainly_loses(was, now, id, person))),
+    added,
+    is_accepted: not people.any(
+      person => protected.any(id => plainly_loses(released, now, id, person))
+    ),
+  }
+}

@@ -47,6 +47,13 @@ pub fn Range.between(low: Int, high: Int) -> Range? {
 
 pub fn Range.has(self, number: RolloutNumber) -> Bool { @low <= number <= @high }
 
+pub fn Range.width(self) -> Int { @high - @low + 1 }
+
+// The range, widened just enough to cover a band.
+pub fn Range.covering(self, band: Range) -> Range {
+  Range { low: min(@low, band.low), high: max(@high, band.high) }
+}
+
 // `on` has the switches that are on for one person, here and below.
 pub fn Link.is_met(self, on: Set<Id>) -> Bool { on.has(@target) == (@must_be == :on) }
 
