@@ -4,7 +4,7 @@
 // already starts low enough, and someone above it, just if it already ends high enough. So a band
 // matters to a person only by which of those three places they're in.
 import ./board { Board }
-import ./census { Outcome, take_census }
+import ./census { Outcome, reach, take_census }
 import ./people { Person, RolloutNumber, last_number }
 import ./plan_meaning { Start }
 import ./protection { protected_ids }
@@ -22,8 +22,13 @@ table stand_in(place: Place) -> Range {
 // The figures for one band's plan.
 pub data Prospect { band: Range, audience: Int, affected: Int, losses: Int, added: Int }
 
-// The prospects of all the bands whose plans Apply would accept.
-pub type Survey { pub readonly start: Start, pub readonly prospects: List<Prospect> }
+pub type Survey {
+  pub readonly start: Start,
+  // How many get the central switch with no plan.
+  pub readonly audience: Int,
+  // There's one for each band whose plan Apply would accept.
+  pub readonly prospects: List<Prospect>,
+}
 
 pub fn Survey.new(start: Start) -> Survey {
   counts = take_counts(start)
@@ -39,7 +44,7 @@ pub fn Survey.new(start: Start) -> Survey {
     added: start.route.sum(switch => switch.range.covering(band).width() - switch.range.width()),
   })
 
-  Survey { start, prospects }
+  Survey { start, audience: reach(counts.before, start.center), prospects }
 }
 
 fn every_band() -> List<Range> {
