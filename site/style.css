@@ -82,6 +82,10 @@ form > .problem { margin-top: -0.75rem; }
   #panel-top { scroll-margin-block: 4rem 70dvh; }
 }
 
+@media (max-width: 440px) {
+  .details [role="tablist"] { justify-content: space-between; gap: 0.5rem; }
+}
+
 @media (prefers-reduced-motion: reduce) {
   * { transition: none !important; }
 }

@@ -66,7 +66,7 @@ view Page() {
         }
         <Headline center={center}/>
         <Crowd center={center}/>
-        <Details/>
+        <Details center={center}/>
       </main>
       <SidePanel center={center}/>
     } else {

@@ -70,7 +70,7 @@ test "every tab fits a phone, even with a long name on trial" {
   tab.type("Name", "W".repeat(40))
   tab.click("Save")
   tab.type("End of range", "40")
-  for name in ["Map", "Users", "Gains and losses", "Trail", "One user"] {
+  for name in ["Map", "Users", "Plan", "Gains and losses", "Trail", "One user"] {
     tab.click(name)
     expect not tab.overflows_horizontally(css("html"))
   }

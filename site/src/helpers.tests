@@ -54,6 +54,7 @@ pub fn refusal(tab: BrowserTab) -> List<Text> { tab.texts(css(".refusal li")) }
 // Every control that saves.
 pub table Control | is_edit: Bool {
   lift            | true
+  plan            | true
   range           | true
   slider          | true
   slider_again    | true
@@ -76,6 +77,11 @@ pub table Control | is_edit: Bool {
 pub fn use_control(tab: BrowserTab, control: Control) {
   match control {
     :lift => tab.click("Try it without that rule")
+    :plan => {
+      tab.click("Plan")
+      tab.type("Target", "1000")
+      tab.click("Try this plan")
+    }
     :range => {
       tab.type("Last number", "70")
       tab.press("enter")

@@ -9,10 +9,6 @@ import ./sample { everyone }
 import ./switch { Link, Range, Switch }
 import ./trail { route_from }
 
-fn survey_of(released: Board, board: Board, center: Id, people: [Person]) -> Survey {
-  Survey(Start { released, board, center, route: route_from(board, center), people })
-}
-
 fn plan_text(was: Board, plan: Plan) -> Text {
   ranges = changes_between(was, plan.board)
     .map(change => "{change.name} {change.text.cut_text("→ ").1 else "?"}")
@@ -21,7 +17,7 @@ fn plan_text(was: Board, plan: Plan) -> Text {
 
 // The advice for the switch whose id is 1.
 fn advice_text(board: Board, target: Int, held: [Id] = []) -> Text {
-  match advise(survey_of(board, board, 1, everyone), held, target) {
+  match advise(Survey(board, board, 1, everyone), held, target) {
     :met(audience) => "met by {audience}"
     :within_reach(plan) => plan_text(board, plan)
     :out_of_reach(plan) => "at most, {plan_text(board, plan)}"
@@ -105,7 +101,7 @@ fn check_advice(released: Board, was: Board, center: Id, people: [Person], held:
     }
   }
 
-  survey = survey_of(released, was, center, people)
+  survey = Survey(released, was, center, people)
   now = people.count(person => plainly_has(was, center, person))
   most = allowed.map(plan => plan.audience).max() else now
   for target in 1..=min(most + 1, people.size) {

@@ -3,12 +3,13 @@
 // Someone inside a band is in every widened range. Someone below it is in one just if that range
 // already starts low enough, and someone above it, just if it already ends high enough. So a band
 // matters to a person only by which of those three places they're in.
-import ./board { Board }
+import ./board { Board, has_id }
 import ./census { Outcome, reach, take_census }
 import ./people { Person, RolloutNumber, last_number }
 import ./plan_meaning { Start }
 import ./protection { protected_ids }
 import ./switch { Id, Range, full_range }
+import ./trail { route_from }
 
 type Place = below | inside | above
 
@@ -30,7 +31,10 @@ pub type Survey {
   pub readonly prospects: List<Prospect>,
 }
 
-pub fn Survey.new(start: Start) -> Survey {
+pub fn Survey.new(released: Board, board: Board, center: Id, people: [Person]) -> Survey {
+  require has_id(board.switches, center)
+
+  start = Start { released, board, center, route: route_from(board, center), people }
   counts = take_counts(start)
   audience = totals_of(start, counts, :audience)
   affected = totals_of(start, counts, :affected)

@@ -2,10 +2,9 @@ import ./example { example }
 import ./helpers { Tweak, board_from, plain_plan, some_people }
 import ./sample { everyone }
 import ./switch { Switch }
-import ./trail { route_from }
 
 fn check_bands(released: Board, board: Board, center: Id, people: [Person], bands: [Range]) {
-  survey = Survey(Start { released, board, center, route: route_from(board, center), people })
+  survey = Survey(released, board, center, people)
   for band in bands {
     plain = plain_plan(released, board, center, people, band)
     expected = Prospect {

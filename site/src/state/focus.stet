@@ -4,6 +4,7 @@ import ../rules/obstacles { other_obstacles }
 import ../rules/sample { everyone }
 import ../rules/switch { Id, Switch }
 import ../rules/trail { Step, funnel, route_from, steps_along }
+import ./planning
 import ./walk
 import ./workspace
 
@@ -16,6 +17,7 @@ pub table Detail | label: Str {
   trail          | "Trail"
   map            | "Map"
   people         | "Users"
+  plan           | "Plan"
   trial          | "Gains and losses"
 }
 
@@ -66,6 +68,7 @@ pub fn center_on(id: Id) {
 
 pub fn start_over() {
   (@chosen, @editing, @detail) = (none, none, :trail)
+  planning.start_over()
   walk.finish()
 }
 

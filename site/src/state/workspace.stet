@@ -12,6 +12,7 @@ import ../rules/example { example }
 import ../rules/impact { Impact, impacts_of_trial, switches_of_both }
 import ../rules/matching { matched_release }
 import ../rules/names { unused_id }
+import ../rules/plans { Plan }
 import ../rules/protection
 import ../rules/sample { everyone }
 import ../rules/switch { Id, Link, Range }
@@ -142,6 +143,8 @@ pub fn add_switch(name: Str, note: Str) -> Id? {
 }
 
 pub fn remove_switch(id: Id) { try_board(without_switch(@board, id)) }
+
+pub fn try_plan(plan: Plan) { try_board(plan.board) }
 
 // A whole drag is one step to undo.
 pub fn drag_range(id: Id, range: Range) -> Bool {

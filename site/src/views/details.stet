@@ -1,13 +1,15 @@
 // The tabs under the crowd.
 import widgets/tabs
+import ../rules/switch { Switch }
 import ../state/focus { Detail }
 import ../state/workspace
 import ./link_map { LinkMap }
 import ./people_table { PeopleTable }
+import ./plan_view { PlanView }
 import ./trail_view { Trail }
 import ./trial_report { TrialReport }
 
-pub view Details() {
+pub view Details(center: Switch) {
   <section id="details-sheet" class="sheet details">
     <tabs.Tabs
       id="details"
@@ -26,6 +28,7 @@ pub view Details() {
         :trail => <Trail/>
         :map => <LinkMap/>
         :people => <PeopleTable/>
+        :plan => <PlanView center={center}/>
         :trial => <TrialReport/>
       }
     </tabs.Panel>

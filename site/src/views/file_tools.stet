@@ -8,6 +8,7 @@ import ../rules/board { Board }
 import ../rules/example { example }
 import ../rules/switch_file { read_file, reopening_problem, write_file }
 import ../state/focus
+import ../state/planning
 import ../state/workspace
 
 pub view FileTools() {
@@ -49,6 +50,7 @@ action open_file(file: File) {
   text = await Files.read_text(file) else return refuse("It isn’t text.")
   board = read_file(text, workspace.released) catch problem { return refuse(problem.reason) }
   if not await workspace.replace_trial(board) { return }
+  planning.forget_unreleased()
   if workspace.is_trying {
     focus.show_detail(:trial)
     toasts.show("The file is open as a trial.")
