@@ -1,5 +1,5 @@
 import test_tabs { css, open_tab }
-import ./helpers { saves_data }
+import ./helpers { open_file, saves_data }
 import ./rules/sample { everyone }
 
 with test_tabs
@@ -34,10 +34,49 @@ test "the first screen says how few get Stories, and where the rest are lost" {
   drop = up_to_date.size - on_pipeline.size
   expect tab.texts(css(".level .stopped"))[5] == "−{drop}"
   expect tab.texts(css(".headline p")) == [
-    "The biggest drop is at Media pipeline, where “Rollout number 36–100” stops {drop} people. Try it without that rule",
+    "The biggest drop is at Media pipeline, where “Rollout number 36–100” stops {drop} people. If it alone were lifted, 191 would gain Stories. Try it without that rule",
   ]
   expect tab.texts(css(".place small"))
     == ["the central switch", "needed by Stories", "needed by New camera", "needed by Stories"]
+}
+
+test "each row says how many its rule's lifting would gain, and so does the headline" {
+  tab = open_tab("/")
+  expect tab.texts(css(".level .would-gain"))
+    == ["+177", "+8", "+15", "0", "+12", "+191", "0", "+20"]
+  expect tab.count(css(".lift button")) == 6
+
+  // Here the biggest drop and its gain differ.
+  gain =
+    everyone.count(person => person.number <= 45 and person.version != :v7 and saves_data(person))
+  tab.click("Try it without that rule")
+  expect tab.has_text(
+    css(".headline p"),
+    "stops 110 people. If it alone were lifted, {gain} would gain Stories.",
+  )
+  tab.click("Try it without that rule")
+  expect tab.has_text(css("h1"), "{252 + gain} get it.")
+}
+
+test "a rule that stops nobody has a flask if lifting it would gain someone" {
+  tab = open_tab("/")
+  open_file(
+    tab,
+    `{"switches": [{"name": "Polls", "needs": {"Editor": "on", "Lite mode": "off"}}, {"name": "Editor", "rollout": {"low": 1, "high": 10}}, {"name": "Lite mode", "needs": {"Editor": "off"}}]}`,
+  )
+  tab.click("Apply")
+  tab.click("Trail")
+  expect tab.texts(css(".level .rule"))
+    == ["Any rollout number", "Lite mode is off", "Rollout number 1–10"]
+  expect tab.texts(css(".level .stopped")) == ["0", "−900", "0"]
+  expect tab.texts(css(".level .would-gain")) == ["0", "0", "+900"]
+  expect tab.has_text(
+    css(".headline p"),
+    "stops 900 people. If it alone were lifted, 0 would gain Polls.",
+  )
+  expect tab.count(css(".lift button")) == 2
+  tab.click("Try Editor without “Rollout number 1–10”")
+  expect tab.has_text(css("h1"), "They all get it.")
 }
 
 test "a switch can be opened from the list or from the trail" {

@@ -17,8 +17,9 @@ spec fn is_let_in(board: Board, route: [Switch], person: Person, on: Set<Id>) ->
   }
 }
 
-// What someone would have if they were let into every switch on the route.
-fn switches_once_let_in(board: Board, route: [Switch], person: Person) -> Set<Id> {
+// What someone would have if they were let into every switch on the route, which has these ids.
+fn switches_once_let_in(board: Board, route: [Switch], ids: Set<Id>, person: Person) -> Set<Id> {
+  proved require every id: Id { ids.has(id) == has_id(route, id) }
   claim is_let_in(board, route, person, result)
 
   var on = Set<Id>()
@@ -32,11 +33,13 @@ fn switches_once_let_in(board: Board, route: [Switch], person: Person) -> Set<Id
         == (has_id(route, board.switches[done].id) or qualifies(board.switches[done], person, on))
     }
 
-    if has_id(route, switch.id) or switch.is_on_for(person, on) { on.add(switch.id) }
+    if ids.has(switch.id) or switch.is_on_for(person, on) { on.add(switch.id) }
   }
 
   on
 }
+
+fn ids_of(route: [Switch]) -> Set<Id> { Set.of(route.map(switch => switch.id)) }
 
 // `on` is what the person would have if these rules were lifted, and all the rest stayed.
 spec fn follows_rules_but(lifted: [Step], board: Board, person: Person, on: Set<Id>) -> Bool {
@@ -77,7 +80,7 @@ fn obstacles(board: Board, center: Id, route: [Switch], person: Person) -> List<
   claim result.all(step => is_on_trail(step, route))
   claim are_the_obstacles(result, board, center, route, person)
 
-  outcome = Outcome { person, on: switches_once_let_in(board, route, person) }
+  outcome = Outcome { person, on: switches_once_let_in(board, route, ids_of(route), person) }
   found = steps_along(route).filter(step => not step.admits(outcome))
   proof failed_steps_are_the_obstacles(found, board, center, route, person, outcome.on)
   found
@@ -139,4 +142,30 @@ spec fn are_the_rest(
       }
     }
   }
+}
+
+// For each person who has just one rule in their way, that rule and its switch's id.
+pub fn sole_obstacles(board: Board, center: Id, people: [Person]) -> List<(Id, Rule)?> {
+  require has_id(board.switches, center)
+
+  route = route_from(board, center)
+  (ids, steps) = (ids_of(route), steps_along(route))
+  people.map(person => sole_failure(steps, Outcome {
+    person,
+    on: switches_once_let_in(board, route, ids, person),
+  }))
+}
+
+fn sole_failure(steps: [Step], outcome: Outcome) -> (Id, Rule)? {
+  at = try steps.find_where(step => not step.admits(outcome))
+  failed = steps[at]
+  if steps[at + 1..].any(step => not step.admits(outcome) and step != failed) { return none }
+  (failed.switch.id, failed.rule)
+}
+
+// How many would gain the central switch if this step's rule alone were lifted.
+pub fn gain_from_lifting(step: Step, sole: [(Id, Rule)?]) -> Int {
+  sole.count(
+    obstacle => obstacle is some((id, rule)) and id == step.switch.id and rule == step.rule
+  )
 }

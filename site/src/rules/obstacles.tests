@@ -51,3 +51,16 @@ test "lifting all that's shown lets someone in, and none of the others can be le
     }
   }
 }
+
+test "a rule's gain is how many get the switch once it alone is lifted" (tweaks: [Tweak]) {
+  board = board_from(tweaks)
+  for center in board.switches {
+    sole = sole_obstacles(board, center.id, some_people)
+    for step in steps_along(route_from(board, center.id)) {
+      now = lifted(board, [step])
+      expect gain_from_lifting(step, sole) == some_people.count(
+        person => plainly_has(now, center.id, person) and not plainly_has(board, center.id, person)
+      )
+    }
+  }
+}

@@ -1,8 +1,8 @@
 // What the page is looking at.
 import ../rules/chain { blocking_chain }
-import ../rules/obstacles { other_obstacles }
+import ../rules/obstacles { gain_from_lifting, other_obstacles, sole_obstacles }
 import ../rules/sample { everyone }
-import ../rules/switch { Id, Switch }
+import ../rules/switch { Id, Rule, Switch }
 import ../rules/trail { Step, funnel, route_from, steps_along }
 import ./planning
 import ./walk
@@ -47,6 +47,14 @@ pub live route: List<Switch> = if @center is some(center) {
 
 pub live steps = steps_along(@route)
 pub live levels = funnel(@steps, workspace.census)
+
+live sole: List<(Id, Rule)?> = if @center is some(center) {
+  sole_obstacles(workspace.board, center.id, everyone)
+} else {
+  []
+}
+
+pub fn would_gain(step: Step) -> Int { gain_from_lifting(step, @sole) }
 
 pub live chain: List<Step> = if @center is some(center) {
   blocking_chain(workspace.board, center.id, @person)

@@ -21,6 +21,7 @@ pub view Headline(center: Switch) {
         "The biggest drop is at "
         <b>{level.step.switch.name}</b>
         ", where “{step_text(workspace.board, level.step)}” stops {people_count(level.stopped)}. "
+        "If it alone were lifted, {focus.would_gain(level.step).with_commas()} would gain {center.name}. "
         <button
           class="link"
           on.click={workspace.try_edit(level.step.switch.id, lifting(level.step.rule))}

@@ -4,7 +4,8 @@ li { margin: 0; }
 
 .legend {
   display: grid;
-  grid-template-columns: var(--place-width) 1fr 3.25rem 3.25rem 2rem;
+  grid-template-columns: var(--place-width) 1fr 3.25rem 3.25rem 4.75rem 2rem;
+  align-items: end;
   padding: 0 0.5rem 0.375rem 0;
   color: var(--muted-foreground);
   font-size: 0.75rem;
@@ -42,7 +43,7 @@ li { margin: 0; }
 .counts {
   display: grid;
   flex: 1;
-  grid-template-columns: minmax(12rem, 1.1fr) minmax(0, 1fr) 3.25rem 3.25rem;
+  grid-template-columns: minmax(12rem, 1.1fr) minmax(0, 1fr) 3.25rem 3.25rem 4.75rem;
   align-items: center;
   padding: 0.35rem 0.5rem;
   text-align: start;
@@ -54,20 +55,21 @@ li { margin: 0; }
 .bar-left { background: var(--dot-in); }
 .bar-stopped { background: var(--dot-blocked); }
 .stopped { color: var(--warning); }
-.stopped.nobody { color: var(--muted-foreground); }
+.would-gain { color: var(--success); }
+.nobody { color: var(--muted-foreground); }
 .lift { flex: 0 0 2rem; }
 .lift button { color: var(--primary-text); }
 .excluded { flex-basis: 100%; margin: -0.3rem 0 0.2rem; padding-inline: 0.5rem; color: var(--muted-foreground); font-size: 0.75rem; }
 .excluded :global(.switch-link) { color: var(--primary-text); }
 .left { font-weight: 600; }
 
-@container (max-width: 36rem) {
-  .legend { grid-template-columns: 1fr 2.75rem 2.6rem 2rem; }
+@container (max-width: 41rem) {
+  .legend { grid-template-columns: 1fr 2.75rem 2.6rem 3rem 2rem; }
   .legend span:first-child { display: none; }
   .stop { grid-template-columns: minmax(0, 1fr); }
   .place { display: flex; flex-wrap: wrap; align-items: baseline; gap: 0 0.5rem; }
   .levels { padding-inline-start: 0.9rem; }
-  .counts { grid-template-columns: minmax(0, 1fr) 2.75rem 2.6rem; row-gap: 0.25rem; }
+  .counts { grid-template-columns: minmax(0, 1fr) 2.75rem 2.6rem 3rem; row-gap: 0.25rem; }
   .excluded { margin-top: 0; }
   .bar { order: 1; grid-column: 1 / -1; height: 0.4rem; }
 }

@@ -4,7 +4,7 @@ import ../rules/edits { lifting }
 import ../rules/sample { everyone, share }
 import ../rules/switch { Switch }
 import ../rules/trail { Level, Step }
-import ../rules/words { series, step_text, summary_text }
+import ../rules/words { people_count, series, step_text, summary_text }
 import ../state/focus
 import ../state/walk
 import ../state/workspace
@@ -17,6 +17,7 @@ pub view Trail() {
       <span>"Rule, starting from {everyone.size.with_commas()} people"</span>
       <span class="figure">"Stops"</span>
       <span class="figure">"Left"</span>
+      <span class="figure">"Would gain"</span>
       <span class="figure">"Try"</span>
     </div>
     <ol class="stops">
@@ -59,6 +60,7 @@ view Stop(switch: Switch) {
 
 view Row(level: Level, number: Int) {
   live is_current = walk.taken == number
+  live gain = focus.would_gain(level.step)
 
   <li class="level" class.current={@is_current} class.ahead={(walk.taken else number) < number}>
     <button
@@ -75,9 +77,16 @@ view Row(level: Level, number: Int) {
         if level.stopped == 0 { "0" } else { "−{level.stopped.with_commas()}" }
       </span>
       <span class="figure left">{level.left.with_commas()}</span>
+      <span
+        class="figure would-gain"
+        class.nobody={@gain == 0}
+        data-tip="{people_count(@gain)} would gain the central switch if this rule alone were lifted"
+      >
+        if @gain == 0 { "0" } else { "+{@gain.with_commas()}" }
+      </span>
     </button>
     <span class="lift">
-      if level.stopped > 0 { <LiftButton step={level.step}/> }
+      if level.stopped > 0 or @gain > 0 { <LiftButton step={level.step}/> }
     </span>
     if level.step.rule is :link(link) and workspace.board.find(link.target) is some(excluded) {
       <p class="excluded">
