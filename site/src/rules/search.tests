@@ -32,3 +32,14 @@ test "part of a name lists those that begin with it, and then the others, each i
 
   expect people_found(everyone, typed).map(it => it.id) == (beginning + others).map(it => it.id)
 }
+
+test "a switch is found by any part of its name, whatever the case, accents and spacing" {
+  names = ["New  camera", "Café", "Classic cam\u{200B}era", "Straße"]
+  switches = List.filled_by(names.size, id => Switch { id, name: names[id] })
+  for (typed, ids) in [
+    (" ", "0 1 2 3"), ("CAMERA ", "0 2"), ("w c", "0"), ("cafe", "1"), ("FÉ", "1"), ("aß", "2 3"),
+    ("polls", ""),
+  ] {
+    expect switches_found(switches, typed).map(switch => "{switch.id}").join(" ") == ids
+  }
+}

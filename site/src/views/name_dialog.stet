@@ -7,10 +7,18 @@ import ../rules/switch { Switch }
 import ../state/focus
 import ../state/workspace
 
-pub view NewSwitchButton(...button) {
+pub view NewSwitchButton(on.open, ...button) {
   var is_open = false
 
-  <button on.click={@is_open = true} ...><Icon name={icons.plus}/>"New switch"</button>
+  <button
+    on.click={
+      @is_open = true
+      on.open()
+    }
+    ...
+  >
+    <Icon name={icons.plus}/>"New switch"
+  </button>
   if @is_open {
     <NameDialog key="new" switch={none} on.close={@is_open = false}/>
   }

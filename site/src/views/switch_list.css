@@ -7,7 +7,6 @@ nav {
   gap: 0.5rem;
   height: calc(100dvh - var(--top-height));
   padding: 1rem 0.625rem;
-  overflow-y: auto;
   border-inline-end: 1px solid var(--border);
 }
 
@@ -21,6 +20,11 @@ nav {
 }
 
 h2 { color: var(--foreground); font-size: 0.875rem; }
+input { flex: none; width: auto; min-width: 0; margin-inline: 0.625rem; }
+
+/* Only the switches scroll, so that the search stays in view. The padding is for focus rings. */
+.found { margin: -0.25rem; padding: 0.25rem; overflow: auto; }
+.found p { margin: 0.5rem 0.625rem; }
 ul { display: grid; gap: 2px; margin: 0; padding: 0; list-style: none; }
 li { min-width: 0; margin: 0; }
 
@@ -37,7 +41,8 @@ li { min-width: 0; margin: 0; }
 
 .entry:hover { background: var(--secondary); }
 .entry[aria-current="true"] { background: var(--selected); font-weight: 600; }
-.name { flex: 1; min-width: 0; overflow: hidden; text-overflow: ellipsis; white-space: nowrap; }
+.name { flex: auto; min-width: 0; overflow-wrap: anywhere; }
+.figures { display: flex; align-items: baseline; gap: 0.4rem; margin-inline-start: auto; }
 .protected { position: relative; color: var(--primary-text); line-height: 1; }
 .protected :global(svg) { vertical-align: -0.15em; }
 .reach { font-variant-numeric: tabular-nums; }
@@ -49,10 +54,16 @@ li { min-width: 0; margin: 0; }
 .new { flex: none; margin-inline: 0.625rem; }
 
 @media (max-width: 1180px) {
-  nav { position: static; height: auto; padding: 0.5rem; flex-direction: row; align-items: center; border-inline-end: 0; border-bottom: 1px solid var(--border); }
+  nav { position: static; height: auto; padding: 0.5rem; flex-flow: row wrap; align-items: center; border-inline-end: 0; border-bottom: 1px solid var(--border); }
   .heading { display: none; }
   ul { display: flex; }
-  li { flex: none; min-width: 9.5rem; }
-  .name { flex: auto; }
+  li { flex: none; min-width: 9.5rem; max-width: calc(100vw - 2rem); }
+  input { width: 11rem; margin-inline: 0.25rem; }
+  .found { flex: 1 1 0; }
   .new { order: -1; margin-inline: 0.25rem; }
+}
+
+@media (max-width: 640px) {
+  input { flex: 1 1 0; }
+  .found { flex-basis: 100%; }
 }

@@ -1,6 +1,7 @@
 import icons { Icon }
 import ../rules/census { promised, reach }
 import ../rules/sample { share }
+import ../rules/search { switches_found }
 import ../rules/switch { Switch }
 import ../state/focus
 import ../state/workspace
@@ -8,12 +9,27 @@ import ./delta { Delta }
 import ./name_dialog { NewSwitchButton }
 
 pub view SwitchList() {
+  var query = ""
+  live found = switches_found(workspace.board.listed(), @query)
+
   <nav aria-label="Switches">
     <div class="heading"><h2>"Switches"</h2><span>"People who get it"</span></div>
-    <ul>
-      for switch in workspace.board.listed() { <li><Entry switch={switch}/></li> }
-    </ul>
-    <NewSwitchButton class="new"/>
+    <input
+      type="search"
+      aria-label="Find a switch"
+      placeholder="Find a switch"
+      value={edit @query}
+    />
+    <div class="found">
+      <ul>
+        for switch in @found { <li><Entry switch={switch}/></li> }
+      </ul>
+      if @found.is_empty() and not @query.is_blank() {
+        <p class="muted" role="status">"No switch has that in its name."</p>
+      }
+    </div>
+    // A search would hide the new switch.
+    <NewSwitchButton class="new" on.open={@query = ""}/>
   </nav>
 }
 
@@ -28,14 +44,16 @@ view Entry(switch: Switch) {
     on.click={focus.center_on(switch.id)}
   >
     <span class="name">{switch.name}</span>
-    if switch.is_protected {
-      <span id="protected-{switch.id}" class="protected" data-tip="Protected">
-        <Icon name={icons.shield_check}/>
-        <span class="sr-only">"Protected"</span>
-      </span>
-    }
-    <Delta id={switch.id}/>
-    <span class="reach">{@count.with_commas()}</span>
+    <span class="figures">
+      if switch.is_protected {
+        <span id="protected-{switch.id}" class="protected" data-tip="Protected">
+          <Icon name={icons.shield_check}/>
+          <span class="sr-only">"Protected"</span>
+        </span>
+      }
+      <Delta id={switch.id}/>
+      <span class="reach">{@count.with_commas()}</span>
+    </span>
     <span class="meter">
       <span class="promised" style.width="{share(promised(workspace.census, switch))}%"></span>
       <span class="reached" style.width="{share(@count)}%"></span>
