@@ -45,6 +45,7 @@ li { margin: 0; }
   flex: 1;
   grid-template-columns: minmax(12rem, 1.1fr) minmax(0, 1fr) 3.25rem 3.25rem 4.75rem;
   align-items: center;
+  column-gap: 0;
   padding: 0.35rem 0.5rem;
   text-align: start;
 }
@@ -72,4 +73,12 @@ li { margin: 0; }
   .counts { grid-template-columns: minmax(0, 1fr) 2.75rem 2.6rem 3rem; row-gap: 0.25rem; }
   .excluded { margin-top: 0; }
   .bar { order: 1; grid-column: 1 / -1; height: 0.4rem; }
+}
+
+/* Three figures leave no room for the rule beside them. */
+@container (max-width: 24rem) {
+  .level { align-items: end; }
+  .counts { row-gap: 0; }
+  .rule { grid-column: 1 / -1; }
+  .bar { order: 0; grid-column: auto; }
 }
