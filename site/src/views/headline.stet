@@ -10,7 +10,7 @@ pub view Headline(center: Switch) {
   live in_range = promised(workspace.census, center)
   live count = reach(workspace.census, center.id)
 
-  <div class="headline">
+  <div id="headline" class="headline">
     <h1>
       if workspace.is_trying { "In this trial, " }
       "{center.name} is rolled out to {people_count(@in_range)}. "

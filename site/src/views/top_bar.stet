@@ -1,4 +1,5 @@
 import icons { Icon }
+import page
 import ../rules/impact { Impact, people_gaining, people_losing }
 import ../rules/words { people_count }
 import ../state/focus
@@ -42,7 +43,7 @@ view TrialBar() {
         <small class="loss">"Can’t be applied: {loss_summary(workspace.protected_losses)}"</small>
       }
     </div>
-    <button class="ghost small" on.click={show_report()}>"See who"</button>
+    <button class="ghost small" on.click={await show_report()}>"See who"</button>
     <button class="ghost small" on.click={workspace.discard_trial()}>"Discard"</button>
     <ApplyButton/>
   </section>
@@ -61,6 +62,14 @@ view ApplyButton() {
 fn show_report() {
   focus.show_detail(:trial)
   Window.scroll_into_view("details-sheet")
+  await next_draw()
+
+  // If that left the headline partly under this bar, the end of the report gives way to it.
+  bar = page.rect("header") else return
+  headline = page.rect("#headline") else return
+  if headline.overlaps(bar) and headline.y + headline.height > bar.y + bar.height {
+    Window.scroll_into_view("headline")
+  }
 }
 
 // The bar has room for one switch. Gains and losses has the figure for each.
