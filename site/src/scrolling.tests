@@ -27,3 +27,25 @@ test "See who shows the report, and leaves the headline whole or out of sight" {
     expect bottom_of(tab, ".impact:first-child") <= F64(height)
   }
 }
+
+test "on a phone, one tap beside the dots shows the picked user's chain" {
+  set_time_limit(240s)
+  tab = open_blank_tab()
+  tab.add_touch_screen()
+  tab.visit("/")
+  (width, height) = each((360, 640), (390, 844))
+  tab.resize(width, height)
+  tab.tap("Edit switch")
+  tab.tap(css(".crowd .caption"))
+  expect 0.0 <= tab.bounding_box(css(".crowd > svg")).y - bottom_of(tab, ".to-chain") < 20.0
+  tab.tap("Why is it off for Ana Singh?")
+  wait(1s)
+  expect tab.texts(css(".verdict")) == ["Stories is off for Ana"]
+  expect tab.bounding_box(css(".explanation")).y >= bottom_of(tab, "header")
+  expect bottom_of(tab, ".explanation") <= F64(height)
+
+  tab.tap("Try it without that rule")
+  expect tab.is_visible("Why is it on for Ana Singh?")
+  tab.resize(1440, 900)
+  expect not tab.is_visible("Why is it on for Ana Singh?")
+}

@@ -26,3 +26,9 @@
 .key li { display: flex; align-items: center; gap: 0.2rem; margin: 0; }
 .key svg { width: 1rem; height: 1rem; }
 .key b { color: var(--foreground); font-weight: 600; }
+
+.to-chain { display: none; }
+
+@media (max-width: 860px) {
+  .to-chain { display: flex; margin-block: 0.125rem 0.25rem; }
+}

@@ -25,6 +25,7 @@ pub view Crowd(center: Switch) {
       <Caption/>
       <WalkButtons/>
     </div>
+    <ChainButton center={center}/>
     <svg
       viewBox="0 0 1000 210"
       role="img"
@@ -103,6 +104,15 @@ view WalkButtons() {
       }
     </button>
   </div>
+}
+
+// It shows only where the side panel is below everything else.
+view ChainButton(center: Switch) {
+  live state = if workspace.census[focus.person.id].on.has(center.id) { "on" } else { "off" }
+
+  <button class="to-chain" on.click={focus.show_panel(:person)}>
+    "Why is it {@state} for {focus.person.name}?"<Icon name={icons.arrow_down}/>
+  </button>
 }
 
 view Legend(dots: [Dot]) {
