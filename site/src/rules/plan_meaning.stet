@@ -38,7 +38,7 @@ pub spec fn is_allowed(start: Start, held: [Id], now: Board) -> Bool {
   keeps_held(start, held, now) and keeps_protected(start.released, now, start.people)
 }
 
-pub spec fn audience(start: Start, now: Board) -> Int {
+pub spec fn audience_of(start: Start, now: Board) -> Int {
   start.people.count(person => gets(now, person, start.center))
 }
 

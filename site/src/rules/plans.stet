@@ -3,7 +3,7 @@ import ./board { Board }
 import ./census { take_census }
 import ./impact { Impact, impact_on }
 import ./plan_meaning { Start }
-import ./survey { Prospect, Survey }
+import ./survey { Prospect, Survey, planned }
 import ./switch { Id }
 
 pub const largest_target = 1000
@@ -39,7 +39,7 @@ fn gentlest(prospects: [Prospect], goal: Int) -> Prospect {
 }
 
 fn plan_for(start: Start, figures: Prospect) -> Plan {
-  board = start.board.widened(start.route, figures.band)
+  board = planned(start, figures.band)
   (before, after) = (take_census(start.board, start.people), take_census(board, start.people))
   losses = board.listed()
     .map(switch => impact_on(switch, before, after))
