@@ -1,7 +1,7 @@
 // Which rules would have to be lifted for one person to get a switch. Those needn't be the ones
 // that they fail now, since letting them into a prerequisite can turn an excluded switch on or off.
 import ./board { Board, has_id }
-import ./census { Outcome, follows_rules, switches_on }
+import ./census { Outcome, follows_rules, is_census, switches_on }
 import ./chain { blocking_chain, is_blocking }
 import ./edits { is_board_after, is_edit_of, lifting, with_edit }
 import ./meaning { is_own_rule, meets_rule, qualifies }
@@ -147,20 +147,30 @@ spec fn are_the_rest(
 // For each person who has just one rule in their way, that rule and its switch's id.
 pub fn sole_obstacles(board: Board, center: Id, people: [Person]) -> List<(Id, Rule)?> {
   require has_id(board.switches, center)
+  claim are_sole_obstacles(result, board, center, route_from(board, center), people)
 
   route = route_from(board, center)
   (ids, steps) = (ids_of(route), steps_along(route))
-  people.map(person => sole_failure(steps, Outcome {
-    person,
-    on: switches_once_let_in(board, route, ids, person),
-  }))
+  var sole = List<(Id, Rule)?>()
+  for at, person in people {
+    invariant sole.size == at
+      and every i in 0..at { is_sole_obstacle(sole[i], board, center, route, people[i]) }
+
+    outcome = Outcome { person, on: switches_once_let_in(board, route, ids, person) }
+    failure = sole_failure(steps, outcome)
+    proof sole_failure_is_the_obstacle(failure, board, center, route, steps, outcome)
+    sole.push(failure.map(step => (step.switch.id, step.rule)))
+  }
+
+  sole
 }
 
-fn sole_failure(steps: [Step], outcome: Outcome) -> (Id, Rule)? {
+fn sole_failure(steps: [Step], outcome: Outcome) -> Step? {
+  claim is_sole_failure(result, steps, outcome)
+
   at = try steps.find_where(step => not step.admits(outcome))
-  failed = steps[at]
-  if steps[at + 1..].any(step => not step.admits(outcome) and step != failed) { return none }
-  (failed.switch.id, failed.rule)
+  if steps[at + 1..].any(step => not step.admits(outcome) and step != steps[at]) { return none }
+  steps[at]
 }
 
 // How many would gain the central switch if this step's rule alone were lifted.
@@ -168,4 +178,32 @@ pub fn gain_from_lifting(step: Step, sole: [(Id, Rule)?]) -> Int {
   sole.count(
     obstacle => obstacle is some((id, rule)) and id == step.switch.id and rule == step.rule
   )
+}
+
+// That figure is just how many people the rule's flask would give the switch to.
+pub proof fn gain_is_what_the_flask_gives(
+  board: Board,
+  center: Id,
+  route: [Switch],
+  people: [Person],
+  sole: [(Id, Rule)?],
+  step: Step,
+  trial: Board,
+  before: [Outcome],
+  after: [Outcome],
+) {
+  require is_route(board, center, route) and are_sole_obstacles(sole, board, center, route, people)
+  require is_on_trail(step, route)
+    and is_board_after(board, step.switch.id, lifting(step.rule), trial)
+  require is_census(board, people, before) and is_census(trial, people, after)
+  claim gain_from_lifting(step, sole) == range_list(0, people.size)
+    .count(i => after[i].on.has(center) and not before[i].on.has(center))
+
+  prove every i in 0..people.size {
+    (sole[i] == (step.switch.id, step.rule))
+      == (after[i].on.has(center) and not before[i].on.has(center))
+  } by {
+    flask_lifts_one_rule(board, step, trial, people[i], after[i].on)
+    nothing_is_lifted(board, people[i], before[i].on)
+  }
 }

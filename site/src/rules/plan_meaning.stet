@@ -54,6 +54,10 @@ pub spec fn loses(was: Board, now: Board, person: Person, id: Id) -> Bool {
   gets(was, person, id) and not gets(now, person, id)
 }
 
+pub spec fn losers_of(start: Start, now: Board, id: Id) -> Int {
+  start.people.count(person => loses(start.board, now, person, id))
+}
+
 pub spec fn switches_lost(was: Board, now: Board, person: Person) -> Int {
   was.switches.count(switch => loses(was, now, person, switch.id))
 }
@@ -66,4 +70,23 @@ pub spec fn numbers_added(start: Start, band: Range) -> Int {
   start.route.sum(
     switch => max(switch.range.low - band.low, 0) + max(band.high - switch.range.high, 0)
   )
+}
+
+// Whether one band's plan is gentler than another's.
+pub spec fn comes_before(
+  start: Start,
+  band: Range,
+  now: Board,
+  other_band: Range,
+  other: Board,
+) -> Bool {
+  if people_affected(start, now) != people_affected(start, other) {
+    people_affected(start, now) < people_affected(start, other)
+  } else if total_losses(start, now) != total_losses(start, other) {
+    total_losses(start, now) < total_losses(start, other)
+  } else if numbers_added(start, band) != numbers_added(start, other_band) {
+    numbers_added(start, band) < numbers_added(start, other_band)
+  } else {
+    band.low < other_band.low
+  }
 }

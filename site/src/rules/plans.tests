@@ -82,7 +82,7 @@ test "a target is a whole number from 1 to 1,000" {
   }
 }
 
-fn comes_before(a: PlainPlan, b: PlainPlan) -> Bool {
+fn is_gentler(a: PlainPlan, b: PlainPlan) -> Bool {
   if a.affected != b.affected { return a.affected < b.affected }
   if a.losses != b.losses { return a.losses < b.losses }
   if a.added != b.added { return a.added < b.added }
@@ -116,10 +116,10 @@ fn check_advice(released: Board, was: Board, center: Id, people: [Person], held:
     rivals = allowed.filter(rival => rival.audience >= min(target, most))
     same =
       rivals.first_where(rival => rival.band == plan.figures.band) else panic("it isn't allowed")
-    expect not rivals.any(rival => comes_before(rival, same))
+    expect not rivals.any(rival => is_gentler(rival, same))
     expect plan.board.listed() == same.board.listed()
     expect plan.figures.audience == same.audience and plan.figures.affected == same.affected
-    expect plan.losses.map(loss => (loss.switch.id, loss.losers.size))
+    expect plan.losses.map(loss => (loss.switch.id, loss.people))
       == was.listed()
         .map(
           switch => (

@@ -128,6 +128,13 @@ proof fn no_obstacle_to_what_is_on(
   require follows_rules(board, person, on) and on.has(center)
   claim found.is_empty()
 
+  nothing_is_lifted(board, person, on)
+}
+
+proof fn nothing_is_lifted(board: Board, person: Person, on: Set<Id>) {
+  require follows_rules(board, person, on)
+  claim follows_rules_but([], board, person, on)
+
   prove every switch in board.switches {
     on.has(switch.id) == qualifies_but([], switch, person, on)
   } by {
@@ -212,4 +219,92 @@ proof fn lifting_just_the_root(
   require are_the_rest(others, root, board, center, route, person)
   require route.has(root.switch) and follows_rules_but([root], board, person, on)
   claim others.is_empty() == on.has(center)
+}
+
+spec fn is_sole_failure(found: Step?, steps: [Step], outcome: Outcome) -> Bool {
+  every step: Step {
+    (found == step)
+      == (steps.has(step)
+        and not step.admits(outcome)
+        and every other in steps { other == step or other.admits(outcome) })
+  }
+}
+
+// A rule is someone's sole obstacle just if they'd get the switch without it, and don't with it.
+spec fn is_sole_obstacle(
+  sole: (Id, Rule)?,
+  board: Board,
+  center: Id,
+  route: [Switch],
+  person: Person,
+) -> Bool {
+  every step: Step {
+    every before: Set<Id> {
+      every after: Set<Id> {
+        if is_on_trail(step, route)
+            and follows_rules_but([], board, person, before)
+            and follows_rules_but([step], board, person, after) {
+          (sole == (step.switch.id, step.rule)) == (after.has(center) and not before.has(center))
+        }
+      }
+    }
+  }
+}
+
+pub spec fn are_sole_obstacles(
+  sole: [(Id, Rule)?],
+  board: Board,
+  center: Id,
+  route: [Switch],
+  people: [Person],
+) -> Bool {
+  sole.size == people.size
+    and every i in 0..people.size { is_sole_obstacle(sole[i], board, center, route, people[i]) }
+}
+
+proof fn sole_failure_is_the_obstacle(
+  found: Step?,
+  board: Board,
+  center: Id,
+  route: [Switch],
+  steps: [Step],
+  let_in: Outcome,
+) {
+  require is_route(board, center, route) and is_let_in(board, route, let_in.person, let_in.on)
+  require (every step: Step { steps.has(step) == is_on_trail(step, route) })
+    and is_sole_failure(found, steps, let_in)
+  claim is_sole_obstacle(
+    found.map(step => (step.switch.id, step.rule)),
+    board,
+    center,
+    route,
+    let_in.person,
+  )
+
+  spec failed = steps.filter(step => not step.admits(let_in))
+  failed_steps_are_the_obstacles(failed, board, center, route, let_in.person, let_in.on)
+  prove every on: Set<Id> {
+    if follows_rules_but([], board, let_in.person, on) { on.has(center) == failed.is_empty() }
+  }
+
+  prove every step: Step {
+    every on: Set<Id> {
+      if is_on_trail(step, route) and follows_rules_but([step], board, let_in.person, on) {
+        on.has(center) == failed.all(other => other == step)
+      }
+    }
+  }
+
+  prove every step: Step {
+    (found == step) == (not failed.is_empty() and failed.all(other => other == step))
+  }
+
+  prove every step: Step {
+    if is_on_trail(step, route)
+        and found is some(it)
+        and it.switch.id == step.switch.id
+        and it.rule == step.rule {
+      it == step
+    }
+  }
 }

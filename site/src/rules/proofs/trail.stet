@@ -2,7 +2,7 @@
 part of trail
 
 // By induction along the route, on which each switch is needed by an earlier one.
-proof fn all_needed_are_on(
+pub proof fn all_needed_are_on(
   board: Board,
   center: Id,
   route: [Switch],
