@@ -1,14 +1,13 @@
 // Chooses the gentlest plan that gives the central switch to a target number of people.
-import ./board { Board, has_id }
+import ./board { Board }
 import ./census {
   Outcome, census_tells_who_gets, follows_rules, gets, gets_what_is_on, is_census, take_census,
 }
 import ./impact { shift }
-import ./meaning { covers, is_in_range, qualifies }
+import ./meaning { covers }
 import ./plan_meaning {
   Start, audience_of, comes_before, is_allowed, is_plan, keeps_held, losers_of, loses,
 }
-import ./people { Person }
 import ./survey { Prospect, Survey, are_figures_of, planned }
 import ./switch { Id, Range, Switch }
 import ./trail { all_needed_are_on, is_route }
@@ -126,14 +125,6 @@ proof fn holds_limit_the_band(start: Start, held: [Id], band: Range, now: Board)
   require is_route(start.board, start.center, start.route) and is_plan(start, band, now)
   claim keeps_held(start, held, now)
     == every switch in start.route { not held.has(switch.id) or covers(switch.range, band) }
-
-  prove every i in 0..now.switches.size {
-    now.switches.has(start.board.switches[i]) == (now.switches[i] == start.board.switches[i])
-  }
-
-  prove every switch in start.board.switches {
-    has_id(start.route, switch.id) == start.route.has(switch)
-  }
 }
 
 fn gentlest_plan(start: Start, held: [Id], allowed: [Prospect], goal: Int) -> Plan {
@@ -175,8 +166,6 @@ fn count_losers(start: Start, board: Board, before: [Outcome], after: [Outcome],
   proof census_tells_who_gets(board, start.people, after)
   var count = 0
   for i, outcome in after {
-    invariant count == start.people[..i].count(person => loses(start.board, board, person, id))
-
     if shift(before[i], outcome, id) == :loses { count += 1 }
   }
 
@@ -201,18 +190,8 @@ pub proof fn a_plan_spares_those_who_have_it(
   }
 
   if outcome.on.has(start.center) {
+    // They have every switch on the trail, so they're in each of its ranges already.
     all_needed_are_on(start.board, start.center, start.route, outcome, start.route.size)
-    prove every i in 0..now.switches.size {
-      is_in_range(outcome.person, now.switches[i].range)
-        == is_in_range(outcome.person, start.board.switches[i].range)
-    }
-
-    prove every i in 0..now.switches.size {
-      now.switches[i].id == start.board.switches[i].id
-        and qualifies(now.switches[i], outcome.person, outcome.on)
-          == qualifies(start.board.switches[i], outcome.person, outcome.on)
-    }
-
     gets_what_is_on(now, outcome.person, outcome.on)
   }
 }

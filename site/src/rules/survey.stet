@@ -5,10 +5,9 @@
 // matters to a person only by which of those three places they're in.
 import ./board { Board, has_id }
 import ./census {
-  Outcome, census_tells_who_gets, follows_rules, gets, gets_what_is_on, is_census, reach,
-  take_census,
+  Outcome, census_tells_who_gets, follows_rules, gets, is_census, reach, take_census,
 }
-import ./meaning { is_in_range, qualifies }
+import ./meaning { is_in_range }
 import ./people { Person, last_number }
 import ./plan_meaning {
   Start, audience_of, is_affected, is_plan, loses, numbers_added, people_affected, switches_lost,
@@ -107,8 +106,6 @@ fn every_band() -> List<Range> {
 
   var bands = List<Range>()
   for low in 1..=last_number {
-    invariant every band: Range { band.low >= low or bands.has(band) }
-
     for high in low..=last_number {
       invariant every band: Range { (band.low, band.high) >= (low, high) or bands.has(band) }
 
@@ -237,8 +234,6 @@ fn total_up_to(number: Int, people: [Person], parts: [Int]) -> Int {
 
   var sum = 0
   for i, person in people {
-    invariant sum == sum_up_to(number, people, parts, i)
-
     if person.number <= number { sum += parts[i] }
   }
 

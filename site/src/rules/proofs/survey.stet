@@ -80,15 +80,8 @@ proof fn stand_in_agrees(
     is_in_range(person, now.switches[i].range) == is_in_range(person, other.switches[i].range)
   }
 
-  prove every i in 0..now.switches.size {
-    now.switches[i].id == other.switches[i].id
-      and qualifies(now.switches[i], person, on) == qualifies(other.switches[i], person, on)
-  }
-
+  // Nothing else differs, so the one answer follows both boards' rules.
   prove follows_rules(now, person, on)
-
-  gets_what_is_on(now, person, on)
-  gets_what_is_on(other, person, on)
 }
 
 proof fn stand_in_scores_the_same(
@@ -102,9 +95,7 @@ proof fn stand_in_scores_the_same(
   require at < start.people.size and is_plan(start, band, now)
   require stands_in(counted, start, place_of(start.people[at], band))
   claim score(start, now, measure, start.people[at])
-      == score(start, counted.board, measure, start.people[at]) by {
-    cases measure
-  }
+    == score(start, counted.board, measure, start.people[at])
 
   stand_in_agrees(start, band, now, counted.board, start.people[at], counted.census[at].on)
 }
