@@ -1,4 +1,7 @@
 import test_tabs { BrowserTab, css, open_tab }
+import ./rules/board { Board }
+import ./rules/switch { Link, Range, Switch }
+import ./rules/switch_file { write_file }
 import ./helpers { figures, open_file, refusal, start_over, toggle_protection, use_control }
 
 with test_tabs
@@ -222,4 +225,34 @@ test "removing the central switch, or every switch, leaves Plan working" {
   use_control(tab, :start_over)
   tab.click("Undo")
   expect figures(tab, "New camera") == ["540"]
+}
+
+test "a protected switch that's removed and entered again is spared like any other" {
+  set_time_limit(120s)
+  tab = open_plan()
+  toggle_protection(tab, "Holdout")
+  tab.click("Apply")
+  use_control(tab, :remove)
+  tab.click("New switch")
+  tab.type("Name", "Holdout")
+  tab.click("Add")
+  tab.click("Open Stories")
+  expect offer_for(tab, "82")[0] == "Stories Rollout: 1–50 → 1–51"
+}
+
+test "a chain of 200 gets a plan that widens every range" {
+  set_time_limit(240s)
+  tab = open_tab("/")
+  switches = List.filled_by(200, id => Switch {
+    id,
+    name: "S{id}",
+    range: Range { low: 41, high: 60 },
+    links: if id == 199 { [] } else { [Link { target: id + 1, must_be: :on }] },
+  })
+
+  open_file(tab, write_file(Board.of(switches)))
+  tab.click("Plan")
+  expect offer_for(tab, "300")
+    == switches.map(switch => "{switch.name} Rollout: 41–60 → 31–60")
+      + ["300", "100", "Nobody would lose anything"]
 }
