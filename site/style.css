@@ -72,6 +72,7 @@ form > .problem { margin-top: -0.75rem; }
 /* The trial's bar moves to the foot of the window, and mustn't cover the end of the page. */
 @media (max-width: 1180px) {
   .app:has(.trial-bar) :is(main, aside) { padding-bottom: 6.5rem; }
+  .app:has(.trial-bar .loss) aside { padding-bottom: 9rem; }
 }
 
 @media (max-width: 860px) {

@@ -1,4 +1,5 @@
 import test_tabs { BrowserTab, css, open_blank_tab, open_tab, wait }
+import ./helpers { toggle_protection }
 
 with test_tabs
 
@@ -48,4 +49,15 @@ test "on a phone, one tap beside the dots shows the picked user's chain" {
   expect tab.is_visible("Why is it on for Ana Singh?")
   tab.resize(1440, 900)
   expect not tab.is_visible("Why is it on for Ana Singh?")
+}
+
+test "on a phone, the trial's bar has all of the reason, and leaves the end of the page clear" {
+  set_time_limit(120s)
+  tab = open_tab("/")
+  tab.resize(360, 740)
+  toggle_protection(tab, "Retro filters")
+  tab.click("Try it without that rule")
+  expect not tab.overflows_horizontally(css(".trial-bar small"))
+  expect bottom_of(tab, "aside") - bottom_of(tab, ".editor")
+    >= 740.0 - tab.bounding_box(css(".trial-bar")).y
 }

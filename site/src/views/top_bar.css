@@ -36,6 +36,7 @@ header {
 @media (max-width: 1180px) {
   .trial-bar { position: fixed; inset: auto 0.5rem 0.5rem; flex-wrap: wrap; justify-content: end; padding-block: 0.5rem; box-shadow: 0 4px 20px #0003; }
   .summary { flex-basis: 16rem; margin-block: 0; font-size: 0.8125rem; }
+  .summary small { white-space: normal; overflow-wrap: anywhere; }
 }
 
 @media (max-width: 440px) {
