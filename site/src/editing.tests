@@ -1,5 +1,5 @@
 import test_tabs { BrowserTab, css, open_tab, role }
-import ./helpers { figures, headline, saves_data, suits_stories }
+import ./helpers { changes, figures, headline, saves_data, suits_stories }
 import ./rules/sample { everyone }
 
 with test_tabs
@@ -159,7 +159,7 @@ test "removing a switch warns of the links to it, and a new one doesn't take its
   tab.click("New switch")
   enter(tab, "Name", "Polls")
   tab.click("See who")
-  expect tab.texts(css(".changes li"))
-    == ["Ranked feed No longer needs Holdout to be off", "Holdout Removed", "Polls Added"]
+  expect changes(tab)
+    == ["Ranked feed", "No longer needs Holdout to be off", "Holdout", "Removed", "Polls", "Added"]
   expect tab.is_visible("100 lose Holdout")
 }

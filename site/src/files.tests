@@ -1,6 +1,6 @@
 import json
 import test_tabs { BrowserTab, css, open_tab, role }
-import ./helpers { figures, headline, open_file, start_over, use_control }
+import ./helpers { changes, figures, headline, open_file, start_over, use_control }
 import ./rules/board { Board }
 import ./rules/boards { Boards }
 import ./rules/example { example }
@@ -16,7 +16,7 @@ test "a downloaded trial opens as the same trial in another browser" {
 
   other = open_tab("/", browser: "colleague")
   open_file(other, tab.downloads()[0].text())
-  expect other.texts(css(".changes li")) == ["Media pipeline Rollout: 36–100 → 1–100"]
+  expect changes(other) == ["Media pipeline", "Rollout: 36–100 → 1–100"]
   expect figures(other, "Stories") == figures(tab, "Stories")
   other.click("Apply")
   open_file(other, tab.downloads()[0].text())

@@ -28,6 +28,9 @@ pub fn figures(tab: BrowserTab, name: Str) -> List<Text> {
   tab.texts(css(`[aria-label="Open ` + name + `"] :is(.delta, .reach)`))
 }
 
+// "What changes": each switch's name, and then its changes.
+pub fn changes(tab: BrowserTab) -> List<Text> { tab.texts(css(".group :is(h4, .phrases li)")) }
+
 pub fn open_file(tab: BrowserTab, text: Str) {
   tab.add_file("switches.json", "application/json", text.bytes)
   tab.type(css("input[type=file]"), "switches.json")

@@ -1,6 +1,6 @@
 import json
 import test_tabs { BrowserTab, css, open_tab }
-import ./helpers { figures, open_file }
+import ./helpers { changes, figures, open_file }
 import ./rules/boards { Boards }
 import ./rules/example { example }
 import ./rules/switch { Switch }
@@ -29,7 +29,7 @@ test "a file that spells a name with two spaces only renames that switch" {
   // This is either the switch's own entry, or that and the links to it.
   spelled = each(`"name": "New camera"`, `"New camera"`)
   open_file(tab, tab.downloads()[0].text().replace(spelled, spelled.replace("w c", "w  c")))
-  expect tab.texts(css(".changes li")) == ["New camera Renamed from New camera"]
+  expect changes(tab) == ["New camera", "Renamed from New camera"]
   expect tab.texts(css(".trial-bar p")) == ["Nobody gains or loses anything"]
   expect counts(tab).size == 12 and counts(tab)[..2] == ["61", "540"]
   tab.click("Download")

@@ -2,7 +2,9 @@ import test_tabs { BrowserTab, css, open_tab }
 import ./rules/board { Board }
 import ./rules/switch { Link, Range, Switch }
 import ./rules/switch_file { write_file }
-import ./helpers { figures, open_file, refusal, start_over, toggle_protection, use_control }
+import ./helpers {
+  changes, figures, open_file, refusal, start_over, toggle_protection, use_control,
+}
 
 with test_tabs
 
@@ -142,8 +144,7 @@ test "a plan starts from the trial, and is added to it" {
   expect offer_for(tab, "200")[..3] == ["Stories Rollout: 1–50 → 1–72", "205", "129"]
   tab.click("Try this plan")
   tab.click("Gains and losses")
-  expect tab.texts(css(".changes li"))
-    == ["Stories Rollout: 1–50 → 1–72", "Stories No longer needs Data saver to be off"]
+  expect changes(tab) == ["Stories", "Rollout: 1–50 → 1–72", "No longer needs Data saver to be off"]
   expect tab.is_visible("144 gain Stories")
 }
 

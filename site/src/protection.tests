@@ -1,6 +1,8 @@
 import json
 import test_tabs { BrowserTab, css, open_tab }
-import ./helpers { figures, open_file, refusal, start_over, toggle_protection, use_control }
+import ./helpers {
+  changes, figures, open_file, refusal, start_over, toggle_protection, use_control,
+}
 import ./rules/boards { Boards }
 import ./rules/example { example }
 
@@ -14,7 +16,7 @@ test "ticking Protected is an edit like any other, and is marked in the list" {
   toggle_protection(tab, "Retro filters")
   tab.click("See who")
   expect marked(tab) == ["Retro filters"]
-  expect tab.texts(css(".changes li")) == ["Retro filters Protected"]
+  expect changes(tab) == ["Retro filters", "Protected"]
   tab.click("Undo")
   expect marked(tab).is_empty() and not tab.is_visible("Discard")
 
@@ -22,7 +24,7 @@ test "ticking Protected is an edit like any other, and is marked in the list" {
   tab.click("Apply")
   toggle_protection(tab, "Retro filters")
   expect marked(tab).is_empty()
-  expect tab.texts(css(".changes li")) == ["Retro filters No longer protected"]
+  expect changes(tab) == ["Retro filters", "No longer protected"]
 }
 
 test "the tick outlasts a reload, and a download that's opened after starting over" {

@@ -1,5 +1,5 @@
 import test_tabs { css, open_tab }
-import ./helpers { figures, headline, suits_stories, use_control }
+import ./helpers { changes, figures, headline, suits_stories, use_control }
 import ./rules/sample { everyone }
 
 with test_tabs
@@ -99,7 +99,7 @@ test "the report names the change, and each person who gains or loses by it" {
   tab.click("Trail")
   tab.click("Try it without that rule")
   tab.click("See who")
-  expect tab.texts(css(".changes li")) == ["Media pipeline Rollout: 36–100 → 1–100"]
+  expect changes(tab) == ["Media pipeline", "Rollout: 36–100 → 1–100"]
   expect tab.texts(css(".impact .switch-link")) == [
     "Stories", "New camera", "Media pipeline", "Story replies", "Story ads", "Status notes",
     "Classic camera", "Retro filters", "Live video",
@@ -147,10 +147,9 @@ test "a switch that's removed and entered again isn't lost by those who keep it"
   // Holdout goes from 100 people to everyone, and Status notes is lost by the 20 who gain Stories.
   expect figures(tab, "Holdout") == ["+900", "1,000"]
   expect tab.texts(css(".trial-bar p")) == ["1,000 people gain something, and 20 lose something"]
-  expect tab.texts(css(".changes li")) == [
-    "Ranked feed No longer needs Holdout to be off",
-    "Holdout Description changed",
-    "Holdout Rollout: 46–55 → 1–100",
+  expect changes(tab) == [
+    "Ranked feed", "No longer needs Holdout to be off",
+    "Holdout", "Description changed", "Rollout: 46–55 → 1–100",
   ]
 }
 

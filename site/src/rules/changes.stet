@@ -2,13 +2,21 @@
 import ./board { Board }
 import ./impact { switches_of_both }
 import ./people { Attribute }
-import ./switch { Link, Switch }
+import ./switch { Id, Link, Switch }
 import ./words { audience_text, range_text }
 
 pub data Change { name: Text, text: Text }
 
+// All that differs in one switch.
+pub data ChangeGroup { key id: Id, name: Text, texts: List<Text> }
+
 pub fn changes_between(released: Board, trial: Board) -> List<Change> {
-  switches_of_both(released, trial).flat_map(switch => {
+  changes_by_switch(released, trial)
+    .flat_map(group => group.texts.map(text => Change { name: group.name, text }))
+}
+
+pub fn changes_by_switch(released: Board, trial: Board) -> List<ChangeGroup> {
+  switches_of_both(released, trial).filter_map(switch => {
     texts: List<Text> = match (released.find(switch.id), trial.find(switch.id)) {
       (some(before), some(after)) =>
         setting_changes(before, after) + link_changes(released, before, trial, after)
@@ -16,7 +24,8 @@ pub fn changes_between(released: Board, trial: Board) -> List<Change> {
       (_, none) => ["Removed"]
     }
 
-    texts.map(text => Change { name: switch.name, text })
+    if texts.is_empty() { return none }
+    ChangeGroup { id: switch.id, name: switch.name, texts }
   })
 }
 

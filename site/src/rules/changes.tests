@@ -40,3 +40,12 @@ test "boards differ just when there's a change to list" (first: [Tweak], more: [
   (released, trial) = (board_from(first), board_from(first + more))
   expect changes_between(released, trial).is_empty() == (released.listed() == trial.listed())
 }
+
+test "each switch that differs has one group, and no other has any" (
+  first: [Tweak],
+  second: [Tweak],
+) {
+  (released, trial) = (without_switch(board_from(first), 2), without_switch(board_from(second), 5))
+  expect changes_by_switch(released, trial).map(group => group.id)
+    == [1, 2, 3, 4, 5, 6].filter(id => released.find(id) != trial.find(id))
+}

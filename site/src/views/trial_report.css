@@ -2,9 +2,18 @@
 ul { margin: 0; padding: 0; list-style: none; }
 li { margin: 0; }
 
-.changes { display: flex; flex-wrap: wrap; gap: 0.375rem; }
-.changes li { padding: 0.2rem 0.6rem; border-radius: var(--radius); background: var(--selected); }
-.changes b { margin-inline-end: 0.2rem; font-weight: 600; }
+.group {
+  display: grid;
+  grid-template-columns: 10rem minmax(0, 1fr);
+  align-items: baseline;
+  gap: 0.25rem 0.75rem;
+  padding-block: 0.3rem;
+  border-top: 1px solid var(--border);
+}
+
+.group h4 { margin: 0; font-size: inherit; font-weight: 600; }
+.phrases { display: flex; flex-wrap: wrap; gap: 0.375rem; }
+.phrases li { padding: 0.2rem 0.6rem; border-radius: var(--radius); background: var(--selected); }
 
 .impact {
   display: grid;
@@ -42,5 +51,6 @@ li { margin: 0; }
 .names button { text-decoration: none; }
 
 @container (max-width: 36rem) {
+  .group { grid-template-columns: minmax(0, 1fr); }
   .impact { grid-template-columns: minmax(0, 1fr) auto; padding-top: 0.4rem; }
 }

@@ -1,6 +1,6 @@
 // What the trial changes, and who gains or loses each switch by it.
 import icons { Icon }
-import ../rules/changes { changes_between }
+import ../rules/changes { ChangeGroup, changes_by_switch }
 import ../rules/impact { Impact }
 import ../rules/sample { everyone, share }
 import ../state/focus
@@ -9,7 +9,7 @@ import ./refusal { ApplyRefusal }
 import ./switch_link { SwitchLink }
 
 pub view TrialReport() {
-  live changes = changes_between(workspace.baseline, workspace.board)
+  live groups = changes_by_switch(workspace.baseline, workspace.board)
 
   if workspace.is_trying {
     <div class="report">
@@ -17,7 +17,7 @@ pub view TrialReport() {
       <section>
         <h3>"What changes"</h3>
         <ul class="changes">
-          for index, change in @changes key index { <li><b>{change.name}</b>" {change.text}"</li> }
+          for group in @groups { <GroupRow group={group}/> }
         </ul>
       </section>
       <section>
@@ -38,6 +38,15 @@ pub view TrialReport() {
       </p>
     </div>
   }
+}
+
+view GroupRow(group: ChangeGroup) {
+  <li class="group">
+    <h4>{group.name}</h4>
+    <ul class="phrases">
+      for index, text in group.texts key index { <li>{text}</li> }
+    </ul>
+  </li>
 }
 
 type Side = gainers | losers
