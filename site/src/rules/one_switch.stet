@@ -1,0 +1,91 @@
+// Applying one switch of a trial. The release and the trial are each sound, but a mix of the two
+// needn't be, so this can be refused.
+import ./board { Board, has_id, is_loop, switches_with }
+import ./edits { most_switches, without_switch }
+import ./names { name_key }
+import ./switch { Id, Switch }
+
+pub type Objection =
+  | unreleased(Switch)      // It links to this switch, which only the trial has.
+  | circular(List<Switch>)  // Each of these links to the next, and the last is the first again.
+  | name_taken(Switch)      // This one still has the name in the release.
+  | full
+
+// One switch is as the trial has it, or gone. The others are as released, less any links to it if
+// it's gone.
+pub spec fn has_only(released: Board, trial: Board, id: Id, next: Board) -> Bool {
+  (every switch in trial.switches { switch.id != id or next.switches.has(switch) })
+    and (every was in released.switches { was.id == id or has_id(next.switches, was.id) })
+    and every now in next.switches {
+      if now.id == id {
+        trial.switches.has(now)
+      } else if has_id(trial.switches, id) {
+        released.switches.has(now)
+      } else {
+        any was in released.switches {
+          now == Switch { ..was, links: was.links.filter(link => link.target != id) }
+        }
+      }
+    }
+}
+
+// The release, with one switch's changes.
+pub fn with_only(released: Board, trial: Board, id: Id) -> Board {
+  claim terminates
+  claim never panics
+  claim if succeeds { has_only(released, trial, id, result) }
+
+  // The release gets no new clash of names, and doesn't grow past the limit.
+  claim if succeeds {
+    every now in result.switches {
+      every other in result.switches {
+        if now.id != other.id and name_key(now.name) == name_key(other.name) {
+          any was in released.switches { was.id == now.id and was.name == now.name }
+        }
+      }
+    }
+  }
+
+  claim if succeeds { result.switches.size <= max(200, released.switches.size) }
+
+  // Each objection is real.
+  claim if fails { has_id(trial.switches, id) }
+  claim if fails Objection.unreleased(target) {
+    trial.get(id).links_to(target.id) and not has_id(released.switches, target.id)
+  }
+
+  claim if fails Objection.circular(chain) {
+    is_loop(chain, switches_with(released, trial.get(id)))
+  }
+
+  claim if fails Objection.name_taken(other) {
+    released.switches.has(other)
+      and other.id != id
+      and name_key(other.name) == name_key(trial.get(id).name)
+      and every was in released.switches { was.id != id or was.name != trial.get(id).name }
+  }
+
+  claim if fails Objection.full {
+    not has_id(released.switches, id) and released.switches.size >= 200
+  }
+
+  switch = trial.find(id) else return without_switch(released, id)
+  was = released.find(id)
+  if was is none and released.switches.size >= most_switches { fail Objection.full }
+
+  // A name that already clashed when it was saved doesn't hold up the switch's other changes.
+  if was?.name != switch.name {
+    key = name_key(switch.name)
+    for other in released.switches {
+      if other.id != id and name_key(other.name) == key { fail Objection.name_taken(other) }
+    }
+  }
+
+  released.with_switch(switch) catch refusal {
+    match refusal {
+      :missing(target) => fail Objection.unreleased(trial.get(target))
+      :circular(chain) => fail Objection.circular(chain)
+      :repeated(_) => panic("the switch replaces any that has its id")
+    }
+  }
+}

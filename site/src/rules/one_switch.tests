@@ -1,0 +1,79 @@
+import ./edits { with_edit, with_link }
+import ./example { example }
+import ./helpers { Tweak, board_from }
+import ./switch { Link }
+
+type Slot = Int where 1 <= it <= 6
+
+fn board_without(tweaks: [Tweak], removed: Slot?) -> Board {
+  without_switch(board_from(tweaks), removed else 0)
+}
+
+// The ticket's words, on a plain list.
+fn plainly_applied(released: Board, trial: Board, id: Id) -> List<Switch> {
+  var switches = released.switches.filter(switch => switch.id != id)
+  if trial.find(id) is some(switch) {
+    switches.push(switch)
+  } else {
+    for edit switch in switches { switch.links.retain(link => link.target != id) }
+  }
+
+  switches.sorted_by(switch => switch.id)
+}
+
+test "just that switch changes, unless the mix would be no board" (
+  first: [Tweak],
+  second: [Tweak],
+  added: Slot?,
+  removed: Slot?,
+) {
+  (released, trial) = (board_without(first, added), board_without(second, removed))
+  for id in 1..=6 {
+    expected = plainly_applied(released, trial, id)
+    if Board.of(expected) succeeds {
+      expect with_only(released, trial, id).listed() == expected
+    } else {
+      expect with_only(released, trial, id) fails Objection.unreleased(_) | Objection.circular(_)
+    }
+  }
+}
+
+fn renamed(board: Board, id: Id, name: Str) -> Board { with_edit(board, id, :describe(name, "")) }
+
+test "a link waits for its target to be released" {
+  polls = Switch { id: 13, name: "Polls" }
+  trial = with_link(example.with_switch(polls), 1, Link { target: 13, must_be: :off })
+  expect with_only(example, trial, 1) fails Objection.unreleased(Switch { name: "Polls", .. })
+  expect with_only(with_only(example, trial, 13), trial, 1).listed() == trial.listed()
+}
+
+test "a link that's turned round waits for the old one to go" {
+  unlinked = with_edit(example, 2, :unlink(Link { target: 3, must_be: :on }))
+  trial = with_link(unlinked, 3, Link { target: 2, must_be: :on })
+  expect with_only(example, trial, 3) fails Objection.circular(_)
+  expect with_only(with_only(example, trial, 2), trial, 3).listed() == trial.listed()
+}
+
+test "a name waits until the release's other switch has given it up" {
+  freed = each(renamed(example, 6, "Control group"), without_switch(example, 6))
+  id = each(1, 13)
+  trial = freed.with_switch(Switch { id, name: "HOLD\u{200B}OUT" })
+  expect with_only(example, trial, id) fails Objection.name_taken(Switch { id: 6, .. })
+  expect with_only(with_only(example, trial, 6), trial, id).listed() == trial.listed()
+}
+
+test "a name can change its case, and one that was saved with a clash can stay" {
+  expect with_only(example, renamed(example, 6, "HOLDOUT"), 6).get(6).name == "HOLDOUT"
+  released = example.with_switch(Switch { id: 13, name: "New  camera" })
+  trial = with_edit(released, 13, :enable(false))
+  expect with_only(released, trial, 13).listed() == trial.listed()
+}
+
+test "a full release takes a change or a removal, and then has room for a new switch" {
+  released = Board.of(List.filled_by(200, id => Switch { id, name: "S{id}" }))
+  trial =
+    without_switch(renamed(released, 0, "First"), 1).with_switch(Switch { id: 200, name: "Polls" })
+  expect with_only(released, trial, 200) fails Objection.full
+  expect with_only(released, trial, 0).get(0).name == "First"
+  expect with_only(with_only(released, trial, 1), trial, 200).switches.size == 200
+}
