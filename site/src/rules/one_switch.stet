@@ -1,8 +1,12 @@
 // Applying one switch of a trial. The release and the trial are each sound, but a mix of the two
 // needn't be, so this can be refused.
 import ./board { Board, has_id, is_loop, switches_with }
+import ./census { take_census }
 import ./edits { most_switches, without_switch }
+import ./impact { Impact, is_exact }
 import ./names { name_key }
+import ./people { Person }
+import ./protection { is_protected, protected_losses_in, spares_protected }
 import ./switch { Id, Switch }
 
 pub type Objection =
@@ -10,6 +14,7 @@ pub type Objection =
   | circular(List<Switch>)  // Each of these links to the next, and the last is the first again.
   | name_taken(Switch)      // This one still has the name in the release.
   | full
+  | protected(List<Impact>)
 
 // One switch is as the trial has it, or gone. The others are as released, less any links to it if
 // it's gone.
@@ -50,6 +55,7 @@ pub fn with_only(released: Board, trial: Board, id: Id) -> Board {
 
   // Each objection is real.
   claim if fails { has_id(trial.switches, id) }
+  claim never fails Objection.protected(_)
   claim if fails Objection.unreleased(target) {
     trial.get(id).links_to(target.id) and not has_id(released.switches, target.id)
   }
@@ -88,4 +94,34 @@ pub fn with_only(released: Board, trial: Board, id: Id) -> Board {
       :repeated(_) => panic("the switch replaces any that has its id")
     }
   }
+}
+
+// The same, unless that would take a protected switch from anyone.
+pub fn next_release(released: Board, trial: Board, id: Id, people: [Person]) -> Board {
+  claim if succeeds {
+    has_only(released, trial, id, result) and spares_protected(released, trial, result, people)
+  }
+
+  claim if with_only(released, trial, id) returns next {
+    if spares_protected(released, trial, next, people) {
+      succeeds and identical(result, next)
+    } else {
+      fails Objection.protected(_)
+    }
+  } else {
+    fails
+  }
+
+  claim if fails Objection.protected(losses) {
+    with_only(released, trial, id) returns next and every loss in losses {
+      is_protected(loss.switch.id, released, trial)
+        and is_exact(loss, take_census(released, people), take_census(next, people))
+    }
+  }
+
+  next = with_only(released, trial, id)
+  (before, after) = (take_census(released, people), take_census(next, people))
+  losses = protected_losses_in(released, trial, next, people, before, after)
+  if not losses.is_empty() { fail Objection.protected(losses) }
+  next
 }

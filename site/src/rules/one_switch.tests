@@ -1,7 +1,8 @@
 import ./edits { with_edit, with_link }
 import ./example { example }
-import ./helpers { Tweak, board_from }
-import ./switch { Link }
+import ./helpers { Tweak, board_from, plainly_loses, some_people }
+import ./sample { everyone }
+import ./switch { Link, full_range }
 
 type Slot = Int where 1 <= it <= 6
 
@@ -76,4 +77,43 @@ test "a full release takes a change or a removal, and then has room for a new sw
   expect with_only(released, trial, 200) fails Objection.full
   expect with_only(released, trial, 0).get(0).name == "First"
   expect with_only(with_only(released, trial, 1), trial, 200).switches.size == 200
+}
+
+// The protected switches that anyone would lose, and how many would.
+fn losses_by(released: Board, trial: Board, id: Id, people: [Person]) -> List<(Id, Int)> {
+  _ = next_release(released, trial, id, people) catch objection {
+    :protected(losses) = objection else fail objection
+    return losses.map(loss => (loss.switch.id, loss.losers.size))
+  }
+
+  []
+}
+
+test "one switch is refused just if that step would take a protected switch from someone" (
+  first: [Tweak],
+  second: [Tweak],
+  removed: Slot?,
+) {
+  (released, trial) = (board_from(first), board_without(second, removed))
+  protected =
+    released.listed().filter(was => was.is_protected or trial.find(was.id)?.is_protected == true)
+  for id in 1..=6 {
+    next = Board.of(plainly_applied(released, trial, id)) catch _ { continue }
+    expected = protected
+      .map(
+        was => (was.id, some_people.count(person => plainly_loses(released, next, was.id, person)))
+      )
+      .filter(((_, losers)) => losers > 0)
+    expect losses_by(released, trial, id, some_people) == expected
+  }
+}
+
+test "a harmless trial can have a harmful part, whichever board has the tick" {
+  // Media pipeline is lifted, and Retro filters no longer needs the camera that this takes away.
+  ticked = with_edit(example, 11, :protect(true))
+  (released, start) = each((ticked, ticked), (ticked, example), (example, ticked))
+  unlinked = with_edit(start, 11, :unlink(Link { target: 10, must_be: :on }))
+  trial = with_edit(unlinked, 3, :roll_out(full_range))
+  expect losses_by(released, trial, 3, everyone) == [(11, 91)]
+  expect losses_by(next_release(released, trial, 11, everyone), trial, 3, everyone).is_empty()
 }

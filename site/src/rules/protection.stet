@@ -21,6 +21,15 @@ pub spec fn keeps_protected(released: Board, trial: Board, people: [Person]) -> 
   }
 }
 
+// The same for a release that takes only part of the trial. All of the trial's ticks still count.
+pub spec fn spares_protected(released: Board, trial: Board, next: Board, people: [Person]) -> Bool {
+  every person in people {
+    every id: Id {
+      if is_protected(id, released, trial) and gets(released, person, id) { gets(next, person, id) }
+    }
+  }
+}
+
 pub fn protected_ids(released: Board, trial: Board) -> List<Id> {
   claim every id: Id { result.has(id) == is_protected(id, released, trial) }
 
@@ -43,8 +52,26 @@ pub fn protected_losses(
     is_protected(impact.switch.id, released, trial) and is_exact(impact, before, after)
   }
 
+  protected_losses_in(released, trial, trial, people, before, after)
+}
+
+// The same, if the next release were some other board than the whole trial.
+pub fn protected_losses_in(
+  released: Board,
+  trial: Board,
+  next: Board,
+  people: [Person],
+  before: [Outcome],
+  after: [Outcome],
+) -> List<Impact> {
+  proved require is_census(released, people, before) and is_census(next, people, after)
+  claim result.is_empty() == spares_protected(released, trial, next, people)
+  claim every impact in result {
+    is_protected(impact.switch.id, released, trial) and is_exact(impact, before, after)
+  }
+
   proof census_tells_who_gets(released, people, before)
-  proof census_tells_who_gets(trial, people, after)
+  proof census_tells_who_gets(next, people, after)
   ids = protected_ids(released, trial)
   switches_of_both(released, trial)
     .filter(switch => ids.has(switch.id) and anyone_loses(switch.id, before, after))
