@@ -83,6 +83,48 @@ fn matched(released: Board, trial: Board, pass: Pass) -> Board {
   board
 }
 
+// `now` is `was` with the release's ids in place of the baseline's, for all switches but one.
+pub spec fn has_released_ids(
+  now: Board,
+  was: Board,
+  released: Board,
+  baseline: Board,
+  kept: Id,
+) -> Bool {
+  are_alike(now, was)
+    and baseline.switches.size == released.switches.size
+    and every i in 0..was.switches.size {
+      if was.switches[i].id == kept {
+        now.switches[i].id == kept
+      } else {
+        every at in 0..released.switches.size {
+          baseline.switches[at].id != was.switches[i].id
+            or now.switches[i].id == released.switches[at].id
+        }
+      }
+    }
+}
+
+// Takes the matching back from a board that was made from `baseline`, which is the matched release.
+// Otherwise a switch that's still on trial would lose its place in the list when that's discarded.
+pub fn with_released_ids(was: Board, released: Board, baseline: Board, kept: Id) -> Board {
+  proved require baseline.switches.size == released.switches.size
+    and every at, switch in released.switches {
+      baseline.switches[at].id == switch.id
+        or not (has_id(baseline.switches, switch.id) or has_id(was.switches, switch.id))
+    }
+
+  claim has_released_ids(result, was, released, baseline, kept)
+
+  var board = copy was
+  for at, switch in released.switches {
+    id = baseline.switches[at].id
+    if id != switch.id and id != kept { board = board.renumbered(id, switch.id) }
+  }
+
+  board
+}
+
 // Whichever ids they have, the switches go to the same people. `count` is for the induction.
 pub proof fn alike_boards_agree(
   a: Board,

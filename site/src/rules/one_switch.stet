@@ -1,9 +1,11 @@
 // Applying one switch of a trial. The release and the trial are each sound, but a mix of the two
 // needn't be, so this can be refused.
 import ./board { Board, has_id, is_loop, switches_with }
+import ./boards { Boards }
 import ./census { take_census }
 import ./edits { most_switches, without_switch }
 import ./impact { Impact, is_exact }
+import ./matching { has_released_ids, matched_release, with_released_ids }
 import ./names { name_key }
 import ./people { Person }
 import ./protection { is_protected, protected_losses_in, spares_protected }
@@ -124,4 +126,22 @@ pub fn next_release(released: Board, trial: Board, id: Id, people: [Person]) -> 
   losses = protected_losses_in(released, trial, next, people, before, after)
   if not losses.is_empty() { fail Objection.protected(losses) }
   next
+}
+
+// What's saved once one switch is applied. `id` is the one that the list of changes has for it.
+pub fn applying_only(boards: Boards, id: Id, people: [Person]) -> Boards {
+  claim if succeeds { identical(result.trial, boards.trial) }
+
+  spec compared = matched_release(boards.released, boards.trial)
+  claim if next_release(compared, boards.trial, id, people) returns next {
+    succeeds and has_released_ids(result.released, next, boards.released, compared, id)
+  } else {
+    fails
+  }
+
+  baseline = matched_release(boards.released, boards.trial)
+  next = next_release(baseline, boards.trial, id, people)
+  var applied = Boards.releasing(with_released_ids(next, boards.released, baseline, id))
+  applied.set_trial(boards.trial)
+  applied
 }

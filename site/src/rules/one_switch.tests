@@ -1,3 +1,4 @@
+import ./changes { changes_by_switch }
 import ./edits { with_edit, with_link }
 import ./example { example }
 import ./helpers { Tweak, board_from, plainly_loses, some_people }
@@ -116,4 +117,56 @@ test "a harmless trial can have a harmful part, whichever board has the tick" {
   trial = with_edit(unlinked, 3, :roll_out(full_range))
   expect losses_by(released, trial, 3, everyone) == [(11, 91)]
   expect losses_by(next_release(released, trial, 11, everyone), trial, 3, everyone).is_empty()
+}
+
+fn boards_of(released: Board, trial: Board) -> Boards {
+  var boards = Boards.releasing(released)
+  boards.set_trial(trial)
+  boards
+}
+
+// The board, as if these switches had been removed and entered again.
+fn entered_again(board: Board, ids: [Slot]) -> Board {
+  var result = copy board
+  for id in ids {
+    if not has_id(result.switches, id + 10) { result = result.renumbered(id, id + 10) }
+  }
+
+  result
+}
+
+test "switches that were entered again keep their released ids, apart from the applied one" (
+  first: [Tweak],
+  second: [Tweak],
+  again: [Slot],
+  removed: Slot?,
+) {
+  (released, plain_trial) = (board_from(first), board_without(second, removed))
+  trial = entered_again(plain_trial, again)
+  for id in 1..=6 {
+    expected = next_release(released, plain_trial, id, some_people) catch _ { continue }
+    is_again = has_id(trial.switches, id + 10)
+    applied =
+      applying_only(boards_of(released, trial), if is_again { id + 10 } else { id }, some_people)
+    expect applied.trial == trial
+    expect applied.released.listed()
+      == entered_again(expected, if is_again { [id] } else { [] }).listed()
+  }
+}
+
+test "applying the groups one by one ends with no change left" (
+  first: [Tweak],
+  second: [Tweak],
+  again: [Slot],
+  removed: Slot?,
+) {
+  trial = entered_again(board_without(second, removed), again)
+  var boards = boards_of(board_from(first), trial)
+
+  // Each switch comes after those that it links to, so none has to wait. With no people, nothing is
+  // protected.
+  for switch in trial.switches { boards = applying_only(boards, switch.id, []) }
+  if removed is some(id) { boards = applying_only(boards, id, []) }
+  expect changes_by_switch(matched_release(boards.released, trial), trial).is_empty()
+  expect boards.released.listed() == trial.listed()
 }
