@@ -13,21 +13,25 @@ import ./views/switch_list { SwitchList }
 import ./views/top_bar { TopBar }
 import ./views/trial_report { TrialReport }
 import ./rules/boards
+import ./rules/one_switch
 
 // An edit, a drag or an opened file can change only the trial. The release is changed just by
-// Apply, by starting over once that's confirmed, and by undoing or redoing.
+// Apply, by applying one switch, by starting over once that's confirmed, and by undoing or redoing.
 claim never uses Storage.set except [workspace.save_trial, workspace.save_both]
 
 claim never uses workspace.save_both except [
   workspace.release_trial,
+  workspace.apply_only,
   workspace.replace_all,
   workspace.undo_change,
   workspace.redo_change,
 ]
 
-claim never uses boards.Boards.releasing except [workspace.release_trial, workspace.replace_all]
+claim never uses boards.Boards.releasing except [workspace.release_trial, one_switch.applying_only, workspace.replace_all]
 claim never uses workspace.release_trial except [workspace.apply_trial]
 claim never uses workspace.apply_trial except [top_bar.ApplyButton]
+claim never uses one_switch.applying_only except [workspace.apply_only]
+claim never uses workspace.apply_only except [trial_report.ApplyOnlyButton]
 claim before workspace.replace_all(_) { dialog.confirm returned true }
 
 // A tab looks for another's save before each of its own, so as not to erase it unseen.

@@ -31,6 +31,8 @@ pub fn figures(tab: BrowserTab, name: Str) -> List<Text> {
 // "What changes": each switch's name, and then its changes.
 pub fn changes(tab: BrowserTab) -> List<Text> { tab.texts(css(".group :is(h4, .phrases li)")) }
 
+pub fn apply_only(tab: BrowserTab, name: Str) { tab.click("Apply only this: {name}") }
+
 pub fn open_file(tab: BrowserTab, text: Str) {
   tab.add_file("switches.json", "application/json", text.bytes)
   tab.type(css("input[type=file]"), "switches.json")
@@ -71,6 +73,7 @@ pub table Control | is_edit: Bool {
   remove          | true
   file            | true
   apply           | false
+  apply_only      | false
   discard         | false
   undo            | false
   redo            | false
@@ -118,6 +121,10 @@ pub fn use_control(tab: BrowserTab, control: Control) {
       tab.click("Replace it")
     }
     :apply => tab.click("Apply")
+    :apply_only => {
+      tab.click("Gains and losses")
+      apply_only(tab, "Stories")
+    }
     :discard => tab.click("Discard")
     :undo => tab.click("Undo")
     :redo => tab.click("Redo")

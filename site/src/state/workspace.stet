@@ -12,6 +12,7 @@ import ../rules/example { example }
 import ../rules/impact { Impact, impacts_of_trial, switches_of_both }
 import ../rules/matching { matched_release }
 import ../rules/names { unused_id }
+import ../rules/one_switch { applying_only }
 import ../rules/plans { Plan }
 import ../rules/protection
 import ../rules/sample { everyone }
@@ -167,6 +168,14 @@ fn release_trial() {
   proved require protection.keeps_protected(@baseline, @board, everyone)
 
   release(@board)
+}
+
+// Fails, and changes nothing, if that switch can't be released without others.
+pub fn apply_only(id: Id) {
+  if not is_up_to_date() { return }
+  boards = applying_only(@store.value, id, everyone)
+  begin_step()
+  save_both(boards)
 }
 
 pub fn replace_all(board: Board) { release(board) }

@@ -1,3 +1,4 @@
+import ../rules/impact { Impact }
 import ../rules/words { people_count }
 import ../state/workspace
 
@@ -8,12 +9,14 @@ pub view ApplyRefusal() {
       <p><b>"This trial can’t be applied."</b></p>
       <ul>
         for loss in workspace.protected_losses key loss.switch.id {
-          <li>
-            "{people_count(loss.losers.size)} would lose {loss.switch.name}, which is protected."
-          </li>
+          <li>{loss_text(loss)}</li>
         }
       </ul>
       <p>"To give up a protected switch, first apply a trial that unticks it."</p>
     </div>
   }
+}
+
+pub fn loss_text(loss: Impact) -> Text {
+  "{people_count(loss.losers.size)} would lose {loss.switch.name}, which is protected."
 }

@@ -4,7 +4,7 @@ li { margin: 0; }
 
 .group {
   display: grid;
-  grid-template-columns: 10rem minmax(0, 1fr);
+  grid-template-columns: 10rem minmax(0, 1fr) auto;
   align-items: baseline;
   gap: 0.25rem 0.75rem;
   padding-block: 0.3rem;
@@ -12,6 +12,7 @@ li { margin: 0; }
 }
 
 .group h4 { margin: 0; font-size: inherit; font-weight: 600; }
+.group .problem { grid-column: 1 / -1; margin: 0; }
 .phrases { display: flex; flex-wrap: wrap; gap: 0.375rem; }
 .phrases li { padding: 0.2rem 0.6rem; border-radius: var(--radius); background: var(--selected); }
 
@@ -51,6 +52,7 @@ li { margin: 0; }
 .names button { text-decoration: none; }
 
 @container (max-width: 36rem) {
-  .group { grid-template-columns: minmax(0, 1fr); }
+  .group { grid-template-columns: minmax(0, 1fr) auto; }
+  .phrases { grid-area: 2 / 1 / auto / -1; }
   .impact { grid-template-columns: minmax(0, 1fr) auto; padding-top: 0.4rem; }
 }

@@ -1,11 +1,14 @@
 // What the trial changes, and who gains or loses each switch by it.
 import icons { Icon }
 import ../rules/changes { ChangeGroup, changes_by_switch }
+import ../rules/edits { most_switches }
 import ../rules/impact { Impact }
+import ../rules/one_switch { Objection }
 import ../rules/sample { everyone, share }
+import ../rules/words { loop_text }
 import ../state/focus
 import ../state/workspace
-import ./refusal { ApplyRefusal }
+import ./refusal { ApplyRefusal, loss_text }
 import ./switch_link { SwitchLink }
 
 pub view TrialReport() {
@@ -16,7 +19,8 @@ pub view TrialReport() {
       <ApplyRefusal/>
       <section>
         <h3>"What changes"</h3>
-        <ul class="changes">
+        // It takes the focus when a group is applied.
+        <ul class="changes" tabindex="-1">
           for group in @groups { <GroupRow group={group}/> }
         </ul>
       </section>
@@ -41,12 +45,53 @@ pub view TrialReport() {
 }
 
 view GroupRow(group: ChangeGroup) {
+  var problem = ""
+
+  // A refusal is about the switches as they were.
+  task forget_problem {
+    restart on workspace.released, workspace.board
+
+    @problem = ""
+  }
+
   <li class="group">
     <h4>{group.name}</h4>
     <ul class="phrases">
       for index, text in group.texts key index { <li>{text}</li> }
     </ul>
+    <ApplyOnlyButton group={group} on.refuse={@problem = objection_text(value)}/>
+    if not @problem.is_empty() {
+      <p class="problem" role="alert">"{group.name} can’t be applied by itself. {@problem}"</p>
+    }
   </li>
+}
+
+// Finding an objection takes a census, so that's left until the button is pressed.
+view ApplyOnlyButton(group: ChangeGroup, on.refuse: Objection) {
+  // Another switch may have been given a removed one's name.
+  live is_removed = workspace.board.find(group.id) is none
+
+  <button
+    class="small"
+    aria-label="Apply only this: {group.name}{if @is_removed { ", removed" } else { "" }}"
+    on.click={
+      // By a double click's second half, the next group's button has moved under the pointer.
+      if event.click_count > 1 { return }
+      workspace.apply_only(group.id) catch objection { on.refuse(objection) }
+    }
+  >
+    "Apply only this"
+  </button>
+}
+
+fn objection_text(objection: Objection) -> Text {
+  match objection {
+    :unreleased(target) => "It links to {target.name}, which has to be applied first."
+    :circular(chain) => "The release would have a loop: {loop_text(chain)}."
+    :name_taken(other) => "The release still has another switch called {other.name}."
+    :full => "There can be at most {most_switches} switches. Apply a removal first."
+    :protected(losses) => losses.map(loss_text).join(" ")
+  }
 }
 
 type Side = gainers | losers
