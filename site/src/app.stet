@@ -27,7 +27,12 @@ claim never uses workspace.save_both except [
   workspace.redo_change,
 ]
 
-claim never uses boards.Boards.releasing except [workspace.release_trial, one_switch.applying_only, workspace.replace_all]
+claim never uses boards.Boards.releasing except [
+  workspace.release_trial,
+  one_switch.applying_only,
+  workspace.replace_all,
+]
+
 claim never uses workspace.release_trial except [workspace.apply_trial]
 claim never uses workspace.apply_trial except [top_bar.ApplyButton]
 claim never uses one_switch.applying_only except [workspace.apply_only]

@@ -1,5 +1,7 @@
 import test_tabs { BrowserTab, css, open_tab }
-import ./helpers { apply_only, changes, figures, use_control }
+import ./helpers {
+  apply_only, changes, figures, headline, open_file, toggle_protection, use_control,
+}
 
 with test_tabs
 
@@ -125,4 +127,174 @@ test "a removed switch takes the links to it out of the release" {
   apply_only(tab, "Holdout, removed")
   expect groups(tab) == ["Stories"] and report(tab)[0] == "Stories 81 → 111"
   expect not report(tab).any(row => row.starts_with("Ranked feed") or row.starts_with("Holdout"))
+}
+
+// Presses a switch's button, which has to change nothing, and returns the reason that's given.
+fn refused(tab: BrowserTab, name: Str) -> Text {
+  saved = tab.stored(:unsent, "switches")
+  apply_only(tab, name)
+  expect tab.stored(:unsent, "switches") == saved
+  tab.texts(css(`.group:has([aria-label$=": ` + name + `"]) [role=alert]`)).join("")
+}
+
+fn open_as_trial(tab: BrowserTab, switches: Str) {
+  open_file(tab, `{"switches": [` + switches + "]}")
+}
+
+test "a switch that needs another's change says so, and can be applied after it" {
+  set_time_limit(120s)
+  (released, trial, reason) = each(
+    (
+      `{"name": "Polls"}`,
+      `{"name": "Polls", "needs": {"Editor": "on"}}, {"name": "Editor"}`,
+      "It links to Editor, which has to be applied first.",
+    ),
+    (
+      `{"name": "Polls"}, {"name": "Editor", "needs": {"Polls": "on"}}`,
+      `{"name": "Polls", "needs": {"Editor": "on"}}, {"name": "Editor"}`,
+      "The release would have a loop: Polls → Editor → Polls.",
+    ),
+  )
+  tab = open_tab("/")
+  open_as_trial(tab, released)
+  tab.click("Apply")
+  open_as_trial(tab, trial)
+  expect refused(tab, "Polls") == "Polls can’t be applied by itself. {reason}"
+  apply_only(tab, "Editor")
+  expect groups(tab) == ["Polls"] and tab.count(css(".group [role=alert]")) == 0
+  apply_only(tab, "Polls")
+  expect bar(tab).is_empty()
+}
+
+test "a switch that's given a removed one's name has its own button, and waits for the removal" {
+  set_time_limit(120s)
+  tab = open_tab("/")
+  tab.click("Edit switch")
+  tab.type("Switch to edit", "Live video")
+  use_control(tab, :remove)
+  tab.click("Rename")
+  tab.type("Name", "Live video")
+  tab.click("Save")
+  tab.click("Gains and losses")
+  expect changes(tab) == ["Live video", "Renamed from Stories", "Live video", "Removed"]
+  expect refused(tab, "Live video").ends_with("still has another switch called Live video.")
+  apply_only(tab, "Live video, removed")
+  apply_only(tab, "Live video")
+  expect bar(tab).is_empty()
+}
+
+test "a new switch waits for room in a release of 200" {
+  set_time_limit(240s)
+  tab = open_tab("/")
+  entries = List.filled_by(201, i => `{"name": "S` + "{i}" + `"}`)
+  open_as_trial(tab, entries[..200].join(", "))
+  tab.click("Apply")
+  open_as_trial(tab, entries[1..].join(", "))
+  expect refused(tab, "S200").ends_with("There can be at most 200 switches. Apply a removal first.")
+  apply_only(tab, "S0, removed")
+  apply_only(tab, "S200")
+  expect bar(tab).is_empty()
+}
+
+test "one switch can't take a protected one from anyone, though the whole trial wouldn't" {
+  set_time_limit(120s)
+  tab = open_tab("/")
+  toggle_protection(tab, "Retro filters")
+  if each(false, true) { tab.click("Apply") }
+  tab.click("Remove the link to Classic camera")
+  tab.click("Try Media pipeline without “Rollout number 36–100”")
+  tab.click("Gains and losses")
+  expect tab.is_enabled("Apply")
+  expect refused(tab, "Media pipeline")
+    == "Media pipeline can’t be applied by itself. 91 people would lose Retro filters, which is protected."
+  apply_only(tab, "Retro filters")
+  apply_only(tab, "Media pipeline")
+  expect bar(tab).is_empty() and figures(tab, "Stories") == ["252"]
+}
+
+test "while Apply is refused, a harmless switch can be applied, and so can an unticking" {
+  set_time_limit(120s)
+  tab = open_tab("/")
+  toggle_protection(tab, "Retro filters")
+  tab.click("Apply")
+  toggle_protection(tab, "Retro filters")
+  tab.click("Try Media pipeline without “Rollout number 36–100”")
+  tab.click("Try Stories without “Data saver is off”")
+  tab.click("Gains and losses")
+  apply_only(tab, "Stories")
+  expect groups(tab) == ["Media pipeline", "Retro filters"] and tab.is_disabled("Apply")
+  expect refused(tab, "Media pipeline").contains("91 people would lose Retro filters")
+  apply_only(tab, "Retro filters")
+  expect groups(tab) == ["Media pipeline"] and tab.is_enabled("Apply")
+}
+
+test "a switch that was entered again is applied as a change, or else keeps its place" {
+  set_time_limit(120s)
+  tab = open_tab("/")
+  names = tab.texts(css(".entry .name"))
+  tab.click("Try Stories without “Data saver is off”")
+  tab.click("Edit switch")
+  tab.type("Switch to edit", "Holdout")
+  use_control(tab, :remove)
+  add_switch(tab, "Holdout")
+  tab.click("Gains and losses")
+  if each(false, true) {
+    // Ranked feed still excludes it in the release, and everyone now has it.
+    apply_only(tab, "Holdout")
+    expect groups(tab) == ["Stories", "Ranked feed"]
+    tab.click("Discard")
+    expect figures(tab, "Ranked feed") == ["0"] and headline(tab).starts_with("Holdout")
+  } else {
+    apply_only(tab, "Stories")
+    tab.click("Discard")
+    expect tab.texts(css(".entry .name")) == names and figures(tab, "Stories") == ["76"]
+  }
+}
+
+test "the central switch, the user, the tab, the target and the holds all stay" {
+  set_time_limit(120s)
+  tab = open_planned()
+  tab.click("Open Story replies")
+  tab.click("Plan")
+  tab.click("Hold Stories")
+  tab.click("Gains and losses")
+  tab.click("191 gain Stories")
+  tab.click(css(".names button:last-child"))
+  (title, profile) = (headline(tab), tab.texts(css(".profile")))
+  apply_only(tab, "Stories")
+  expect headline(tab) == title and tab.texts(css(".profile")) == profile
+  expect groups(tab) == ["Ranked feed"] and tab.is_focused(css(".changes"))
+  tab.click("Plan")
+  expect tab.value("Target") == "250" and tab.is_checked("Hold Stories")
+}
+
+test "two tabs can each apply a switch" {
+  set_time_limit(120s)
+  (first, second) = (open_planned(), open_tab("/"))
+  second.click("Gains and losses")
+  apply_only(first, "Stories")
+  apply_only(second, "Ranked feed")
+  expect bar(first).is_empty() and figures(first, "Stories") == ["252"]
+}
+
+test "a double click doesn't apply the switch whose button moves under the pointer" {
+  set_time_limit(120s)
+  tab = open_planned()
+  tab.resize(1440, 1400)
+  button = tab.bounding_box("Apply only this: Stories")
+  tab.double_click("Apply only this: Stories")
+  expect groups(tab) == ["Ranked feed"]
+  expect tab.bounding_box("Apply only this: Ranked feed") == button
+}
+
+test "on a phone, a group with a long name, its button and its reason all fit" {
+  set_time_limit(120s)
+  tab = open_tab("/")
+  tab.resize(360, 740)
+  name = "W".repeat(40)
+  open_as_trial(tab, `{"name": "` + name + `", "needs": {"Polls": "on"}}, {"name": "Polls"}`)
+  expect refused(tab, name).contains("It links to Polls")
+  button = tab.bounding_box("Apply only this: {name}")
+  expect button.x >= 0.0 and button.x + button.width <= 360.0 and button.height < 50.0
+  expect not tab.overflows_horizontally(css(".changes"))
 }
