@@ -21,7 +21,7 @@ claim never uses Storage.set except [workspace.save_trial, workspace.save_both]
 
 claim never uses workspace.save_both except [
   workspace.release_trial,
-  workspace.apply_only,
+  workspace.release_one,
   workspace.replace_all,
   workspace.undo_change,
   workspace.redo_change,
@@ -36,6 +36,7 @@ claim never uses boards.Boards.releasing except [
 claim never uses workspace.release_trial except [workspace.apply_trial]
 claim never uses workspace.apply_trial except [top_bar.ApplyButton]
 claim never uses one_switch.applying_only except [workspace.apply_only]
+claim never uses workspace.release_one except [workspace.apply_only]
 claim never uses workspace.apply_only except [trial_report.ApplyOnlyButton]
 claim before workspace.replace_all(_) { dialog.confirm returned true }
 

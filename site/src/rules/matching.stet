@@ -118,8 +118,22 @@ pub fn with_released_ids(was: Board, released: Board, baseline: Board, kept: Id)
 
   var board = copy was
   for at, switch in released.switches {
+    invariant are_alike(board, was)
+    invariant every i in 0..was.switches.size {
+      (before, now) = (was.switches[i].id, board.switches[i].id)
+      if before != kept and any done in 0..at { baseline.switches[done].id == before } {
+        any done in 0..at {
+          baseline.switches[done].id == before and now == released.switches[done].id
+        }
+      } else {
+        now == before
+      }
+    }
+
     id = baseline.switches[at].id
-    if id != switch.id and id != kept { board = board.renumbered(id, switch.id) }
+    if id == switch.id or id == kept { continue }
+    proof renumbered_board_is_alike(board, id, switch.id)
+    board = board.renumbered(id, switch.id)
   }
 
   board

@@ -89,6 +89,11 @@ pub fn with_only(released: Board, trial: Board, id: Id) -> Board {
     }
   }
 
+  prove (any same in released.switches { same.id == id and same.name == switch.name })
+    or every other in released.switches {
+      other.id == id or name_key(other.name) != name_key(switch.name)
+    }
+
   released.with_switch(switch) catch refusal {
     match refusal {
       :missing(target) => fail Objection.unreleased(trial.get(target))

@@ -172,8 +172,13 @@ fn release_trial() {
 
 // Fails, and changes nothing, if that switch can't be released without others.
 pub fn apply_only(id: Id) {
-  if not is_up_to_date() { return }
-  boards = applying_only(@store.value, id, everyone)
+  if is_up_to_date() { release_one(id, applying_only(@store.value, id, everyone)) }
+}
+
+fn release_one(id: Id, boards: Boards) {
+  proved require applying_only(@store.value, id, everyone) returns allowed
+    and identical(boards, allowed)
+
   begin_step()
   save_both(boards)
 }
