@@ -63,6 +63,7 @@ pub fn read_file(text: Str, released: Board) -> Board {
 
   targets = ByName(switches)
   for i, entry in document.switches {
+    // Adding the links changes no name.
     invariant switches.size == document.switches.size and has_good_names(switches)
 
     switches[i].links = links_of(entry, targets)
