@@ -66,3 +66,51 @@ Two smaller things, which README.md doesn't mention:
   hold Stories in Plan, and Undo. Mine is now held.
 - **Hebrew names turn the text beside them round.** A range of 10–60 is drawn as "60–10" under the dots, and the
   arrows of a refused loop point against its links.
+
+## 2027-01-09, at e973e04
+
+The code hasn't changed since the review above, so its three bugs weren't tried again. This one looked
+elsewhere, on the released page in Chromium. On 331 random boards of up to seven switches, with trials,
+holds and protection, a separate model that tries all 5,050 bands agreed with the page every time: 1,431
+offered plans, 1,299 answers of "met" or "nobody new", 662 Trails with "Would gain", and 2,648 users' verdicts
+and blocking switches. Also tried: half-finished typing, the slider, Ctrl+Z, the Users table, the walk, the Back
+button, a save cut short, the same file twice, 200 switches with about 550 links, and tabs of two earlier
+versions (35348cc and 988d696) beside this one. Not tried: a real phone, another browser, a screen reader or
+a rollback.
+
+### Bugs, worst first
+
+1. **Apply can release a range that the trial hadn't shown, with the opposite effect to the one on screen.**
+   - Input: in the example, open Edit switch and Gains and losses. Type 60 as Stories' last number and press
+     Enter. Now type 8 there, as a slip for 80, and don't press Enter. However long you wait, the page says
+     "Rollout: 1–50 → 1–60", and that 85 get Stories. Click Apply, or Stories' "Apply only this".
+   - Right answer: what's released is what was listed, 1–60. Or else the press releases nothing, and 1–8 is
+     shown as a trial first. The page promises to show "who gains and who loses before you apply it", and
+     README.md says that "Apply only this" releases a switch's listed changes.
+   - What it did: that one click released 1–8, and all 61 people lost Stories. It was still so after a reload.
+     An emulated tap on Apply does the same. Undo takes it back, and a protected Stories is spared.
+
+2. **After a range is typed, one click on a suggestion can try a different one.**
+   - Input: in the example, choose Media pipeline in Edit switch, and type 10 as its first number, without
+     Enter. The headline names Media pipeline's "Rollout number 36–100". Click "Try it without that rule".
+   - Right answer: the rule that it named is lifted, or else only the typed range goes on trial.
+   - What it did: it set the range to 10–100, and removed Stories' "Data saver is off", which it hadn't named.
+   - Plan does the same. With a target of 200 offering Stories 1–82, type 56 as Holdout's last number and click
+     "Try this plan". The trial gets Stories 1–83. In both cases the changes are only on trial, and are listed.
+
+3. **A double click on a link's × removes a second link.** It's like bug 3 above, on another control.
+   - Input: in Edit switch for the example's Stories, at 1440 by 900, double-click the × beside New camera.
+   - Right answer: that link alone goes, and Stories has 303.
+   - What it did: the link to Ranked feed went too, and Stories has 330. Both changes are only on trial.
+
+### For the owner to decide
+
+- **Unticking an audience's last value gives the switch to more people.** Press iOS and then Android on Stories.
+  Platform becomes "any", and Stories goes from 61 to 69, where someone might expect 0. The report does say so.
+- **A tab from before the save moved to `:unsent` (9bac351) has its edits ignored, with no warning,** once this
+  version has saved. A tab from 988d696 does better. It said that it couldn't save, and the Protected ticks
+  survived, though README.md says that they're lost if such a tab saves.
+- **On a narrower window, a message covers the trial's buttons.** At 1024 by 768, "The file wasn't opened" hides
+  Discard and Apply until it's closed. At 412 by 900 it hides See who too.
+- **The Map can't tell long names apart.** "Checkout redesign iOS" and "Checkout redesign Android" are both drawn
+  as "Checkout redesig…", and pointing at a box doesn't show the rest.
