@@ -1,4 +1,6 @@
+import json
 import test_tabs { BrowserTab, css, open_tab, role }
+import ./rules/boards { Boards }
 import ./rules/people { Person }
 import ./rules/sample { everyone }
 
@@ -30,6 +32,10 @@ pub fn figures(tab: BrowserTab, name: Str) -> List<Text> {
 
 // "What changes": each switch's name, and then its changes.
 pub fn changes(tab: BrowserTab) -> List<Text> { tab.texts(css(".group :is(h4, .phrases li)")) }
+
+pub fn saved(tab: BrowserTab) -> Boards {
+  json.decode<Boards>(tab.stored(:unsent, "switches") else panic("an edit was saved"))
+}
 
 pub fn apply_only(tab: BrowserTab, name: Str) { tab.click("Apply only this: {name}") }
 

@@ -1,14 +1,8 @@
-import json
-import test_tabs { BrowserTab, open_tab }
-import ./helpers { Control, use_control }
-import ./rules/boards { Boards }
+import test_tabs { open_tab }
+import ./helpers { Control, saved, use_control }
 import ./rules/example { example }
 
 with test_tabs
-
-fn saved(tab: BrowserTab) -> Boards {
-  json.decode<Boards>(tab.stored(:unsent, "switches") else panic("an edit was saved"))
-}
 
 test "each control changes the trial, and the release only changes with Apply" {
   set_time_limit(240s)
