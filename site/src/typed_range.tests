@@ -1,7 +1,10 @@
 // A range that is typed without Enter goes on trial as a press takes the focus from its field.
+import json
 import test_tabs { BrowserTab, css, open_tab, wait }
 import ./helpers { changes, figures, saved }
-import ./rules/switch { Range }
+import ./rules/board { Board }
+import ./rules/edits { with_edit }
+import ./rules/switch { Id, Range, Switch }
 
 with test_tabs
 
@@ -65,4 +68,84 @@ test "after a range is typed, Plan tries no plan that it hadn't offered" {
   expect saved(tab).trial.get(1).range == Range { low: 1, high: 50 }
   expect tab.texts(css(".widenings li")) == ["Stories Rollout: 1–50 → 1–83"]
   expect says(tab, "No plan was tried")
+}
+
+// Each of these changes the biggest drop or the plan, and the last one ends the trial.
+table Slip | id: Id | name: Str        | low: Int | high: Int {
+  wider    | 3      | "Media pipeline" | 10       | 100
+  excluded | 6      | "Holdout"        | 46       | 56
+  released | 1      | "Stories"        | 1        | 50
+}
+
+fn with_slip(board: Board, slip: Slip) -> List<Switch> {
+  range = Range.between(slip.low, slip.high) else panic("each slip is a range")
+  with_edit(board, slip.id, :roll_out(range)).listed()
+}
+
+// There's a trial, a plan on offer and a step to redo, so that any button can be pressed.
+fn open_busy(browser: Str, slip: Slip, detail: Str) -> BrowserTab {
+  tab = open_tab("/", browser: browser)
+  tab.resize(1440, 1400)
+  tab.click("Edit switch")
+  tab.type("End of range", "60")
+  for label in ["Plus", "Undo", "Plan"] { tab.click(label) }
+  tab.type("Target", "200")
+  tab.type("Switch to edit", slip.name)
+  tab.click(detail)
+  tab
+}
+
+// A second browser, in which nothing is typed, tells what the button does to what's shown.
+test "a press does what it would with nothing typed, or only puts the range on trial and says so" {
+  set_time_limit(240s)
+  slip = each(Slip.all)
+  (detail, button) = each(
+    ("Trail", "Apply"),
+    ("Trail", "Discard"),
+    ("Trail", "Undo"),
+    ("Trail", "Redo"),
+    ("Trail", "Download"),
+    ("Trail", "Try it without that rule"),
+    ("Trail", "Try Stories without “Data saver is off”"),
+    ("Trail", "Japan"),
+    ("Plan", "Try this plan"),
+    ("Gains and losses", "Apply only this: Stories"),
+  )
+  (tab, untyped) = (open_busy("typed", slip, detail), open_busy("untyped", slip, detail))
+  shown = saved(tab)
+  untyped.click(button)
+  if tab.value("First number") != "{slip.low}" { tab.type("First number", "{slip.low}") }
+  if tab.value("Last number") != "{slip.high}" { tab.type("Last number", "{slip.high}") }
+  tab.click(button)
+
+  (now, expected) = (saved(tab), saved(untyped))
+  if tab.has_text(css("body"), "That press only put the typed range on trial.") {
+    expect now.released == shown.released and now.trial.listed() == with_slip(shown.trial, slip)
+    expect tab.downloads().is_empty()
+  } else {
+    expect now.released == expected.released and tab.downloads() == untyped.downloads()
+    expect now.trial.listed() == expected.trial.listed()
+      or now.trial.listed() == with_slip(expected.trial, slip)
+  }
+}
+
+// Pressing in one window takes the focus from a field in another.
+test "a press doesn't act on what another tab saves while the button is down" {
+  set_time_limit(120s)
+  (detail, button) = each(
+    ("Trail", "Apply"),
+    ("Trail", "Download"),
+    ("Trail", "Try it without that rule"),
+    ("Plan", "Try this plan"),
+    ("Gains and losses", "Apply only this: Stories"),
+  )
+  tab = open_busy("tab", :released, detail)
+  var other = saved(tab)
+  other.set_trial(with_edit(other.trial, 1, :roll_out(Range { low: 1, high: 61 })))
+  tab.hover(button)
+  tab.pointer_down()
+  tab.store(:unsent, "switches", json.encode(other))
+  tab.pointer_up()
+  expect saved(tab) == other and tab.downloads().is_empty()
+  expect tab.has_text(css("body"), "changed in another tab")
 }
