@@ -73,6 +73,9 @@ form > .problem { margin-top: -0.75rem; }
 @media (max-width: 1180px) {
   .app:has(.trial-bar) :is(main, aside) { padding-bottom: 6.5rem; }
   .app:has(.trial-bar .loss) aside { padding-bottom: 9rem; }
+
+  /* A message that calls for a second press mustn't cover Apply. */
+  .raised { --toasts-inset: auto 0.5rem 9rem auto; }
 }
 
 @media (max-width: 860px) {

@@ -4,6 +4,7 @@ import widgets/shortcuts
 import widgets/toasts
 import widgets/tooltips { Tooltips }
 import ./state/focus
+import ./state/press
 import ./state/workspace
 import ./views/crowd { Crowd }
 import ./views/details { Details }
@@ -39,6 +40,10 @@ claim never uses one_switch.applying_only except [workspace.apply_only]
 claim never uses workspace.release_one except [workspace.apply_only]
 claim never uses workspace.apply_only except [trial_report.ApplyOnlyButton]
 claim before workspace.replace_all(_) { dialog.confirm returned true }
+
+// Before either kind of Apply, the press is checked against what was shown as it began.
+claim before workspace.apply_trial() { press.counts returned true }
+claim before workspace.apply_only(_) { press.counts returned true }
 
 // A tab looks for another's save before each of its own, so as not to erase it unseen.
 claim before Storage.set(_, _, _) { workspace.is_up_to_date returned true }
@@ -83,7 +88,7 @@ view Page() {
       <NoSwitches/>
     }
     <dialog.ConfirmDialog/>
-    <toasts.ToastList/>
+    <toasts.ToastList class.raised={press.explain.running}/>
     <Tooltips/>
   </div>
 }

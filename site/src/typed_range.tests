@@ -49,6 +49,37 @@ test "Apply doesn't release a typed range until the trial has shown it" {
   expect figures(tab, "Stories") == ["0"] and not says(tab, "Nothing was applied")
 }
 
+test "a range that was entered by a key is applied by one press" {
+  tab = open_with_slip()
+  tab.press(each("enter", "tab"))
+  if each(false, true) { tab.click("Apply") } else { tab.press_in("Apply", "enter") }
+  expect saved(tab).released.get(1).range == Range { low: 1, high: 8 }
+}
+
+test "a press that was given up doesn't affect a range that's typed later" {
+  set_time_limit(120s)
+  tab = open_with_slip()
+  tab.press("enter")
+  tab.hover(each("Apply", "Undo"))
+  tab.pointer_down()
+  tab.point_at(css("h1"), 5.0, 5.0)
+  tab.pointer_up()
+  tab.type("Last number", "80")
+  tab.press("enter")
+  expect changes(tab) == ["Stories", "Rollout: 1–50 → 1–80"]
+  expect not says(tab, "Nothing was applied")
+}
+
+test "on a narrow window, the message leaves the trial's bar clear for the second press" {
+  set_time_limit(120s)
+  tab = open_with_slip()
+  tab.resize(each(320, 1024), 640)
+  tab.click("Apply")
+  wait(1s)
+  message = tab.bounding_box(css("[data-kind=warning]"))
+  expect message.y >= 0.0 and not message.overlaps(tab.bounding_box(css(".trial-bar")))
+}
+
 test "after a range is typed, the headline lifts no rule that it hadn't named" {
   set_time_limit(120s)
   tab = open_editing("Media pipeline", "Gains and losses")

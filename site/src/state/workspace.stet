@@ -32,8 +32,9 @@ live earlier_store = storage.slot("switches", first_boards)
 live store =
   storage.slot("switches", @earlier_store.value, area: :unsent, on.outside_change: forget_history())
 
-pub live released = @store.value.released
-pub live board = @store.value.trial
+pub live shown = @store.value
+pub live released = @shown.released
+pub live board = @shown.trial
 
 pub live is_unreadable =
   @store.is_unreadable or (@store.found is none and @earlier_store.is_unreadable)
@@ -74,7 +75,7 @@ fn forget_history() {
 // A tab can miss another's save, as when it's frozen. If this one has, it catches up and says so.
 fn is_up_to_date() -> Bool { is_still(copy @store.value) }
 
-fn is_still(take seen: Boards) -> Bool {
+pub fn is_still(take seen: Boards) -> Bool {
   @store.read_again()
   if @store.value == seen { return true }
   toasts.show("That wasn’t done, since the switches were changed in another tab.", kind: :warning)

@@ -9,6 +9,7 @@ import ../rules/example { example }
 import ../rules/switch_file { read_file, reopening_problem, write_file }
 import ../state/focus
 import ../state/planning
+import ../state/press
 import ../state/workspace
 
 pub view FileTools() {
@@ -26,7 +27,8 @@ pub view FileTools() {
     class="ghost icon"
     aria-label="Download"
     data-tip="Download the switches as shown"
-    on.click={download()}
+    on.mousedown={press.begin("Nothing was downloaded")}
+    on.click={if press.counts(event) { download() }}
   >
     <Icon name={icons.download}/>
   </button>

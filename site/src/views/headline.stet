@@ -4,6 +4,7 @@ import ../rules/switch { Switch }
 import ../rules/trail { biggest_drop }
 import ../rules/words { people_count, step_text }
 import ../state/focus
+import ../state/press
 import ../state/workspace
 
 pub view Headline(center: Switch) {
@@ -24,7 +25,12 @@ pub view Headline(center: Switch) {
         "If it alone were lifted, {focus.would_gain(level.step).with_commas()} would gain {center.name}. "
         <button
           class="link"
-          on.click={workspace.try_edit(level.step.switch.id, lifting(level.step.rule))}
+          on.mousedown={press.begin("No rule was lifted")}
+          on.click={
+            if press.counts(event) {
+              workspace.try_edit(level.step.switch.id, lifting(level.step.rule))
+            }
+          }
         >
           "Try it without that rule"
         </button>

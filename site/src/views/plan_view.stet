@@ -8,6 +8,7 @@ import ../rules/switch { Switch }
 import ../rules/words { people_count, range_text }
 import ../state/focus
 import ../state/planning
+import ../state/press
 import ../state/workspace
 import ./refusal { ApplyRefusal }
 
@@ -118,7 +119,11 @@ view Offer(center: Switch, plan: Plan) {
       }
       if plan.losses.is_empty() { <li>"Nobody would lose anything"</li> }
     </ul>
-    <button class="primary" on.click={workspace.try_plan(plan)}>
+    <button
+      class="primary"
+      on.mousedown={press.begin("No plan was tried")}
+      on.click={if press.counts(event) { workspace.try_plan(plan) }}
+    >
       <Icon name={icons.flask_conical}/>"Try this plan"
     </button>
   </div>

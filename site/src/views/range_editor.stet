@@ -3,6 +3,7 @@ import ../rules/census { promised }
 import ../rules/people { last_number }
 import ../rules/switch { Range, Switch }
 import ../rules/words { people_count, range_text }
+import ../state/press
 import ../state/workspace
 
 pub view RangeEditor(switch: Switch) {
@@ -27,7 +28,7 @@ pub view RangeEditor(switch: Switch) {
   fn use_fields() {
     range = read_range(@low, @high)
     @is_refused = range is none
-    if not workspace.try_edit(switch.id, :roll_out(range else return)) { show_range() }
+    if not press.enter_range(switch.id, range else return) { show_range() }
   }
 
   fn use_thumbs() {
@@ -37,7 +38,7 @@ pub view RangeEditor(switch: Switch) {
 
   <section>
     <h3>"Rollout numbers" <span>{people_count(promised(workspace.census, switch))}</span></h3>
-    <div class="controls">
+    <div class="controls" on.input={press.forget()}>
       <input
         aria-label="First number"
         inputmode="numeric"

@@ -3,6 +3,7 @@ import page
 import ../rules/impact { Impact, people_gaining, people_losing }
 import ../rules/words { people_count }
 import ../state/focus
+import ../state/press
 import ../state/workspace
 import ./file_tools { FileTools }
 
@@ -16,6 +17,7 @@ pub view TopBar() {
         aria-label="Undo"
         data-tip="Undo"
         disabled={not workspace.can_undo}
+        on.mousedown={press.begin_going_back()}
         on.click={workspace.undo_change()}
       >
         <Icon name={icons.undo_2}/>
@@ -25,6 +27,7 @@ pub view TopBar() {
         aria-label="Redo"
         data-tip="Redo"
         disabled={not workspace.can_redo}
+        on.mousedown={press.begin_going_back()}
         on.click={workspace.redo_change()}
       >
         <Icon name={icons.redo_2}/>
@@ -44,7 +47,13 @@ view TrialBar() {
       }
     </div>
     <button class="ghost small" on.click={await show_report()}>"See who"</button>
-    <button class="ghost small" on.click={workspace.discard_trial()}>"Discard"</button>
+    <button
+      class="ghost small"
+      on.mousedown={press.begin_going_back()}
+      on.click={workspace.discard_trial()}
+    >
+      "Discard"
+    </button>
     <ApplyButton/>
   </section>
 }
@@ -53,7 +62,8 @@ view ApplyButton() {
   <button
     class="primary small"
     disabled={not workspace.can_apply}
-    on.click={workspace.apply_trial()}
+    on.mousedown={press.begin("Nothing was applied")}
+    on.click={if press.counts(event) { workspace.apply_trial() }}
   >
     "Apply"
   </button>

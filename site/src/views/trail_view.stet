@@ -6,6 +6,7 @@ import ../rules/switch { Switch }
 import ../rules/trail { Level, Step }
 import ../rules/words { people_count, series, step_text, summary_text }
 import ../state/focus
+import ../state/press
 import ../state/walk
 import ../state/workspace
 import ./switch_link { SwitchLink }
@@ -101,7 +102,8 @@ view LiftButton(step: Step) {
     class="ghost icon small"
     aria-label="Try {step.switch.name} without “{step_text(workspace.board, step)}”"
     data-tip="Try it without this rule"
-    on.click={workspace.try_edit(step.switch.id, lifting(step.rule))}
+    on.mousedown={press.begin("No rule was lifted")}
+    on.click={if press.counts(event) { workspace.try_edit(step.switch.id, lifting(step.rule)) }}
   >
     <Icon name={icons.flask_conical}/>
   </button>

@@ -7,6 +7,7 @@ import ../rules/one_switch { Objection }
 import ../rules/sample { everyone, share }
 import ../rules/words { loop_text }
 import ../state/focus
+import ../state/press
 import ../state/workspace
 import ./refusal { ApplyRefusal, loss_text }
 import ./switch_link { SwitchLink }
@@ -74,9 +75,10 @@ view ApplyOnlyButton(group: ChangeGroup, on.refuse: Objection) {
   <button
     class="small"
     aria-label="Apply only this: {group.name}{if @is_removed { ", removed" } else { "" }}"
+    on.mousedown={press.begin("Nothing was applied")}
     on.click={
       // By a double click's second half, the next group's button has moved under the pointer.
-      if event.click_count > 1 { return }
+      if event.click_count > 1 or not press.counts(event) { return }
       workspace.apply_only(group.id) catch objection { on.refuse(objection) }
     }
   >
