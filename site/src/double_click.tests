@@ -1,0 +1,66 @@
+import test_tabs { BrowserTab, css, open_tab, wait }
+import ./helpers { changes, figures, saved }
+import ./rules/example { example }
+
+with test_tabs
+
+fn open_wide(browser: Str = "tab") -> BrowserTab {
+  tab = open_tab("/", browser: browser)
+  tab.resize(1440, 900)
+  tab.click("Edit switch")
+  tab
+}
+
+test "a double click lifts one rule, or removes one link" {
+  set_time_limit(120s)
+  (button, count, change) = each(
+    ("Try Stories without “Platform is iOS or Android”", "69", "Platform: iOS or Android → any"),
+    ("Try it without that rule", "252", "Rollout: 36–100 → 1–100"),
+    ("Remove the link to New camera", "303", "No longer needs New camera to be on"),
+  )
+  tab = open_wide()
+  tab.double_click(button)
+  expect figures(tab, "Stories").last() == count
+  tab.click("Gains and losses")
+  expect changes(tab)[1..] == [change]
+  tab.click("Undo")
+  expect tab.count(css(".trial-bar")) == 0
+}
+
+test "a double click on Apply doesn't release the range that its first half put on trial" {
+  set_time_limit(120s)
+  tab = open_wide()
+  tab.type("End of range", "60")
+  tab.type("Last number", "8")
+  tab.double_click("Apply")
+  expect saved(tab).released == example and figures(tab, "Stories") == ["−61", "0"]
+  expect tab.has_text(css("body"), "Nothing was applied.")
+}
+
+test "both halves of a double click count on Undo, Redo, the walk's steps and the zoom" {
+  set_time_limit(120s)
+  tab = open_wide()
+  for label in ["Plus", "Japan"] { tab.click(label) }
+  edited = saved(tab)
+  tab.double_click("Undo")
+  expect tab.count(css(".trial-bar")) == 0
+  tab.double_click("Redo")
+  expect saved(tab) == edited
+
+  for _ in 0..2 { tab.double_click("Next step") }
+  expect tab.texts(css(".caption b")) == ["Step 3 of 10: Stories"]
+  tab.double_click("Previous step")
+  expect tab.texts(css(".caption b")) == ["Step 1 of 10: Stories"]
+
+  tab.click("Map")
+  width = map_width(tab)
+  for _ in 0..2 { tab.click("Zoom in") }
+  expect map_width(tab) > width
+  tab.double_click("Zoom out")
+  expect map_width(tab) == width
+}
+
+fn map_width(tab: BrowserTab) -> F64 {
+  wait(1s)
+  tab.bounding_box(css(".zoomable-picture")).width
+}
