@@ -1,5 +1,6 @@
 import test_tabs { BrowserTab, css, open_tab, wait }
 import ./helpers { changes, figures, saved }
+import ./rules/boards { Boards }
 import ./rules/example { example }
 
 with test_tabs
@@ -63,4 +64,44 @@ test "both halves of a double click count on Undo, Redo, the walk's steps and th
 fn map_width(tab: BrowserTab) -> F64 {
   wait(1s)
   tab.bounding_box(css(".zoomable-picture")).width
+}
+
+// Every flask, every button in a link's row, and the other buttons that move things about.
+fn buttons_to_try(tab: BrowserTab) -> List<Text> {
+  var selectors: List<Text> = [".headline button"]
+  for row in 1..=4 {
+    for item in 1..=4 {
+      selectors.push(".stop:nth-child({row}) .level:nth-child({item}) .lift button")
+      selectors.push(".editor li:nth-child({row}) button:nth-child({item}):not([aria-pressed])")
+    }
+
+    selectors.push(".editor li:nth-child({row}) button[aria-pressed=false]")
+    selectors.push(".stop:nth-child({row}) .pencil")
+  }
+
+  selectors += [".trial-bar button:nth-of-type(2)", ".trial-bar button:nth-of-type(3)"]
+  selectors.map(selector => css(selector)).filter(button => tab.count(button) == 1)
+}
+
+test "whichever button it's on, a double click saves just what one click does" {
+  set_time_limit(240s)
+  tab = open_wide()
+  (width, height) = each((1440, 900), (360, 800))
+  tab.resize(width, height)
+  tab.type("End of range", "60")
+  start = tab.stored(:unsent, "switches")
+  buttons = buttons_to_try(tab)
+  expect buttons.size >= 20
+  for button in buttons {
+    var results = List<Boards>()
+    for is_double in [false, true] {
+      tab.store(:unsent, "switches", start)
+      tab.click("Change Stories")
+      wait(1s)
+      if is_double { tab.double_click(button) } else { tab.click(button) }
+      results.push(saved(tab))
+    }
+
+    expect results[0] == results[1]
+  }
 }
