@@ -62,6 +62,7 @@ view Page() {
 
   <div
     class="app"
+    on.mouseup={press.note_lift(event)}
     on.keydown={
       shortcut = @listener.press(event, @commands) else return
       match shortcut {

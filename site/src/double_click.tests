@@ -38,6 +38,32 @@ test "a double click on Apply doesn't release the range that its first half put 
   expect tab.has_text(css("body"), "Nothing was applied.")
 }
 
+test "a double click or tap doesn't move the slider that its first half brings under the pointer" {
+  set_time_limit(120s)
+  tab = open_wide()
+  tab.resize(412, 800)
+  tab.click("Change Stories")
+  slider = tab.bounding_box("Start of range")
+  tab.hover("Change Stories")
+  tab.scroll_by("Change Stories", 0.0, tab.bounding_box("Change Stories").y - slider.y)
+  wait(1s)
+  pencil = tab.bounding_box("Change Stories")
+  if each(false, true) {
+    tab.double_click("Change Stories")
+  } else {
+    tab.tap("Change Stories")
+    tab.finger_down("Start of range", pencil.x + pencil.width / 2.0 - slider.x, pencil.height / 2.0)
+    tab.finger_up()
+  }
+
+  expect tab.bounding_box("Start of range").overlaps(pencil)
+  expect tab.count(css(".trial-bar")) == 0 and tab.value("Start of range") == "1"
+
+  wait(1s)
+  tab.click("Start of range")
+  expect tab.count(css(".trial-bar")) == 1
+}
+
 test "both halves of a double click count on Undo, Redo, the walk's steps and the zoom" {
   set_time_limit(120s)
   tab = open_wide()

@@ -5,12 +5,17 @@ import ../rules/boards { Boards }
 import ../rules/switch { Id, Range }
 import ./workspace
 
+// The halves of a double click or tap are at most this far apart.
+const double_press_ms = 500.0
+const double_press_pixels = 30.0
+
 type Press =
   | on_shown(seen: Boards, undone: Text)  // `undone` is what to say if the press is spent.
   | going_back
   | spent  // It put a typed range on trial, and does nothing else.
 
 var latest: Press? = none
+var last_lift: PointerEvent? = none
 
 // A button that acts on the trial calls this as it goes down, and asks `counts` when it's clicked.
 pub fn begin(undone: Str) { @latest = :on_shown(workspace.shown, undone) }
@@ -38,8 +43,11 @@ pub fn enter_range(id: Id, range: Range) -> Bool {
 }
 
 pub fn counts(click: PointerEvent) -> Bool {
+  // By a double click's second half, the button may stand for another rule, plan or trial.
+  if click.click_count > 1 { return false }
+
   // A key has no count, and doesn't move the focus.
-  if click.click_count > 0 {
+  if click.click_count == 1 {
     match @latest.take() {
       some(:spent) => return false
       some(:on_shown(seen, _)) => if not workspace.is_still(seen) { return false }
@@ -49,6 +57,16 @@ pub fn counts(click: PointerEvent) -> Bool {
 
   explain.stop()
   true
+}
+
+pub fn note_lift(lift: PointerEvent) { @last_lift = lift }
+
+// A slider moves as it's touched, which is before the browser has counted the clicks.
+pub fn is_second_half(down: PointerEvent) -> Bool {
+  lift = @last_lift else return false
+  down.time_stamp - lift.time_stamp < double_press_ms
+    and (down.client_x - lift.client_x).abs() < double_press_pixels
+    and (down.client_y - lift.client_y).abs() < double_press_pixels
 }
 
 // The message goes when this is stopped, so that it doesn't outlast the press that does count.

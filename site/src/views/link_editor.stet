@@ -26,7 +26,7 @@ pub view LinkEditor(switch: Switch) {
   <section>
     <h3>"Other switches"</h3>
     <ul tabindex="-1">
-      for index, link in switch.links key index {
+      for link in switch.links key link.target {
         <LinkRow
           link={link}
           on.change={add(value)}

@@ -14,6 +14,9 @@ pub view RangeEditor(switch: Switch) {
   var high = "{switch.range.high}"
   var is_refused = false
 
+  // The slider is held by a double click that began on something else.
+  var is_stray = false
+
   task follow_switch {
     restart on switch.range
 
@@ -33,12 +36,13 @@ pub view RangeEditor(switch: Switch) {
 
   fn use_thumbs() {
     range = Range.between(@thumbs.low, @thumbs.high) else return
-    if not workspace.drag_range(switch.id, range) { show_range() }
+    if @is_stray or not workspace.drag_range(switch.id, range) { show_range() }
   }
 
   <section>
     <h3>"Rollout numbers" <span>{people_count(promised(workspace.census, switch))}</span></h3>
-    <div class="controls" on.input={press.forget()}>
+    // A press here isn't noted, so that a drag can follow it at once.
+    <div class="controls" on.input={press.forget()} on.mouseup={event.stop_propagation()}>
       <input
         aria-label="First number"
         inputmode="numeric"
@@ -53,6 +57,9 @@ pub view RangeEditor(switch: Switch) {
         min={1}
         max={last_number}
         value={edit @thumbs}
+        on.pointerdown={@is_stray = press.is_second_half(event)}
+        on.pointerup={@is_stray = false}
+        on.pointercancel={@is_stray = false}
         on.input={use_thumbs()}
         on.change={workspace.end_drag()}
       />

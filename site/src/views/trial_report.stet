@@ -77,8 +77,7 @@ view ApplyOnlyButton(group: ChangeGroup, on.refuse: Objection) {
     aria-label="Apply only this: {group.name}{if @is_removed { ", removed" } else { "" }}"
     on.mousedown={press.begin("Nothing was applied")}
     on.click={
-      // By a double click's second half, the next group's button has moved under the pointer.
-      if event.click_count > 1 or not press.counts(event) { return }
+      if not press.counts(event) { return }
       workspace.apply_only(group.id) catch objection { on.refuse(objection) }
     }
   >
