@@ -1,4 +1,5 @@
-import test_tabs { BrowserTab, css, open_blank_tab }
+import test_tabs { BoundingBox, BrowserTab, css, open_blank_tab }
+import ./helpers { toggle_protection }
 
 with test_tabs
 
@@ -13,8 +14,7 @@ fn open_sized(width: Int, height: Int, has_touch: Bool) -> BrowserTab {
   tab
 }
 
-fn is_in_view(tab: BrowserTab, target: Str, width: Int, height: Int) -> Bool {
-  box = tab.bounding_box(target)
+fn is_within(box: BoundingBox, width: Int, height: Int) -> Bool {
   0.0 <= box.x <= F64(width) - box.width and 0.0 <= box.y <= F64(height) - box.height
 }
 
@@ -24,10 +24,40 @@ test "on a touch phone, both bars' buttons are wholly in view, and as large as a
   tab = open_sized(width, height, true)
   tab.tap("Try it without that rule")
   expect not tab.overflows_horizontally(css("html"))
-  for button in top_buttons + bar_buttons { expect is_in_view(tab, button, width, height) }
+  for button in top_buttons + bar_buttons {
+    expect is_within(tab.bounding_box(button), width, height)
+  }
+
   for box in tab.bounding_boxes(css(".tools button")) {
     expect box.width >= 44.0 and box.height >= 44.0
   }
 
   for button in bar_buttons { expect tab.bounding_box(button).height >= 36.0 }
+}
+
+// The widths are the least, and those on either side of where the styles change.
+test "from 320 px up, with or without touch, every tab fits and both bars are in view" {
+  set_time_limit(240s)
+  tab = open_sized(1280, 640, each(false, true))
+
+  // The widest that things get: a long name, a refusal and a walk.
+  toggle_protection(tab, "New camera")
+  tab.click("Rename")
+  tab.type("Name", "W".repeat(40))
+  tab.click("Save")
+  tab.click("Enabled")
+  tab.type("Switch to edit", "Stories")
+  tab.click("Next step")
+  expect tab.is_disabled("Apply") and tab.is_visible("Show result")
+
+  for opened in ["Trail", "Map", "Users", "Plan", "Gains and losses", "One user"] {
+    tab.click(opened)
+    for width in [320, 360, 440, 441, 640, 641, 860, 861, 1000, 1001, 1180, 1181] {
+      tab.resize(width, 640)
+      expect not tab.overflows_horizontally(css("html"))
+      for box in tab.bounding_boxes(css("header button, .trial-bar, .logo")) {
+        expect is_within(box, width, 640)
+      }
+    }
+  }
 }
