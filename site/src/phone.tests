@@ -1,4 +1,4 @@
-import test_tabs { BoundingBox, BrowserTab, css, open_blank_tab }
+import test_tabs { BoundingBox, BrowserTab, css, open_blank_tab, role }
 import ./helpers { toggle_protection }
 
 with test_tabs
@@ -51,7 +51,7 @@ test "from 320 px up, with or without touch, every tab fits and both bars are in
   expect tab.is_disabled("Apply") and tab.is_visible("Show result")
 
   for opened in ["Trail", "Map", "Users", "Plan", "Gains and losses", "One user"] {
-    tab.click(opened)
+    tab.click(role(:tab, opened))
     for width in [320, 360, 440, 441, 640, 641, 860, 861, 1000, 1001, 1180, 1181] {
       tab.resize(width, 640)
       expect not tab.overflows_horizontally(css("html"))
@@ -60,4 +60,19 @@ test "from 320 px up, with or without touch, every tab fits and both bars are in
       }
     }
   }
+}
+
+test "on a phone, the walk's steps stay under the finger" {
+  set_time_limit(120s)
+  tab = open_sized(each(320, 360, 390), 800, true)
+  place = tab.bounding_box("Next step")
+  for _ in 0..4 {
+    tab.tap("Next step")
+
+    // A pressed button is drawn a fraction of a pixel smaller.
+    now = tab.bounding_box("Next step")
+    expect (now.x - place.x).abs() < 1.0 and (now.y - place.y).abs() < 1.0
+  }
+
+  expect tab.texts(css(".caption b")) == ["Step 3 of 8: Stories"]
 }

@@ -32,3 +32,10 @@
 @media (max-width: 860px) {
   .to-chain { display: flex; margin-block: 0.125rem 0.25rem; }
 }
+
+/* The walk's steps stay put as "Show result" comes and goes, and as the caption wraps. */
+@media (max-width: 385px) {
+  .caption { align-content: start; min-height: 3.3rem; }
+  .walk { flex-wrap: wrap; justify-content: end; }
+  .walk .ghost { order: 1; flex-basis: 100%; }
+}

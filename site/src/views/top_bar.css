@@ -35,12 +35,22 @@ header {
 
 @media (max-width: 1180px) {
   .trial-bar { position: fixed; inset: auto 0.5rem 0.5rem; flex-wrap: wrap; justify-content: end; padding-block: 0.5rem; box-shadow: 0 4px 20px #0003; }
-  .summary { flex-basis: 16rem; margin-block: 0; font-size: 0.8125rem; }
+  .summary { flex-basis: min(16rem, 100% - 4.5rem); margin-block: 0; font-size: 0.8125rem; }
   .summary small { white-space: normal; overflow-wrap: anywhere; }
+}
+
+/* The title gives way to the buttons, which are larger on a touch screen. */
+@media (max-width: 520px) {
+  .logo { min-width: 0; line-height: 1.15; white-space: normal; }
+  .tools { flex: none; }
 }
 
 @media (max-width: 440px) {
   header { gap: 0; padding-inline: 0.75rem 0.25rem; }
   .logo :global(svg) { display: none; }
   .tools { gap: 0; }
+}
+
+@media (max-width: 350px) {
+  .logo { font-size: 0.75rem; }
 }
