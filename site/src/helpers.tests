@@ -37,6 +37,12 @@ pub fn saved(tab: BrowserTab) -> Boards {
   json.decode<Boards>(tab.stored(:unsent, "switches") else panic("an edit was saved"))
 }
 
+pub fn add_switch(tab: BrowserTab, name: Str) {
+  tab.click("New switch")
+  tab.type("Name", name)
+  tab.click("Add")
+}
+
 pub fn apply_only(tab: BrowserTab, name: Str) { tab.click("Apply only this: {name}") }
 
 pub fn open_file(tab: BrowserTab, text: Str) {
@@ -113,11 +119,7 @@ pub fn use_control(tab: BrowserTab, control: Control) {
       tab.type("Name", "Clips")
       tab.click("Save")
     }
-    :add => {
-      tab.click("New switch")
-      tab.type("Name", "Polls")
-      tab.click("Add")
-    }
+    :add => add_switch(tab, "Polls")
     :remove => {
       tab.click("Remove")
       tab.click("Remove it")

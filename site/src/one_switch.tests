@@ -1,6 +1,6 @@
 import test_tabs { BrowserTab, css, open_tab }
 import ./helpers {
-  apply_only, changes, figures, headline, open_file, toggle_protection, use_control,
+  add_switch, apply_only, changes, figures, headline, open_file, toggle_protection, use_control,
 }
 
 with test_tabs
@@ -14,12 +14,6 @@ fn report(tab: BrowserTab) -> List<Text> {
 }
 
 fn bar(tab: BrowserTab) -> List<Text> { tab.texts(css(".trial-bar p")) }
-
-fn add_switch(tab: BrowserTab, name: Str) {
-  tab.click("New switch")
-  tab.type("Name", name)
-  tab.click("Add")
-}
 
 // Stories and Ranked feed are on trial at 1–92.
 fn open_planned() -> BrowserTab {
