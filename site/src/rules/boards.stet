@@ -1,15 +1,19 @@
 // The released switches and a trial copy of them, as they're saved in the browser.
 import json { Json }
 import ./board { Board, has_id }
-import ./census { switches_on }
-import ./edits { with_edit }
-import ./matching { matched_release }
+import ./census { follows_rules }
+import ./edits { is_board_after }
+import ./matching { alike_boards_agree, matched_release }
 import ./people { Person }
 import ./switch { Id }
 
 // Other files can't write these fields, so the only way to another release is `Boards.releasing`.
+// A method may only give the release the ids that it was being compared under.
 pub type Boards { pub readonly released: Board, pub readonly trial: Board }
-  claim every method { identical(@released, old @released) }
+  claim every method {
+    identical(@released, old @released)
+      or @released.listed() == matched_release(old @released, old @trial).listed()
+  }
 
 pub Boards is Json
 
@@ -23,9 +27,17 @@ pub fn Boards.is_trying(self) -> Bool {
   matched_release(@released, @trial).listed() != @trial.listed()
 }
 
+// A trial can end with other ids than the release has, if a switch was removed and entered again.
+// The next one starts from the ids that are shown, so that it doesn't rely on the names to match.
+pub fn Boards.settled_release(self) -> Board {
+  if @is_trying() { @released } else { @trial }
+}
+
 pub fn Boards.set_trial(edit self, trial: Board) {
   claim identical(@trial, trial)
+  claim if old @is_trying() { identical(@released, old @released) }
 
+  @released = @settled_release()
   @trial = trial
 }
 
@@ -35,14 +47,32 @@ pub proof fn a_lone_rename_changes_nobody(
   id: Id,
   name: Text,
   note: Text,
+  trial: Board,
   person: Person,
+  before: Set<Id>,
+  after: Set<Id>,
 ) {
   require not boards.is_trying() and has_id(boards.trial.switches, id)
+  require is_board_after(boards.trial, id, :describe(name, note), trial)
+  require follows_rules(trial, person, after)
 
-  spec renamed = with_trial(boards, with_edit(boards.trial, id, :describe(name, note)))
-  spec before = switches_on(matched_release(renamed.released, renamed.trial), person)
-  claim every other: Id {
-    before.has(other) == switches_on(renamed.trial, person).has(other)
+  spec released = with_trial(boards, trial).released
+  claim if matched_release(released, trial) returns compared {
+    if follows_rules(compared, person, before) {
+      every other: Id { before.has(other) == after.has(other) }
+    }
+  }
+
+  prove every switch in released.switches { has_id(trial.switches, switch.id) }
+  prove follows_rules(released, person, after)
+  if matched_release(released, trial) returns compared {
+    if follows_rules(compared, person, before) {
+      prove every i in 0..compared.switches.size {
+        compared.switches[i].id == released.switches[i].id
+      }
+
+      alike_boards_agree(compared, released, person, before, after, compared.switches.size)
+    }
   }
 }
 

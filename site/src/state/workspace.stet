@@ -33,7 +33,7 @@ live store =
   storage.slot("switches", @earlier_store.value, area: :unsent, on.outside_change: forget_history())
 
 pub live shown = @store.value
-pub live released = @shown.released
+pub live released = @shown.settled_release()
 pub live board = @shown.trial
 
 pub live is_unreadable =
@@ -41,7 +41,7 @@ pub live is_unreadable =
 
 // The release as the trial is compared with it.
 pub live baseline = matched_release(@released, @board)
-pub live is_trying = @baseline.listed() != @board.listed()
+pub live is_trying = @shown.is_trying()
 
 pub live census = take_census(@board, everyone)
 pub live released_census = @counted_baseline.1
