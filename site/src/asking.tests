@@ -1,0 +1,99 @@
+// "Apply only this" asks before it takes a switch from someone who keeps it in the whole trial.
+import test_tabs { BrowserTab, css, open_tab, role }
+import ./helpers { apply_only, figures, saved, toggle_protection }
+
+with test_tabs
+
+fn question(tab: BrowserTab) -> Text { tab.texts(css("dialog p")).join("") }
+
+fn asking(losses: Str) -> Text {
+  "This step alone would take switches from people who keep them in the whole trial: {losses}."
+}
+
+// Holdout is for everyone, and Ranked feed no longer excludes it. The editor is on Ranked feed.
+fn open_holdout_trial() -> BrowserTab {
+  tab = open_tab("/")
+  tab.click("Edit switch")
+  tab.type("Switch to edit", "Holdout")
+  tab.type("Start of range", "1")
+  tab.type("End of range", "100")
+  tab.type("Switch to edit", "Ranked feed")
+  tab.click("Remove the link to Holdout")
+  tab.click("Gains and losses")
+  tab
+}
+
+test "the question names each loss, Cancel changes nothing, and a yes applies the step" {
+  set_time_limit(120s)
+  tab = open_holdout_trial()
+  before = saved(tab)
+  apply_only(tab, "Holdout")
+  expect question(tab) == asking(
+    "Stories (61 people), Ranked feed (800 people), Story replies (39 people) and Story ads (23 people)"
+  )
+  tab.click("Cancel")
+  expect saved(tab) == before and tab.texts(css(".group h4")) == ["Ranked feed", "Holdout"]
+  tab.click("Undo")
+  expect tab.texts(css(".group h4")) == ["Holdout"]
+  tab.click("Redo")
+
+  apply_only(tab, "Holdout")
+  tab.click("Apply it anyway")
+  expect tab.texts(css(".group h4")) == ["Ranked feed"] and tab.is_focused(css(".changes"))
+  tab.click("Discard")
+  expect figures(tab, "Ranked feed") == ["0"] and figures(tab, "Stories") == ["0"]
+  for _ in 0..2 { tab.click("Undo") }
+  expect saved(tab) == before
+}
+
+test "the question leaves out those whom the report has counted" {
+  set_time_limit(120s)
+  tab = open_holdout_trial()
+  tab.type("Last number", "40")
+  tab.press("enter")
+  apply_only(tab, "Holdout")
+  expect question(tab) == asking(
+    "Stories (29 people), Ranked feed (400 people), Story replies (19 people) and Story ads (23 people)"
+  )
+}
+
+test "a refusal comes first, with no question" {
+  set_time_limit(120s)
+  tab = open_holdout_trial()
+  toggle_protection(tab, "Ranked feed")
+  before = saved(tab)
+  apply_only(tab, "Holdout")
+  expect tab.count(role(:dialog)) == 0 and saved(tab) == before
+  expect tab.has_text(css(".group [role=alert]"), "800 people would lose Ranked feed")
+}
+
+test "steps that take nothing unreported need one press each" {
+  set_time_limit(120s)
+  tab = open_holdout_trial()
+  for name in ["Ranked feed", "Holdout"] { apply_only(tab, name) }
+  expect tab.count(css(".trial-bar")) == 0 and figures(tab, "Ranked feed") == ["900"]
+}
+
+test "a loss that the report has counted isn't asked about" {
+  set_time_limit(120s)
+  tab = open_tab("/")
+  tab.click("Plan")
+  tab.type("Target", "250")
+  tab.click("Try this plan")
+  tab.click("Gains and losses")
+  apply_only(tab, "Stories")
+  expect tab.count(role(:dialog)) == 0
+  tab.click("Discard")
+  expect figures(tab, "Status notes") == ["{939 - 177}"]
+}
+
+test "a yes doesn't count if another tab has changed the switches meanwhile" {
+  set_time_limit(120s)
+  (first, second) = (open_holdout_trial(), open_tab("/"))
+  apply_only(first, "Holdout")
+  second.click("Edit switch")
+  second.click(each("Japan", "Discard"))
+  changed = saved(second)
+  first.click("Apply it anyway")
+  expect saved(first) == changed and first.has_text(css("body"), "changed in another tab")
+}
