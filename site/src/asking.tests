@@ -1,6 +1,12 @@
 // "Apply only this" asks before it takes a switch from someone who keeps it in the whole trial.
+import json
 import test_tabs { BrowserTab, css, open_tab, role }
 import ./helpers { apply_only, figures, saved, toggle_protection }
+import ./rules/board { Board }
+import ./rules/boards { Boards }
+import ./rules/helpers as model { Tweak, board_from, plainly_loses }
+import ./rules/sample { everyone }
+import ./rules/words { people_count, series }
 
 with test_tabs
 
@@ -96,4 +102,39 @@ test "a yes doesn't count if another tab has changed the switches meanwhile" {
   changed = saved(second)
   first.click("Apply it anyway")
   expect saved(first) == changed and first.has_text(css("body"), "changed in another tab")
+}
+
+// Those who have a switch in the release and in the trial, and don't in the next release.
+fn plain_losses(boards: Boards, next: Board) -> List<Text> {
+  boards.released.listed().filter_map(switch => {
+    count = everyone.count(
+      person => plainly_loses(boards.released, next, switch.id, person)
+        and not plainly_loses(boards.released, boards.trial, switch.id, person)
+    )
+    if count == 0 { none } else { "{switch.name} ({people_count(count)})" }
+  })
+}
+
+test "whatever a step takes from anyone, the report counted it or the question did" (
+  first: [Tweak],
+  second: [Tweak],
+) {
+  set_time_limit(240s)
+  var boards = Boards.releasing(board_from(first))
+  boards.set_trial(board_from(second))
+  tab = open_tab("/")
+  tab.store(:unsent, "switches", json.encode(boards))
+  tab.click("Gains and losses")
+  for name in tab.texts(css(".group h4")) {
+    before = saved(tab)
+    apply_only(tab, name)
+    asked = question(tab)
+    if not asked.is_empty() {
+      expect saved(tab) == before
+      tab.click("Apply it anyway")
+    }
+
+    losses = plain_losses(before, saved(tab).released)
+    expect asked == if losses.is_empty() { "" } else { asking(series(losses, "and")) }
+  }
 }
