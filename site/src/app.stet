@@ -45,6 +45,11 @@ claim before workspace.replace_all(_) { dialog.confirm returned true }
 claim before workspace.apply_trial() { press.counts returned true }
 claim before workspace.apply_only(_) { press.counts returned true }
 
+// One switch is released without a yes only if it takes nothing that the report didn't count.
+claim before workspace.release_one(id, _) {
+  workspace.losses_by_step(id) returned [] or workspace.confirm returned true
+}
+
 // A tab looks for another's save before each of its own, so as not to erase it unseen.
 claim before Storage.set(_, _, _) { workspace.is_up_to_date returned true }
 

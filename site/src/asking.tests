@@ -1,11 +1,13 @@
 // "Apply only this" asks before it takes a switch from someone who keeps it in the whole trial.
 import json
+import random
 import test_tabs { BrowserTab, css, open_tab, role }
 import ./helpers { apply_only, figures, saved, toggle_protection }
 import ./rules/board { Board }
 import ./rules/boards { Boards }
 import ./rules/helpers as model { Tweak, board_from, plainly_loses }
 import ./rules/sample { everyone }
+import ./rules/switch { State }
 import ./rules/words { people_count, series }
 
 with test_tabs
@@ -115,13 +117,23 @@ fn plain_losses(boards: Boards, next: Board) -> List<Text> {
   })
 }
 
-test "whatever a step takes from anyone, the report counted it or the question did" (
-  first: [Tweak],
-  second: [Tweak],
-) {
+// A page takes seconds for each board, so it gets a few. rules/one_switch.tests draws hundreds.
+fn drawn_board(seed: Int) -> Board {
+  var rng = random.new(seed)
+  var tweaks = List<Tweak>()
+  for id in 1..=6 {
+    tweaks.push(:range(id, 1 + rng.below(40), 100 - rng.below(40)))
+    tweaks.push(:link(id, 1 + rng.below(6), State.all[rng.below(2)]))
+  }
+
+  board_from(tweaks)
+}
+
+test "whatever a step takes from anyone, the report counted it or the question did" {
   set_time_limit(240s)
-  var boards = Boards.releasing(board_from(first))
-  boards.set_trial(board_from(second))
+  seed = each(0..10)
+  var boards = Boards.releasing(drawn_board(2 * seed))
+  boards.set_trial(drawn_board(2 * seed + 1))
   tab = open_tab("/")
   tab.store(:unsent, "switches", json.encode(boards))
   tab.click("Gains and losses")

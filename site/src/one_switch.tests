@@ -235,6 +235,8 @@ test "a switch that was entered again is applied as a change, or else keeps its 
   if each(false, true) {
     // Ranked feed still excludes it in the release, and everyone now has it.
     apply_only(tab, "Holdout")
+    expect tab.has_text(css("dialog"), "Ranked feed (800 people)")
+    tab.click("Apply it anyway")
     expect groups(tab) == ["Stories", "Ranked feed"]
     tab.click("Discard")
     expect figures(tab, "Ranked feed") == ["0"] and headline(tab).starts_with("Holdout")

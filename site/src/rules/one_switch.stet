@@ -2,12 +2,13 @@
 // needn't be, so this can be refused.
 import ./board { Board, has_id, is_loop, switches_with }
 import ./boards { Boards }
-import ./census { take_census }
+import ./census { Outcome, census_tells_who_gets, gets, is_census, take_census }
 import ./edits { most_switches, without_switch }
-import ./impact { Impact, is_exact }
+import ./impact { Impact, is_exact, switches_of_both }
 import ./matching { has_released_ids, matched_release, with_released_ids }
 import ./names { name_key }
 import ./people { Person }
+import ./plans { Loss }
 import ./protection { is_protected, protected_losses_in, spares_protected }
 import ./switch { Id, Switch }
 
@@ -149,4 +150,63 @@ pub fn applying_only(boards: Boards, id: Id, people: [Person]) -> Boards {
   var applied = Boards.releasing(with_released_ids(next, boards.released, baseline, id))
   applied.set_trial(boards.trial)
   applied
+}
+
+// The report is about the whole trial, so it doesn't count such a loss.
+spec fn loses_unreported(
+  released: Board,
+  trial: Board,
+  next: Board,
+  person: Person,
+  id: Id,
+) -> Bool {
+  gets(released, person, id) and gets(trial, person, id) and not gets(next, person, id)
+}
+
+// Each switch that the next release would take from people who keep it in the whole trial.
+pub fn unreported_losses(
+  released: Board,
+  trial: Board,
+  next: Board,
+  people: [Person],
+  before: [Outcome],
+  on_trial: [Outcome],
+) -> List<Loss> {
+  proved require is_census(released, people, before) and is_census(trial, people, on_trial)
+  claim result.all_distinct(loss => loss.switch.id)
+  claim every loss in result {
+    loss.people > 0
+      and loss.people
+        == people.count(person => loses_unreported(released, trial, next, person, loss.switch.id))
+  }
+
+  // Whoever loses a switch by the step loses it in the report too, or else the switch is listed.
+  claim every person in people {
+    every id: Id {
+      if gets(released, person, id) and not gets(next, person, id) {
+        not gets(trial, person, id) or result.any(loss => loss.switch.id == id)
+      }
+    }
+  }
+
+  after = take_census(next, people)
+  proof census_tells_who_gets(released, people, before)
+  proof census_tells_who_gets(trial, people, on_trial)
+  proof census_tells_who_gets(next, people, after)
+  switches_of_both(released, trial)
+    .map(switch => Loss { switch, people: count_unreported(switch.id, before, on_trial, after) })
+    .filter(loss => loss.people > 0)
+}
+
+fn count_unreported(id: Id, before: [Outcome], on_trial: [Outcome], after: [Outcome]) -> Int {
+  require before.size == after.size and on_trial.size == after.size
+  claim result == range_list(0, after.size)
+    .count(i => before[i].on.has(id) and on_trial[i].on.has(id) and not after[i].on.has(id))
+
+  var count = 0
+  for i, outcome in after {
+    if before[i].on.has(id) and on_trial[i].on.has(id) and not outcome.on.has(id) { count += 1 }
+  }
+
+  count
 }

@@ -119,6 +119,36 @@ test "a harmless trial can have a harmful part, whichever board has the tick" {
   expect losses_by(next_release(released, trial, 11, everyone), trial, 3, everyone).is_empty()
 }
 
+fn unreported(released: Board, trial: Board, next: Board, people: [Person]) -> List<(Id, Int)> {
+  (before, on_trial) = (take_census(released, people), take_census(trial, people))
+  unreported_losses(released, trial, next, people, before, on_trial)
+    .map(loss => (loss.switch.id, loss.people))
+}
+
+test "a step's unreported losses are just those that the whole trial wouldn't cause" (
+  first: [Tweak],
+  second: [Tweak],
+  added: Slot?,
+  removed: Slot?,
+) {
+  (released, trial) = (board_without(first, added), board_without(second, removed))
+  for id in 1..=6 {
+    next = Board.of(plainly_applied(released, trial, id)) catch _ { continue }
+    expected = released.listed()
+      .map(was => (was.id, some_people.count(
+        person => plainly_loses(released, next, was.id, person)
+          and not plainly_loses(released, trial, was.id, person)
+      )))
+      .filter(((_, losers)) => losers > 0)
+    expect unreported(released, trial, next, some_people) == expected
+  }
+}
+
+test "opening up a switch is an unreported loss while the release still excludes it" {
+  (released, trial) = (board_from([:group(1, :japan), :link(2, 1, :off)]), board_from([]))
+  expect unreported(released, trial, with_only(released, trial, 1), everyone) == [(2, 891)]
+}
+
 fn boards_of(released: Board, trial: Board) -> Boards {
   var boards = Boards.releasing(released)
   boards.set_trial(trial)

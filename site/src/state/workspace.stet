@@ -12,11 +12,12 @@ import ../rules/example { example }
 import ../rules/impact { Impact, impacts_of_trial, switches_of_both }
 import ../rules/matching { matched_release }
 import ../rules/names { unused_id }
-import ../rules/one_switch { applying_only }
-import ../rules/plans { Plan }
+import ../rules/one_switch { applying_only, unreported_losses, with_only }
+import ../rules/plans { Loss, Plan }
 import ../rules/protection
 import ../rules/sample { everyone }
 import ../rules/switch { Id, Link, Range }
+import ../rules/words { people_count, series }
 
 const first_boards = Boards.releasing(example)
 
@@ -173,7 +174,25 @@ fn release_trial() {
 
 // Fails, and changes nothing, if that switch can't be released without others.
 pub fn apply_only(id: Id) {
-  if is_up_to_date() { release_one(id, applying_only(@store.value, id, everyone)) }
+  if not is_up_to_date() { return }
+  boards = applying_only(@store.value, id, everyone)
+  losses = losses_by_step(id)
+  if losses.is_empty() { return release_one(id, boards) }
+
+  // The step is worked out again, since the prover knows nothing of the store after a wait.
+  if await confirm("Apply only this switch?", warning(losses), "Apply it anyway") {
+    release_one(id, applying_only(@store.value, id, everyone))
+  }
+}
+
+fn losses_by_step(id: Id) -> List<Loss> {
+  (before, counted) = @counted_baseline
+  unreported_losses(before, @board, with_only(before, @board, id), everyone, counted, @census)
+}
+
+fn warning(losses: [Loss]) -> Text {
+  named = losses.map(loss => "{loss.switch.name} ({people_count(loss.people)})")
+  "This step alone would take switches from people who keep them in the whole trial: {series(named, "and")}."
 }
 
 fn release_one(id: Id, boards: Boards) {

@@ -78,7 +78,7 @@ view ApplyOnlyButton(group: ChangeGroup, on.refuse: Objection) {
     on.mousedown={press.begin("Nothing was applied")}
     on.click={
       if not press.counts(event) { return }
-      workspace.apply_only(group.id) catch objection { on.refuse(objection) }
+      await workspace.apply_only(group.id) catch objection { on.refuse(objection) }
     }
   >
     "Apply only this"
