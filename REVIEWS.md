@@ -1,5 +1,8 @@
 # Reviews
 
+The six bugs below have since been fixed, and "Apply only this" now asks before a loss that the report didn't
+count. The other points for the owner stay as they are.
+
 ## 2027-01-09, at 0e36518
 
 Tried on the built page, in Chromium. About 2,400 random steps on up to six switches were compared with a

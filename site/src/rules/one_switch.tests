@@ -135,10 +135,15 @@ test "a step's unreported losses are just those that the whole trial wouldn't ca
   for id in 1..=6 {
     next = Board.of(plainly_applied(released, trial, id)) catch _ { continue }
     expected = released.listed()
-      .map(was => (was.id, some_people.count(
-        person => plainly_loses(released, next, was.id, person)
-          and not plainly_loses(released, trial, was.id, person)
-      )))
+      .map(
+        was => (
+          was.id,
+          some_people.count(
+            person => plainly_loses(released, next, was.id, person)
+              and not plainly_loses(released, trial, was.id, person)
+          ),
+        )
+      )
       .filter(((_, losers)) => losers > 0)
     expect unreported(released, trial, next, some_people) == expected
   }

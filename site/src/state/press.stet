@@ -20,7 +20,7 @@ var last_lift: PointerEvent? = none
 // A button that acts on the trial calls this as it goes down, and asks `counts` when it's clicked.
 pub fn begin(undone: Str) { @latest = :on_shown(workspace.shown, undone) }
 
-// Undo, Redo and Discard leave the trial that's shown, so they drop a typed range.
+// Undo, Redo and Discard go back from the trial that's shown, so they drop a typed range.
 pub fn begin_going_back() {
   @latest = :going_back
   explain.stop()
