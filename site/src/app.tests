@@ -1,5 +1,5 @@
 import test_tabs { css, open_tab }
-import ./helpers { open_file, saves_data }
+import ./helpers { open_as_trial, open_sized, rename, saves_data }
 import ./rules/sample { everyone }
 
 with test_tabs
@@ -60,9 +60,9 @@ test "each row says how many its rule's lifting would gain, and so does the head
 
 test "a rule that stops nobody has a flask if lifting it would gain someone" {
   tab = open_tab("/")
-  open_file(
+  open_as_trial(
     tab,
-    `{"switches": [{"name": "Polls", "needs": {"Editor": "on", "Lite mode": "off"}}, {"name": "Editor", "rollout": {"low": 1, "high": 10}}, {"name": "Lite mode", "needs": {"Editor": "off"}}]}`,
+    `{"name": "Polls", "needs": {"Editor": "on", "Lite mode": "off"}}, {"name": "Editor", "rollout": {"low": 1, "high": 10}}, {"name": "Lite mode", "needs": {"Editor": "off"}}`,
   )
   tab.click("Apply")
   tab.click("Trail")
@@ -102,12 +102,9 @@ test "an exclusion says who has the other switch, and can be followed there" {
 
 test "every tab fits a phone, even with a long name on trial" {
   set_time_limit(120s)
-  tab = open_tab("/")
-  tab.resize(360, 740)
+  tab = open_sized(360, 740)
   tab.click("Change Media pipeline")
-  tab.click("Rename")
-  tab.type("Name", "W".repeat(40))
-  tab.click("Save")
+  rename(tab, "W".repeat(40))
   tab.type("End of range", "40")
   for name in ["Map", "Users", "Plan", "Gains and losses", "Trail", "One user"] {
     tab.click(name)

@@ -2,7 +2,9 @@
 import json
 import random
 import test_tabs { BrowserTab, css, open_tab, role }
-import ./helpers { apply_only, figures, saved, toggle_protection }
+import ./helpers {
+  apply_only, figures, groups, open_editor, open_planned, saved, toggle_protection,
+}
 import ./rules/board { Board }
 import ./rules/boards { Boards }
 import ./rules/helpers as model { Tweak, board_from, plainly_loses }
@@ -20,9 +22,7 @@ fn asking(losses: Str) -> Text {
 
 // Holdout is for everyone, and Ranked feed no longer excludes it. The editor is on Ranked feed.
 fn open_holdout_trial() -> BrowserTab {
-  tab = open_tab("/")
-  tab.click("Edit switch")
-  tab.type("Switch to edit", "Holdout")
+  tab = open_editor(name: "Holdout")
   tab.type("Start of range", "1")
   tab.type("End of range", "100")
   tab.type("Switch to edit", "Ranked feed")
@@ -40,14 +40,14 @@ test "the question names each loss, Cancel changes nothing, and a yes applies th
     "Stories (61 people), Ranked feed (800 people), Story replies (39 people) and Story ads (23 people)"
   )
   tab.click("Cancel")
-  expect saved(tab) == before and tab.texts(css(".group h4")) == ["Ranked feed", "Holdout"]
+  expect saved(tab) == before and groups(tab) == ["Ranked feed", "Holdout"]
   tab.click("Undo")
-  expect tab.texts(css(".group h4")) == ["Holdout"]
+  expect groups(tab) == ["Holdout"]
   tab.click("Redo")
 
   apply_only(tab, "Holdout")
   tab.click("Apply it anyway")
-  expect tab.texts(css(".group h4")) == ["Ranked feed"] and tab.is_focused(css(".changes"))
+  expect groups(tab) == ["Ranked feed"] and tab.is_focused(css(".changes"))
   tab.click("Discard")
   expect figures(tab, "Ranked feed") == ["0"] and figures(tab, "Stories") == ["0"]
   for _ in 0..2 { tab.click("Undo") }
@@ -84,11 +84,7 @@ test "steps that take nothing unreported need one press each" {
 
 test "a loss that the report has counted isn't asked about" {
   set_time_limit(120s)
-  tab = open_tab("/")
-  tab.click("Plan")
-  tab.type("Target", "250")
-  tab.click("Try this plan")
-  tab.click("Gains and losses")
+  tab = open_planned()
   apply_only(tab, "Stories")
   expect tab.count(role(:dialog)) == 0
   tab.click("Discard")
@@ -137,7 +133,7 @@ test "whatever a step takes from anyone, the report counted it or the question d
   tab = open_tab("/")
   tab.store(:unsent, "switches", json.encode(boards))
   tab.click("Gains and losses")
-  for name in tab.texts(css(".group h4")) {
+  for name in groups(tab) {
     before = saved(tab)
     apply_only(tab, name)
     asked = question(tab)

@@ -1,5 +1,5 @@
 import test_tabs { BrowserTab, css, open_tab }
-import ./helpers { Control, figures, open_busy_tab, open_file, use_control }
+import ./helpers { Control, add_switch, figures, open_busy_tab, open_file, use_control }
 
 with test_tabs
 
@@ -8,9 +8,7 @@ test "a yes to removing one switch doesn't remove another that has taken its pla
   use_control(first, :add)
   first.click("Remove")
   second.click("Discard")
-  second.click("New switch")
-  second.type("Name", "Quizzes")
-  second.click("Add")
+  add_switch(second, "Quizzes")
   expect first.is_visible("Remove Polls in the trial?")
   first.click("Remove it")
   expect figures(second, "Quizzes") == ["+1,000", "1,000"]

@@ -1,16 +1,9 @@
-import test_tabs { BrowserTab, css, open_tab, wait }
-import ./helpers { changes, figures, saved }
+import test_tabs { BrowserTab, css, wait }
+import ./helpers { changes, desktop, figures, open_editor, saved }
 import ./rules/boards { Boards }
 import ./rules/example { example }
 
 with test_tabs
-
-fn open_wide(browser: Str = "tab") -> BrowserTab {
-  tab = open_tab("/", browser: browser)
-  tab.resize(1440, 900)
-  tab.click("Edit switch")
-  tab
-}
 
 test "a double click lifts one rule, or removes one link" {
   set_time_limit(120s)
@@ -19,7 +12,7 @@ test "a double click lifts one rule, or removes one link" {
     ("Try it without that rule", "252", "Rollout: 36–100 → 1–100"),
     ("Remove the link to New camera", "303", "No longer needs New camera to be on"),
   )
-  tab = open_wide()
+  tab = open_editor(window: desktop)
   tab.double_click(button)
   expect figures(tab, "Stories").last() == count
   tab.click("Gains and losses")
@@ -30,7 +23,7 @@ test "a double click lifts one rule, or removes one link" {
 
 test "a double click on Apply doesn't release the range that its first half put on trial" {
   set_time_limit(120s)
-  tab = open_wide()
+  tab = open_editor(window: desktop)
   tab.type("End of range", "60")
   tab.type("Last number", "8")
   tab.double_click("Apply")
@@ -40,7 +33,7 @@ test "a double click on Apply doesn't release the range that its first half put 
 
 test "a double click or tap doesn't move the slider that its first half brings under the pointer" {
   set_time_limit(120s)
-  tab = open_wide()
+  tab = open_editor(window: desktop)
   tab.resize(412, 800)
   tab.click("Change Stories")
   slider = tab.bounding_box("Start of range")
@@ -66,7 +59,7 @@ test "a double click or tap doesn't move the slider that its first half brings u
 
 test "both halves of a double click count on Undo, Redo, the walk's steps and the zoom" {
   set_time_limit(120s)
-  tab = open_wide()
+  tab = open_editor(window: desktop)
   for label in ["Plus", "Japan"] { tab.click(label) }
   edited = saved(tab)
   tab.double_click("Undo")
@@ -111,7 +104,7 @@ fn buttons_to_try(tab: BrowserTab) -> List<Text> {
 
 test "whichever button it's on, a double click saves just what one click does" {
   set_time_limit(240s)
-  tab = open_wide()
+  tab = open_editor(window: desktop)
   (width, height) = each((1440, 900), (360, 800))
   tab.resize(width, height)
   tab.type("End of range", "60")

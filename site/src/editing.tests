@@ -1,15 +1,8 @@
 import test_tabs { BrowserTab, css, open_tab, role }
-import ./helpers { changes, figures, headline, saves_data, suits_stories }
+import ./helpers { bar, changes, figures, headline, open_editor, saves_data, suits_stories }
 import ./rules/sample { everyone }
 
 with test_tabs
-
-fn open_editor(name: Str) -> BrowserTab {
-  tab = open_tab("/")
-  tab.click("Edit switch")
-  tab.type("Switch to edit", name)
-  tab
-}
 
 fn enter(tab: BrowserTab, field: Str, text: Str) {
   tab.type(field, text)
@@ -31,7 +24,7 @@ test "a prerequisite can be widened while the central switch stays in view" {
 }
 
 test "a whole drag of the slider is one step to undo" {
-  tab = open_editor("Holdout")
+  tab = open_editor(name: "Holdout")
   box = tab.bounding_box("End of range")
   tab.point_at("End of range", box.width / 2.0, box.height / 2.0)
   tab.pointer_down()
@@ -46,7 +39,7 @@ test "a whole drag of the slider is one step to undo" {
 }
 
 test "a typed range that makes no sense changes nothing until it does" {
-  tab = open_editor("Holdout")
+  tab = open_editor(name: "Holdout")
   for text in ["", "abc", "0", "101", "4.5", "70"] {
     enter(tab, "First number", text)
     expect tab.has_text(css(".problem"), "The range is still 46–55.")
@@ -58,14 +51,14 @@ test "a typed range that makes no sense changes nothing until it does" {
 }
 
 test "a half-typed range doesn't follow the editor to another switch" {
-  tab = open_editor("Holdout")
+  tab = open_editor(name: "Holdout")
   enter(tab, "First number", "70")
   tab.click("Open Live video")
   expect tab.value("First number") == "21" and tab.count(css(".problem")) == 0
 }
 
 test "an audience is narrowed and opened again, which ends the trial" {
-  tab = open_editor("Holdout")
+  tab = open_editor(name: "Holdout")
   for group in ["Japan", "Germany", "Free"] { tab.click(group) }
   left = everyone.count(
     person => 46 <= person.number <= 55
@@ -79,7 +72,7 @@ test "an audience is narrowed and opened again, which ends the trial" {
 }
 
 test "disabling a prerequisite takes away all that needs it, and the chain says so" {
-  tab = open_editor("Media pipeline")
+  tab = open_editor(name: "Media pipeline")
   tab.click("Enabled")
   expect headline(tab) == "In this trial, Stories is rolled out to 500 people. Nobody gets it."
   tab.click("One user")
@@ -88,7 +81,7 @@ test "disabling a prerequisite takes away all that needs it, and the chain says 
 
 test "a link can be added, turned round and removed" {
   set_time_limit(120s)
-  tab = open_editor("Holdout")
+  tab = open_editor(name: "Holdout")
   tab.click("Add prerequisite")
   tab.click(role(:menuitem, "Data saver"))
   saving = everyone.count(person => 46 <= person.number <= 55 and saves_data(person))
@@ -103,7 +96,7 @@ test "a link can be added, turned round and removed" {
 }
 
 test "a link that would close a loop is refused, and the loop is spelled out" {
-  tab = open_editor("Media pipeline")
+  tab = open_editor(name: "Media pipeline")
   tab.click("Add exclusion")
   tab.click(role(:menuitem, "Story ads"))
   expect tab.texts(css(".problem")) == [
@@ -136,18 +129,18 @@ test "a new switch needs a name of its own, and starts out on for everyone" {
 }
 
 test "a renamed switch keeps its people and the links to it" {
-  tab = open_editor("Holdout")
+  tab = open_editor(name: "Holdout")
   tab.click("Rename")
   enter(tab, "Name", "Holdout")
   expect tab.is_disabled("Undo")
   tab.click("Rename")
   enter(tab, "Name", "Control group")
   expect tab.texts(css(".level .rule")).last() == "Control group is off"
-  expect tab.texts(css(".trial-bar p")) == ["Nobody gains or loses anything"]
+  expect bar(tab) == ["Nobody gains or loses anything"]
 }
 
 test "removing a switch warns of the links to it, and a new one doesn't take its place" {
-  tab = open_editor("Holdout")
+  tab = open_editor(name: "Holdout")
   tab.click("Remove")
   expect tab.is_visible("The links to it from Ranked feed go with it.")
   tab.press("escape")

@@ -1,16 +1,11 @@
 // A trial can end with a switch that was removed and entered again, just as it was.
 import test_tabs { BrowserTab, css, open_tab }
 import ./helpers {
-  add_switch, apply_only, changes, headline, open_file, start_over, tick_protected, use_control,
+  add_switch, apply_only, bar, changes, headline, open_as_trial, rename, start_over, tick_protected,
+  use_control,
 }
 
 with test_tabs
-
-fn rename(tab: BrowserTab, name: Str) {
-  tab.click("Rename")
-  tab.type("Name", name)
-  tab.click("Save")
-}
 
 fn expect_plain_rename(tab: BrowserTab, from: Str, to: Str) {
   tab.click("Open {from}")
@@ -18,7 +13,7 @@ fn expect_plain_rename(tab: BrowserTab, from: Str, to: Str) {
   rename(tab, to)
   tab.click("Gains and losses")
   expect changes(tab) == [to, "Renamed from {from}"] and tab.is_enabled("Apply")
-  expect tab.texts(css(".trial-bar p")) == ["Nobody gains or loses anything"]
+  expect bar(tab) == ["Nobody gains or loses anything"]
 }
 
 // Polls is released, and is then removed and added again.
@@ -59,7 +54,7 @@ test "so can a file's switch, once it has been given the released one's name" {
   start_over(tab, "Start with no switches")
   add_switch(tab, "Polls")
   tab.click("Apply")
-  open_file(tab, `{"switches": [{"name": "Surveys"}]}`)
+  open_as_trial(tab, `{"name": "Surveys"}`)
   rename(tab, "Polls")
   expect tab.count(css(".trial-bar")) == 0
   expect_plain_rename(tab, "Polls", "Quizzes")
@@ -76,7 +71,7 @@ test "so can one that was saved that way, even after another edit or a file" {
   tab.reload()
   tab.click("Edit switch")
   if each(false, true) {
-    open_file(tab, `{"switches": [{"name": "Polls", "enabled": false}]}`)
+    open_as_trial(tab, `{"name": "Polls", "enabled": false}`)
   } else {
     tab.click("Enabled")
   }

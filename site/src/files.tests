@@ -1,6 +1,9 @@
 import json
 import test_tabs { BrowserTab, css, open_tab, role }
-import ./helpers { changes, figures, headline, open_file, start_over, use_control }
+import ./helpers {
+  add_switch, changes, figures, headline, open_as_trial, open_file, start_over, switch_names,
+  use_control,
+}
 import ./rules/board { Board }
 import ./rules/boards { Boards }
 import ./rules/example { example }
@@ -25,7 +28,7 @@ test "a downloaded trial opens as the same trial in another browser" {
 
 test "a file with a loop changes nothing" {
   tab = open_tab("/")
-  open_file(tab, `{"switches": [{"name": "A", "needs": {"A": "off"}}]}`)
+  open_as_trial(tab, `{"name": "A", "needs": {"A": "off"}}`)
   expect tab.is_visible("The file wasn’t opened. A depends on itself: A → A.")
   expect tab.is_disabled("Undo")
 }
@@ -46,9 +49,7 @@ test "someone can start from nothing, and enter two switches that don't overlap"
   for (name, end, number) in [
     ("Servers", "Start of range", "51"), ("Polls", "End of range", "50"),
   ] {
-    tab.click("New switch")
-    tab.type("Name", name)
-    tab.click("Add")
+    add_switch(tab, name)
     tab.type(end, number)
   }
 
@@ -85,9 +86,7 @@ fn open_with_switches(count: Int) -> BrowserTab {
 test "switches can be added up to the limit on files, so what's downloaded opens again" {
   set_time_limit(240s)
   tab = open_with_switches(199)
-  tab.click("New switch")
-  tab.type("Name", "The last")
-  tab.click("Add")
+  add_switch(tab, "The last")
   tab.click("New switch")
   expect tab.texts(css(".problem"))
     == ["There can be at most 200 switches. Remove one to make room."]
@@ -100,7 +99,7 @@ test "switches can be added up to the limit on files, so what's downloaded opens
 
   other = open_tab("/", browser: "colleague")
   open_file(other, tab.downloads()[0].text())
-  expect other.texts(css(".entry .name")) == tab.texts(css(".entry .name"))
+  expect switch_names(other) == switch_names(tab)
   expect other.count(css(".entry")) == 200
 }
 

@@ -1,5 +1,6 @@
+// What the page tests share: answers of their own, and ways to open, read and work the page.
 import json
-import test_tabs { BrowserTab, css, open_tab, role }
+import test_tabs { BrowserTab, css, open_blank_tab, open_tab, role }
 import ./rules/boards { Boards }
 import ./rules/people { Person }
 import ./rules/sample { everyone }
@@ -18,6 +19,48 @@ pub fn someone(fits: fn(Person) -> Bool) -> Person {
   everyone.first_where(fits) else panic("the sample has nobody like that")
 }
 
+pub const desktop = (1440, 900)
+
+pub fn open_sized(width: Int, height: Int, has_touch: Bool = false) -> BrowserTab {
+  tab = open_blank_tab()
+  if has_touch { tab.add_touch_screen() }
+  tab.visit("/")
+  tab.resize(width, height)
+  tab
+}
+
+// With no name, the editor follows the central switch.
+pub fn open_editor(
+  name: Str? = none,
+  window: (Int, Int)? = none,
+  browser: Str = "tab",
+) -> BrowserTab {
+  tab = open_tab("/", browser: browser)
+  if window is some((width, height)) { tab.resize(width, height) }
+  if name is some(chosen) { edit_switch(tab, chosen) } else { tab.click("Edit switch") }
+  tab
+}
+
+// The editor is open, one edit is on trial and another can be redone, so any control can be used.
+pub fn open_busy_tab(
+  on_trial: Control = :audience,
+  window: (Int, Int)? = none,
+  browser: Str = "tab",
+) -> BrowserTab {
+  tab = open_editor(window: window, browser: browser)
+  use_control(tab, on_trial)
+  for label in ["Plus", "Undo"] { tab.click(label) }
+  tab
+}
+
+// Stories and Ranked feed are on trial at 1–92, and the report is open.
+pub fn open_planned() -> BrowserTab {
+  tab = open_tab("/")
+  try_plan(tab, "250")
+  tab.click("Gains and losses")
+  tab
+}
+
 pub fn find_user(tab: BrowserTab, person: Person) {
   tab.type("Find a user", person.name)
   tab.press("enter")
@@ -33,6 +76,20 @@ pub fn figures(tab: BrowserTab, name: Str) -> List<Text> {
 // "What changes": each switch's name, and then its changes.
 pub fn changes(tab: BrowserTab) -> List<Text> { tab.texts(css(".group :is(h4, .phrases li)")) }
 
+// The switches in "What changes".
+pub fn groups(tab: BrowserTab) -> List<Text> { tab.texts(css(".group h4")) }
+
+// The rows of "Who gains or loses", such as "Stories 61 → 252".
+pub fn report(tab: BrowserTab) -> List<Text> {
+  (names, totals) = (tab.texts(css(".impact > :first-child")), tab.texts(css(".impact .totals")))
+  List.filled_by(names.size, i => "{names[i]} {totals[i]}")
+}
+
+// What the trial's bar says of gains and losses. It's empty if there's no trial.
+pub fn bar(tab: BrowserTab) -> List<Text> { tab.texts(css(".trial-bar p")) }
+
+pub fn switch_names(tab: BrowserTab) -> List<Text> { tab.texts(css(".entry .name")) }
+
 pub fn saved(tab: BrowserTab) -> Boards {
   json.decode<Boards>(tab.stored(:unsent, "switches") else panic("an edit was saved"))
 }
@@ -43,11 +100,35 @@ pub fn add_switch(tab: BrowserTab, name: Str) {
   tab.click("Add")
 }
 
+// It leaves the central switch as it is.
+pub fn edit_switch(tab: BrowserTab, name: Str) {
+  tab.click("Edit switch")
+  tab.type("Switch to edit", name)
+}
+
+// Renames the switch that's in the editor.
+pub fn rename(tab: BrowserTab, name: Str) {
+  tab.click("Rename")
+  tab.type("Name", name)
+  tab.click("Save")
+}
+
+pub fn try_plan(tab: BrowserTab, target: Str) {
+  tab.click("Plan")
+  tab.type("Target", target)
+  tab.click("Try this plan")
+}
+
 pub fn apply_only(tab: BrowserTab, name: Str) { tab.click("Apply only this: {name}") }
 
 pub fn open_file(tab: BrowserTab, text: Str) {
   tab.add_file("switches.json", "application/json", text.bytes)
   tab.type(css("input[type=file]"), "switches.json")
+}
+
+// `switches` are the entries of a file's list.
+pub fn open_as_trial(tab: BrowserTab, switches: Str) {
+  open_file(tab, `{"switches": [` + switches + "]}")
 }
 
 pub fn start_over(tab: BrowserTab, choice: Str) {
@@ -60,8 +141,7 @@ pub fn tick_protected(tab: BrowserTab) { tab.click(role(:checkbox, "Protected"))
 
 // Ticks or unticks a switch's Protected, and leaves the central switch as it is.
 pub fn toggle_protection(tab: BrowserTab, name: Str) {
-  tab.click("Edit switch")
-  tab.type("Switch to edit", name)
+  edit_switch(tab, name)
   tick_protected(tab)
 }
 
@@ -95,11 +175,7 @@ pub table Control | is_edit: Bool {
 pub fn use_control(tab: BrowserTab, control: Control) {
   match control {
     :lift => tab.click("Try it without that rule")
-    :plan => {
-      tab.click("Plan")
-      tab.type("Target", "1000")
-      tab.click("Try this plan")
-    }
+    :plan => try_plan(tab, "1000")
     :range => {
       tab.type("Last number", "70")
       tab.press("enter")
@@ -114,18 +190,14 @@ pub fn use_control(tab: BrowserTab, control: Control) {
       tab.click(role(:menuitem, "Holdout"))
     }
     :unlink => tab.click("Remove the link to New camera")
-    :rename => {
-      tab.click("Rename")
-      tab.type("Name", "Clips")
-      tab.click("Save")
-    }
+    :rename => rename(tab, "Clips")
     :add => add_switch(tab, "Polls")
     :remove => {
       tab.click("Remove")
       tab.click("Remove it")
     }
     :file => {
-      open_file(tab, `{"switches": [{"name": "Stories"}]}`)
+      open_as_trial(tab, `{"name": "Stories"}`)
       tab.click("Replace it")
     }
     :apply => tab.click("Apply")
@@ -138,12 +210,4 @@ pub fn use_control(tab: BrowserTab, control: Control) {
     :redo => tab.click("Redo")
     :start_over => start_over(tab, "Start with no switches")
   }
-}
-
-// A tab with a trial and a step to redo, so that any control can be used.
-pub fn open_busy_tab() -> BrowserTab {
-  tab = open_tab("/")
-  tab.click("Edit switch")
-  for label in ["Plus", "Creator", "Undo"] { tab.click(label) }
-  tab
 }

@@ -1,5 +1,5 @@
 import test_tabs { BoundingBox, BrowserTab, css, open_tab, wait }
-import ./helpers { headline, open_file }
+import ./helpers { headline, open_file, open_sized }
 import ./rules/board { Board }
 import ./rules/layout { box_width }
 import ./rules/switch { Link, Switch }
@@ -66,8 +66,7 @@ test "the map of a long chain zooms in far enough to be read" {
 
 test "at any length, on a phone too, zooming in brings a box into view at full size" {
   set_time_limit(240s)
-  tab = open_tab("/")
-  tab.resize(each(360, 1280), 800)
+  tab = open_sized(each(360, 1280), 800)
   boxes = zoomed_boxes(tab, each(3, 25, 200))
   frame = tab.bounding_box(css(".zoomable-frame"))
   expect boxes[0].width >= F64(box_width) and boxes.any(box => box.overlaps(frame))
@@ -127,8 +126,7 @@ test "Tab shows each box on a wide map and on one that's taller than the window,
 
 test "clicking or tapping a box that the frame cuts off doesn't move the map" {
   set_time_limit(120s)
-  tab = open_tab("/")
-  tab.resize(1440, 900)
+  tab = open_sized(1440, 900)
   open_zoomed_map(tab, 1)
   tab.click("Open Holdout")
   (frame, before) = (tab.bounding_box(css(".zoomable-frame")), place_in_frame(tab))

@@ -1,6 +1,6 @@
 import json
 import test_tabs { BrowserTab, css, open_tab }
-import ./helpers { changes, figures, open_file }
+import ./helpers { bar, changes, figures, open_as_trial, open_file, switch_names }
 import ./rules/boards { Boards }
 import ./rules/example { example }
 import ./rules/switch { Switch }
@@ -30,7 +30,7 @@ test "a file that spells a name with two spaces only renames that switch" {
   spelled = each(`"name": "New camera"`, `"New camera"`)
   open_file(tab, tab.downloads()[0].text().replace(spelled, spelled.replace("w c", "w  c")))
   expect changes(tab) == ["New camera", "Renamed from New camera"]
-  expect tab.texts(css(".trial-bar p")) == ["Nobody gains or loses anything"]
+  expect bar(tab) == ["Nobody gains or loses anything"]
   expect counts(tab).size == 12 and counts(tab)[..2] == ["61", "540"]
   tab.click("Download")
   expect tab.downloads()[1].text().contains(`"name": "New  camera"`)
@@ -54,21 +54,21 @@ test "adding and renaming refuse a name that looks like another, or can't be see
   }
 
   submit_name(tab, "Newcamera")
-  expect tab.texts(css(".entry .name")).last() == "Newcamera"
+  expect switch_names(tab).last() == "Newcamera"
 }
 
 test "a file can't spell one name in two ways for two switches" {
   tab = open_tab("/")
-  open_file(tab, `{"switches": [{"name": "Lite mode"}, {"name": "Lite\tmode"}]}`)
+  open_as_trial(tab, `{"name": "Lite mode"}, {"name": "Lite\tmode"}`)
   expect tab.is_visible("The file wasn’t opened. There’s already a switch called Lite mode.")
   expect tab.is_disabled("Undo") and counts(tab).size == 12
 }
 
 test "a file's link finds its switch under another spelling" {
   tab = open_tab("/")
-  open_file(
+  open_as_trial(
     tab,
-    `{"switches": [{"name": "Lite mode", "rollout": {"low": 1, "high": 30}}, {"name": "Polls", "needs": {"lite  mode": "off"}}]}`,
+    `{"name": "Lite mode", "rollout": {"low": 1, "high": 30}}, {"name": "Polls", "needs": {"lite  mode": "off"}}`,
   )
   expect figures(tab, "Lite mode") == ["+300", "300"] and figures(tab, "Polls") == ["+700", "700"]
 }
@@ -88,6 +88,6 @@ test "a name that was saved before it clashed or counted as blank opens, and can
   tab.click("Edit switch")
   tab.click("Rename")
   submit_name(tab, "Beta camera")
-  expect tab.texts(css(".trial-bar p")) == ["Nobody gains or loses anything"]
+  expect bar(tab) == ["Nobody gains or loses anything"]
   expect not download_warns(tab)
 }

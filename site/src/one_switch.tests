@@ -1,29 +1,11 @@
 import test_tabs { BrowserTab, css, open_tab }
 import ./helpers {
-  add_switch, apply_only, changes, figures, headline, open_file, toggle_protection, use_control,
+  add_switch, apply_only, bar, changes, edit_switch, figures, groups, headline, open_as_trial,
+  open_editor, open_planned, open_sized, rename, report, switch_names, toggle_protection,
+  use_control,
 }
 
 with test_tabs
-
-fn groups(tab: BrowserTab) -> List<Text> { tab.texts(css(".group h4")) }
-
-// The rows of "Who gains or loses", such as "Stories 61 → 252".
-fn report(tab: BrowserTab) -> List<Text> {
-  (names, totals) = (tab.texts(css(".impact > :first-child")), tab.texts(css(".impact .totals")))
-  List.filled_by(names.size, i => "{names[i]} {totals[i]}")
-}
-
-fn bar(tab: BrowserTab) -> List<Text> { tab.texts(css(".trial-bar p")) }
-
-// Stories and Ranked feed are on trial at 1–92.
-fn open_planned() -> BrowserTab {
-  tab = open_tab("/")
-  tab.click("Plan")
-  tab.type("Target", "250")
-  tab.click("Try this plan")
-  tab.click("Gains and losses")
-  tab
-}
 
 test "a plan's switches can be applied one at a time, until there's no trial" {
   set_time_limit(120s)
@@ -100,20 +82,18 @@ test "a switch's changes have one button, and are applied together" {
 test "an added switch is released without another that was added before it" {
   set_time_limit(120s)
   tab = open_tab("/")
-  names = tab.texts(css(".entry .name"))
+  names = switch_names(tab)
   for name in ["Polls", "Quizzes"] { add_switch(tab, name) }
   tab.click("Gains and losses")
   apply_only(tab, "Quizzes")
   expect report(tab) == ["Polls 0 → 1,000"]
   tab.click("Discard")
-  expect names.size == 12 and tab.texts(css(".entry .name")) == names + ["Quizzes"]
+  expect names.size == 12 and switch_names(tab) == names + ["Quizzes"]
 }
 
 test "a removed switch takes the links to it out of the release" {
   set_time_limit(120s)
-  tab = open_tab("/")
-  tab.click("Edit switch")
-  tab.type("Switch to edit", "Holdout")
+  tab = open_editor(name: "Holdout")
   use_control(tab, :remove)
   tab.click("Try Stories without “Data saver is off”")
   tab.click("Gains and losses")
@@ -129,10 +109,6 @@ fn refused(tab: BrowserTab, name: Str) -> Text {
   apply_only(tab, name)
   expect tab.stored(:unsent, "switches") == saved
   tab.texts(css(`.group:has([aria-label$=": ` + name + `"]) [role=alert]`)).join("")
-}
-
-fn open_as_trial(tab: BrowserTab, switches: Str) {
-  open_file(tab, `{"switches": [` + switches + "]}")
 }
 
 test "a switch that needs another's change says so, and can be applied after it" {
@@ -162,13 +138,9 @@ test "a switch that needs another's change says so, and can be applied after it"
 
 test "a switch that's given a removed one's name has its own button, and waits for the removal" {
   set_time_limit(120s)
-  tab = open_tab("/")
-  tab.click("Edit switch")
-  tab.type("Switch to edit", "Live video")
+  tab = open_editor(name: "Live video")
   use_control(tab, :remove)
-  tab.click("Rename")
-  tab.type("Name", "Live video")
-  tab.click("Save")
+  rename(tab, "Live video")
   tab.click("Gains and losses")
   expect changes(tab) == ["Live video", "Renamed from Stories", "Live video", "Removed"]
   expect refused(tab, "Live video").ends_with("still has another switch called Live video.")
@@ -225,10 +197,9 @@ test "while Apply is refused, a harmless switch can be applied, and so can an un
 test "a switch that was entered again is applied as a change, or else keeps its place" {
   set_time_limit(120s)
   tab = open_tab("/")
-  names = tab.texts(css(".entry .name"))
+  names = switch_names(tab)
   tab.click("Try Stories without “Data saver is off”")
-  tab.click("Edit switch")
-  tab.type("Switch to edit", "Holdout")
+  edit_switch(tab, "Holdout")
   use_control(tab, :remove)
   add_switch(tab, "Holdout")
   tab.click("Gains and losses")
@@ -243,7 +214,7 @@ test "a switch that was entered again is applied as a change, or else keeps its 
   } else {
     apply_only(tab, "Stories")
     tab.click("Discard")
-    expect tab.texts(css(".entry .name")) == names and figures(tab, "Stories") == ["76"]
+    expect switch_names(tab) == names and figures(tab, "Stories") == ["76"]
   }
 }
 
@@ -285,8 +256,7 @@ test "a double click doesn't apply the switch whose button moves under the point
 
 test "on a phone, a group with a long name, its button and its reason all fit" {
   set_time_limit(120s)
-  tab = open_tab("/")
-  tab.resize(360, 740)
+  tab = open_sized(360, 740)
   name = "W".repeat(40)
   open_as_trial(tab, `{"name": "` + name + `", "needs": {"Polls": "on"}}, {"name": "Polls"}`)
   expect refused(tab, name).contains("It links to Polls")

@@ -1,5 +1,5 @@
 import test_tabs { css, open_tab, role, wait }
-import ./helpers { find_user, open_file, saves_data, someone, suits_stories }
+import ./helpers { find_user, open_as_trial, saves_data, someone, suits_stories }
 
 with test_tabs
 
@@ -144,9 +144,9 @@ test "a filter on a result that a trial does away with can be cleared" {
 test "a rule isn't called the only one in someone's way if lifting it would leave them out" {
   tab = open_tab("/")
   name = someone(it => it.number == 23 and it.platform == :ios and it.version == :v9).first_name()
-  open_file(
+  open_as_trial(
     tab,
-    `{"switches": [{"name": "A", "needs": {"B": "on", "C": "on"}}, {"name": "B", "enabled": false}, {"name": "C", "needs": {"B": "off"}}]}`,
+    `{"name": "A", "needs": {"B": "on", "C": "on"}}, {"name": "B", "enabled": false}, {"name": "C", "needs": {"B": "off"}}`,
   )
   expect tab.texts(css(".root p")) == ["It’s disabled for everyone."]
   expect tab.texts(css(".others .switch-link")) == ["C"] and tab.count(css(".only")) == 0
@@ -171,9 +171,9 @@ test "an exclusion that stops someone says that the other switch is on" {
 
 test "an exclusion that would stop someone later says that the other switch would be on" {
   tab = open_tab("/")
-  open_file(
+  open_as_trial(
     tab,
-    `{"switches": [{"name": "Editor", "rollout": {"low": 1, "high": 10}}, {"name": "Lite mode", "needs": {"Editor": "on"}}, {"name": "Polls", "needs": {"Editor": "on", "Lite mode": "off"}}]}`,
+    `{"name": "Editor", "rollout": {"low": 1, "high": 10}}, {"name": "Lite mode", "needs": {"Editor": "on"}}, {"name": "Polls", "needs": {"Editor": "on", "Lite mode": "off"}}`,
   )
   tab.click("Open Polls")
   find_user(tab, someone(it => it.name == "Dana Park"))

@@ -1,18 +1,10 @@
-import test_tabs { BoundingBox, BrowserTab, css, open_blank_tab, role }
-import ./helpers { toggle_protection }
+import test_tabs { BoundingBox, css, role }
+import ./helpers { open_sized, rename, toggle_protection }
 
 with test_tabs
 
 const bar_buttons: List<Text> = ["See who", "Discard", "Apply"]
 const top_buttons: List<Text> = ["Undo", "Redo", "Open a file", "Download", "Start over"]
-
-fn open_sized(width: Int, height: Int, has_touch: Bool) -> BrowserTab {
-  tab = open_blank_tab()
-  if has_touch { tab.add_touch_screen() }
-  tab.visit("/")
-  tab.resize(width, height)
-  tab
-}
 
 fn is_within(box: BoundingBox, width: Int, height: Int) -> Bool {
   0.0 <= box.x <= F64(width) - box.width and 0.0 <= box.y <= F64(height) - box.height
@@ -21,7 +13,7 @@ fn is_within(box: BoundingBox, width: Int, height: Int) -> Bool {
 test "on a touch phone, both bars' buttons are wholly in view, and as large as a finger needs" {
   set_time_limit(120s)
   (width, height) = each((320, 640), (360, 800), (390, 800))
-  tab = open_sized(width, height, true)
+  tab = open_sized(width, height, has_touch: true)
   tab.tap("Try it without that rule")
   expect not tab.overflows_horizontally(css("html"))
   for button in top_buttons + bar_buttons {
@@ -38,13 +30,11 @@ test "on a touch phone, both bars' buttons are wholly in view, and as large as a
 // The widths are the least, and those on either side of where the styles change.
 test "from 320 px up, with or without touch, every tab fits and both bars are in view" {
   set_time_limit(240s)
-  tab = open_sized(1280, 640, each(false, true))
+  tab = open_sized(1280, 640, has_touch: each(false, true))
 
   // The widest that things get: a long name, a refusal and a walk.
   toggle_protection(tab, "New camera")
-  tab.click("Rename")
-  tab.type("Name", "W".repeat(40))
-  tab.click("Save")
+  rename(tab, "W".repeat(40))
   tab.click("Enabled")
   tab.type("Switch to edit", "Stories")
   tab.click("Next step")
@@ -64,7 +54,7 @@ test "from 320 px up, with or without touch, every tab fits and both bars are in
 
 test "on a phone, the walk's steps stay under the finger" {
   set_time_limit(120s)
-  tab = open_sized(each(320, 360, 390), 800, true)
+  tab = open_sized(each(320, 360, 390), 800, has_touch: true)
   place = tab.bounding_box("Next step")
   for _ in 0..4 {
     tab.tap("Next step")

@@ -3,7 +3,8 @@ import ./rules/board { Board }
 import ./rules/switch { Link, Range, Switch }
 import ./rules/switch_file { write_file }
 import ./helpers {
-  changes, figures, open_file, refusal, start_over, toggle_protection, use_control,
+  add_switch, changes, figures, open_as_trial, open_file, refusal, start_over, toggle_protection,
+  use_control,
 }
 
 with test_tabs
@@ -149,7 +150,7 @@ test "a plan starts from the trial, and is added to it" {
 }
 
 fn plan_for_polls(tab: BrowserTab, switches: Str) {
-  open_file(tab, `{"switches": [` + switches + "]}")
+  open_as_trial(tab, switches)
   tab.click("Apply")
   tab.click("Open Polls")
   tab.click("Plan")
@@ -202,7 +203,7 @@ test "a hold stays with a renamed switch, and doesn't pass to one that takes its
       use_control(tab, :add)
     }
     "file" => {
-      open_file(tab, `{"switches": [{"name": "Polls"}]}`)
+      open_as_trial(tab, `{"name": "Polls"}`)
       tab.click("Replace it")
     }
     else => {
@@ -234,9 +235,7 @@ test "a protected switch that's removed and entered again is spared like any oth
   toggle_protection(tab, "Holdout")
   tab.click("Apply")
   use_control(tab, :remove)
-  tab.click("New switch")
-  tab.type("Name", "Holdout")
-  tab.click("Add")
+  add_switch(tab, "Holdout")
   tab.click("Open Stories")
   expect offer_for(tab, "82")[0] == "Stories Rollout: 1–50 → 1–51"
 }

@@ -1,7 +1,7 @@
 import json
 import test_tabs { BrowserTab, css, open_tab }
 import ./helpers {
-  changes, figures, open_file, refusal, start_over, toggle_protection, use_control,
+  add_switch, changes, figures, open_file, refusal, start_over, toggle_protection, use_control,
 }
 import ./rules/boards { Boards }
 import ./rules/example { example }
@@ -113,9 +113,7 @@ test "a protected switch that's removed and entered again is lost only by those 
   tab = open_protecting("Holdout")
   use_control(tab, :remove)
   expect tab.is_disabled("Apply")
-  tab.click("New switch")
-  tab.type("Name", "holdout")
-  tab.click("Add")
+  add_switch(tab, "holdout")
   expect tab.is_enabled("Apply")
   tab.type("End of range", "50")
   expect tab.is_visible("Can’t be applied: 50 people would lose holdout")

@@ -1,13 +1,12 @@
 import test_tabs { open_tab }
-import ./helpers { Control, saved, use_control }
+import ./helpers { Control, open_editor, saved, use_control }
 import ./rules/example { example }
 
 with test_tabs
 
 test "each control changes the trial, and the release only changes with Apply" {
   set_time_limit(240s)
-  tab = open_tab("/")
-  tab.click("Edit switch")
+  tab = open_editor()
   var trial = copy example
   for control in Control.all.filter(control => control.is_edit) {
     use_control(tab, control)

@@ -1,5 +1,5 @@
-import test_tabs { BrowserTab, css, open_blank_tab, open_tab, wait }
-import ./helpers { toggle_protection }
+import test_tabs { BrowserTab, css, open_tab, wait }
+import ./helpers { open_sized, toggle_protection }
 
 with test_tabs
 
@@ -31,11 +31,8 @@ test "See who shows the report, and leaves the headline whole or out of sight" {
 
 test "on a phone, one tap beside the dots shows the picked user's chain" {
   set_time_limit(240s)
-  tab = open_blank_tab()
-  tab.add_touch_screen()
-  tab.visit("/")
   (width, height) = each((360, 640), (390, 844))
-  tab.resize(width, height)
+  tab = open_sized(width, height, has_touch: true)
   tab.tap("Edit switch")
   tab.tap(css(".crowd .caption"))
   expect 0.0 <= tab.bounding_box(css(".crowd > svg")).y - bottom_of(tab, ".to-chain") < 20.0
@@ -53,8 +50,7 @@ test "on a phone, one tap beside the dots shows the picked user's chain" {
 
 test "on a phone, the trial's bar has all of the reason, and leaves the end of the page clear" {
   set_time_limit(120s)
-  tab = open_tab("/")
-  tab.resize(360, 740)
+  tab = open_sized(360, 740)
   toggle_protection(tab, "Retro filters")
   tab.click("Try it without that rule")
   expect not tab.overflows_horizontally(css(".trial-bar small"))

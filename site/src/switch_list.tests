@@ -1,33 +1,31 @@
-import test_tabs { BrowserTab, css, open_tab }
-import ./helpers { headline, open_file, use_control }
+import test_tabs { css, open_tab }
+import ./helpers { headline, open_file, switch_names, use_control }
 import ./rules/board { Board }
 import ./rules/switch { Switch }
 import ./rules/switch_file { write_file }
 
 with test_tabs
 
-fn listed(tab: BrowserTab) -> List<Text> { tab.texts(css(".entry .name")) }
-
 test "part of a name narrows the list, and leaves the central switch as it is" {
   tab = open_tab("/")
   tab.type("Find a switch", "CAM")
-  expect listed(tab) == ["New camera", "Classic camera"]
+  expect switch_names(tab) == ["New camera", "Classic camera"]
   expect headline(tab).starts_with("Stories is")
   tab.click("Open Classic camera")
   expect headline(tab).starts_with("Classic camera is")
   expect not tab.is_visible("No switch has that in its name.")
 
   tab.type("Find a switch", "zebra")
-  expect listed(tab).is_empty() and tab.is_visible("No switch has that in its name.")
+  expect switch_names(tab).is_empty() and tab.is_visible("No switch has that in its name.")
   tab.type("Find a switch", "")
-  expect listed(tab).size == 12
+  expect switch_names(tab).size == 12
 }
 
 test "a search doesn't hide a switch that's just been added" {
   tab = open_tab("/")
   tab.type("Find a switch", "cam")
   use_control(tab, :add)
-  expect listed(tab).last() == "Polls"
+  expect switch_names(tab).last() == "Polls"
 }
 
 test "with 40 long names, the search stays in view and each name is shown whole" {

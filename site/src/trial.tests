@@ -1,5 +1,5 @@
 import test_tabs { css, open_tab }
-import ./helpers { changes, figures, headline, suits_stories, use_control }
+import ./helpers { add_switch, bar, changes, figures, headline, suits_stories, use_control }
 import ./rules/sample { everyone }
 
 with test_tabs
@@ -23,8 +23,7 @@ test "lifting a rule shows who gains the feature, and who loses others" {
   )
   paying = upgraded.count(person => person.plan != :free)
   expect figures(tab, "Retro filters") == ["−{paying}", "{136 - paying}"]
-  expect tab.texts(css(".trial-bar p"))
-    == ["350 people gain something, and {upgraded.size} lose something"]
+  expect bar(tab) == ["350 people gain something, and {upgraded.size} lose something"]
 
   tab.click("Open Retro filters")
   expect tab.count(css(".crowd > svg .loses")) == paying
@@ -139,14 +138,12 @@ test "a switch that's removed and entered again isn't lost by those who keep it"
   tab.click("Open Holdout")
   tab.click("Edit switch")
   use_control(tab, :remove)
-  tab.click("New switch")
-  tab.type("Name", "Holdout")
-  tab.click("Add")
+  add_switch(tab, "Holdout")
   tab.click("See who")
 
   // Holdout goes from 100 people to everyone, and Status notes is lost by the 20 who gain Stories.
   expect figures(tab, "Holdout") == ["+900", "1,000"]
-  expect tab.texts(css(".trial-bar p")) == ["1,000 people gain something, and 20 lose something"]
+  expect bar(tab) == ["1,000 people gain something, and 20 lose something"]
   expect changes(tab) == [
     "Ranked feed", "No longer needs Holdout to be off",
     "Holdout", "Description changed", "Rollout: 46–55 → 1–100",

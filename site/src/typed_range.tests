@@ -1,29 +1,21 @@
 // A range that is typed without Enter goes on trial as a press takes the focus from its field.
 import json
-import test_tabs { BrowserTab, css, open_tab, wait }
-import ./helpers { changes, figures, saved }
+import test_tabs { BrowserTab, css, wait }
+import ./helpers { changes, desktop, figures, open_busy_tab, open_editor, saved }
 import ./rules/board { Board }
 import ./rules/edits { with_edit }
 import ./rules/switch { Id, Range, Switch }
 
 with test_tabs
 
-fn says(tab: BrowserTab, undone: Str) -> Bool {
-  tab.has_text(css("body"), "{undone}. That press only put the typed range on trial.")
-}
-
-fn open_editing(name: Str, detail: Str) -> BrowserTab {
-  tab = open_tab("/")
-  tab.resize(1440, 900)
-  tab.click("Edit switch")
-  tab.type("Switch to edit", name)
-  tab.click(detail)
-  tab
+fn says(tab: BrowserTab, outcome: Str) -> Bool {
+  tab.has_text(css("body"), "{outcome}. That press only put the typed range on trial.")
 }
 
 // Stories is on trial at 1–60, and 8 has been typed as its last number.
 fn open_with_slip() -> BrowserTab {
-  tab = open_editing("Stories", "Gains and losses")
+  tab = open_editor(name: "Stories", window: desktop)
+  tab.click("Gains and losses")
   tab.type("Last number", "60")
   tab.press("enter")
   tab.type("Last number", "8")
@@ -82,7 +74,8 @@ test "on a narrow window, the message leaves the trial's bar clear for the secon
 
 test "after a range is typed, the headline lifts no rule that it hadn't named" {
   set_time_limit(120s)
-  tab = open_editing("Media pipeline", "Gains and losses")
+  tab = open_editor(name: "Media pipeline", window: desktop)
+  tab.click("Gains and losses")
   tab.type("First number", "10")
   tab.click("Try it without that rule")
   expect changes(tab) == ["Media pipeline", "Rollout: 36–100 → 10–100"]
@@ -91,7 +84,8 @@ test "after a range is typed, the headline lifts no rule that it hadn't named" {
 
 test "after a range is typed, Plan tries no plan that it hadn't offered" {
   set_time_limit(120s)
-  tab = open_editing("Holdout", "Plan")
+  tab = open_editor(name: "Holdout", window: desktop)
+  tab.click("Plan")
   tab.type("Target", "200")
   expect tab.texts(css(".widenings li")) == ["Stories Rollout: 1–50 → 1–82"]
   tab.type("Last number", "56")
@@ -113,13 +107,10 @@ fn with_slip(board: Board, slip: Slip) -> List<Switch> {
   with_edit(board, slip.id, :roll_out(range)).listed()
 }
 
-// There's a trial, a plan on offer and a step to redo, so that any button can be pressed.
-fn open_busy(browser: Str, slip: Slip, detail: Str) -> BrowserTab {
-  tab = open_tab("/", browser: browser)
-  tab.resize(1440, 1400)
-  tab.click("Edit switch")
-  tab.type("End of range", "60")
-  for label in ["Plus", "Undo", "Plan"] { tab.click(label) }
+// Stories is on trial at 1–60, a plan is on offer, and the editor is on the slip's switch.
+fn open_before_slip(browser: Str, slip: Slip, detail: Str) -> BrowserTab {
+  tab = open_busy_tab(on_trial: :slider, window: (1440, 1400), browser: browser)
+  tab.click("Plan")
   tab.type("Target", "200")
   tab.type("Switch to edit", slip.name)
   tab.click(detail)
@@ -142,7 +133,8 @@ test "a press does what it would with nothing typed, or only puts the range on t
     ("Plan", "Try this plan"),
     ("Gains and losses", "Apply only this: Stories"),
   )
-  (tab, untyped) = (open_busy("typed", slip, detail), open_busy("untyped", slip, detail))
+  (tab, untyped) =
+    (open_before_slip("typed", slip, detail), open_before_slip("untyped", slip, detail))
   shown = saved(tab)
   untyped.click(button)
   if tab.value("First number") != "{slip.low}" { tab.type("First number", "{slip.low}") }
@@ -170,7 +162,7 @@ test "a press doesn't act on what another tab saves while the button is down" {
     ("Plan", "Try this plan"),
     ("Gains and losses", "Apply only this: Stories"),
   )
-  tab = open_busy("tab", :released, detail)
+  tab = open_before_slip("tab", :released, detail)
   var other = saved(tab)
   other.set_trial(with_edit(other.trial, 1, :roll_out(Range { low: 1, high: 61 })))
   tab.hover(button)
