@@ -7,7 +7,7 @@ import ./helpers {
 }
 import ./rules/board { Board }
 import ./rules/boards { Boards }
-import ./rules/helpers as model { Tweak, board_from, plainly_loses }
+import ./rules/helpers as model { Tweak, board_from, boards_of, plainly_loses }
 import ./rules/sample { everyone }
 import ./rules/switch { State }
 import ./rules/words { people_count, series }
@@ -128,8 +128,7 @@ fn drawn_board(seed: Int) -> Board {
 test "whatever a step takes from anyone, the report counted it or the question did" {
   set_time_limit(240s)
   seed = each(0..10)
-  var boards = Boards.releasing(drawn_board(2 * seed))
-  boards.set_trial(drawn_board(2 * seed + 1))
+  boards = boards_of(drawn_board(2 * seed), drawn_board(2 * seed + 1))
   tab = open_tab("/")
   tab.store(:unsent, "switches", json.encode(boards))
   tab.click("Gains and losses")

@@ -1,8 +1,5 @@
-import ./switch { Link }
-
-fn linked(id: Id, targets: [Id]) -> Switch {
-  Switch { id, name: "S{id}", links: targets.map(target => Link { target, must_be: :on }) }
-}
+import ./helpers { excludes, needing, needs }
+import ./switch
 
 fn ids(switches: [Switch]) -> List<Id> { switches.map(switch => switch.id) }
 
@@ -15,29 +12,34 @@ fn loop_in(switches: [Switch]) -> List<Id> {
 }
 
 test "switches are put after those that they link to" {
-  board = Board.of([linked(1, [2, 3]), linked(2, [4]), linked(3, [4]), linked(4, [])])
+  board = Board.of([needing(1, [2, 3]), needing(2, [4]), needing(3, [4]), needing(4, [])])
   expect ids(board.switches) == [4, 2, 3, 1]
   expect ids(board.listed()) == [1, 2, 3, 4]
 }
 
 test "a loop is refused and named, without the switches that only lead into it" {
-  expect loop_in([linked(1, [1])]) == [1, 1]
-  expect loop_in([linked(1, [2]), linked(2, [5, 3]), linked(3, [4]), linked(4, [2]), linked(5, [])])
-    == [2, 3, 4, 2]
+  expect loop_in([needing(1, [1])]) == [1, 1]
+  expect loop_in([
+    needing(1, [2]),
+    needing(2, [5, 3]),
+    needing(3, [4]),
+    needing(4, [2]),
+    needing(5, []),
+  ]) == [2, 3, 4, 2]
 }
 
 test "an exclusion closes a loop too" {
-  excluding = Switch { id: 2, name: "B", links: [Link { target: 1, must_be: :off }] }
-  expect loop_in([linked(1, [2]), excluding]) == [1, 2, 1]
+  excluding = Switch { id: 2, name: "B", links: [excludes(1)] }
+  expect loop_in([needing(1, [2]), excluding]) == [1, 2, 1]
 }
 
 test "a link to nothing and a repeated id are refused" {
-  expect Board.of([linked(1, [2]), linked(2, [9])]) fails Refusal.missing(9)
-  expect Board.of([linked(1, []), linked(1, [])]) fails Refusal.repeated(1)
+  expect Board.of([needing(1, [2]), needing(2, [9])]) fails Refusal.missing(9)
+  expect Board.of([needing(1, []), needing(1, [])]) fails Refusal.repeated(1)
 }
 
 test "a saved board with a loop can't be read" {
-  saved = json.encode(Board.of([linked(1, []), linked(2, [1])]))
+  saved = json.encode(Board.of([needing(1, []), needing(2, [1])]))
   expect json.try_decode<Board>(saved) is not none
   expect json.try_decode<Board>(saved.replace(`"target":1`, `"target":2`)) is none
 }
@@ -45,11 +47,11 @@ test "a saved board with a loop can't be read" {
 type SmallId = Int where 0 <= it < 6
 
 test "a link is refused just when its target already leads back" (links: [(SmallId, SmallId)]) {
-  var board = Board.of(List.filled_by(6, id => linked(id, [])))
+  var board = Board.of(List.filled_by(6, id => needing(id, [])))
   var leads_to = List.filled_by(6, from => List.filled_by(6, to => from == to))
   for (from, to) in links {
     var switch = copy board.get(from)
-    switch.links.push(Link { target: to, must_be: :on })
+    switch.links.push(needs(to))
     if leads_to[to][from] {
       expect board.with_switch(switch) fails Refusal.circular(_)
       continue

@@ -1,17 +1,12 @@
 import ./example { example }
-import ./helpers { Tweak, board_from, plainly_has, some_people }
+import ./helpers { Tweak, board_from, needs, plainly_has, some_people }
 import ./sample { everyone }
-import ./switch { Link, Range }
+import ./switch { Range }
 
 test "two half releases reach the people that they share, and not a quarter" {
   for (low, high, expected) in [(1, 50, 500), (51, 100, 0), (41, 90, 100)] {
     board = Board.of([
-      Switch {
-        id: 1,
-        name: "A",
-        range: Range { low: 1, high: 50 },
-        links: [Link { target: 2, must_be: :on }],
-      },
+      Switch { id: 1, name: "A", range: Range { low: 1, high: 50 }, links: [needs(2)] },
       Switch { id: 2, name: "B", range: Range { low, high } },
     ])
     census = take_census(board, everyone)

@@ -1,40 +1,26 @@
 import ./census { take_census }
 import ./example { example }
-import ./helpers { Tweak, board_from, some_people }
+import ./helpers { Tweak, ana, board_from, excludes, needs, some_people }
 import ./trail { route_from, steps_along }
-
-const ana = Person {
-  id: 0,
-  name: "Ana",
-  number: 40,
-  platform: :ios,
-  country: :brazil,
-  plan: :free,
-  version: :v9,
-}
 
 fn stories_chain(person: Person) -> List<(Text, Rule)> {
   blocking_chain(example, 1, person).map(step => (step.switch.name, step.rule))
 }
 
-fn needs(target: Id) -> Rule { :link(Link { target, must_be: :on }) }
-
-fn excludes(target: Id) -> Rule { :link(Link { target, must_be: :off }) }
-
 test "someone who has the switch has no chain" { expect stories_chain(ana).is_empty() }
 
 test "a chain goes down through prerequisites to the rule that's at fault" {
   expect stories_chain(Person { ..ana, number: 35 })
-    == [("Stories", needs(2)), ("New camera", needs(3)), ("Media pipeline", :rollout)]
+    == [("Stories", :link(needs(2))), ("New camera", :link(needs(3))), ("Media pipeline", :rollout)]
   expect stories_chain(Person { ..ana, number: 46 })
-    == [("Stories", needs(4)), ("Ranked feed", excludes(6))]
+    == [("Stories", :link(needs(4))), ("Ranked feed", :link(excludes(6)))]
 }
 
 test "a switch's own rules are blamed before its prerequisites" {
   expect stories_chain(Person { ..ana, number: 1, platform: :web })
     == [("Stories", :audience(:platform))]
   expect stories_chain(Person { ..ana, number: 1, platform: :android })
-    == [("Stories", excludes(5))]
+    == [("Stories", :link(excludes(5)))]
 }
 
 test "a chain ends at the step where the trail loses that person" (tweaks: [Tweak]) {

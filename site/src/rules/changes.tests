@@ -1,6 +1,6 @@
 import ./edits { Edit, edited, without_switch }
 import ./example { example }
-import ./helpers { Tweak, board_from }
+import ./helpers { Tweak, board_from, excludes }
 
 fn lines(trial: Board) -> List<Text> {
   changes_between(example, trial).map(change => "{change.name} / {change.text}")
@@ -14,7 +14,7 @@ test "each kind of edit is described" {
     :protect(true),
     :toggle(:ios),
     :allow_any(:version),
-    :link(Link { target: 3, must_be: :off }),
+    :link(excludes(3)),
   ] {
     camera = edited(camera, change)
   }

@@ -1,5 +1,5 @@
 import ./example { example }
-import ./helpers { Tweak, board_from }
+import ./helpers { Tweak, board_from, excludes }
 
 test "a change that's taken back leaves the switch as it was" {
   for switch in example.switches {
@@ -14,13 +14,13 @@ test "a change that's taken back leaves the switch as it was" {
 }
 
 test "a second link to a target replaces the first" {
-  flipped = edited(example.get(2), :link(Link { target: 3, must_be: :off }))
-  expect flipped.links == [Link { target: 3, must_be: :off }]
+  flipped = edited(example.get(2), :link(excludes(3)))
+  expect flipped.links == [excludes(3)]
 }
 
 test "lifting a rule leaves the others" {
   expect edited(example.get(5), lifting(:audience(:country))).audience == [:android]
-  stories = edited(example.get(1), lifting(:link(Link { target: 5, must_be: :off })))
+  stories = edited(example.get(1), lifting(:link(excludes(5))))
   expect stories.links.map(link => link.target) == [2, 4] and stories.range.high == 50
 }
 

@@ -1,10 +1,37 @@
-// Generated boards, and a slow, plain reading of the rules to compare the real one with.
+// Pieces of boards, generated boards, and a slow, plain reading of the rules to compare the real
+// one with.
 import ./board { Board }
-import ./people { Attribute, Group, Person, RolloutNumber }
+import ./boards { Boards }
+import ./people { Group, Person, RolloutNumber }
 import ./sample { everyone }
 import ./switch { Id, Link, Range, State, Switch }
 
-type Slot = Int where 1 <= it <= 6
+pub const ana = Person {
+  id: 0,
+  name: "Ana",
+  number: 40,
+  platform: :ios,
+  country: :brazil,
+  plan: :free,
+  version: :v9,
+}
+
+pub fn needs(target: Id) -> Link { Link { target, must_be: :on } }
+
+pub fn excludes(target: Id) -> Link { Link { target, must_be: :off } }
+
+pub fn needing(id: Id, targets: [Id]) -> Switch {
+  Switch { id, name: "S{id}", links: targets.map(needs) }
+}
+
+pub fn boards_of(released: Board, trial: Board) -> Boards {
+  var boards = Boards.releasing(released)
+  boards.set_trial(trial)
+  boards
+}
+
+// The id of one of a generated board's switches.
+pub type Slot = Int where 1 <= it <= 6
 type Luck = Int where 0 <= it < 8
 
 pub type Tweak =
@@ -17,7 +44,7 @@ pub type Tweak =
 
 // Six switches, after those tweaks that don't make a loop.
 pub fn board_from(tweaks: [Tweak]) -> Board {
-  var board = Board.of(List.filled_by(6, i => Switch { id: i + 1, name: "S{i + 1}" }))
+  var board = Board.of(List.filled_by(6, i => needing(i + 1, [])))
   for tweak in tweaks {
     board = board.with_switch(tweaked(board, tweak)) catch _ { continue }
   }
@@ -33,7 +60,7 @@ fn tweaked(board: Board, tweak: Tweak) -> Switch {
       audience: Group.all.filter(other => other == group or board.get(id).audience.has(other)),
     }
     :link(id, target, must_be) => linked(board.get(id), Link { target, must_be })
-    :needs(id, target) => linked(board.get(id), Link { target, must_be: :on })
+    :needs(id, target) => linked(board.get(id), needs(target))
     :disable(id, luck) => Switch { ..board.get(id), is_enabled: luck != 7 }
     :protect(id) => Switch { ..board.get(id), is_protected: true }
   }

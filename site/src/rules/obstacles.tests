@@ -1,10 +1,6 @@
 import ./edits { lifting, with_edit }
-import ./helpers { Tweak, board_from, plainly_has, some_people }
-import ./switch { Link, Rule }
-
-fn needs(target: Id) -> Link { Link { target, must_be: :on } }
-
-fn excludes(target: Id) -> Link { Link { target, must_be: :off } }
+import ./helpers { Tweak, board_from, excludes, needs, plainly_has, some_people }
+import ./switch { Rule }
 
 fn others_for_a(switches: [Switch]) -> List<(Text, Rule)> {
   other_obstacles(Board.of(switches), 1, some_people[0]).map(step => (step.switch.name, step.rule))

@@ -1,17 +1,15 @@
 import ./changes { changes_by_switch }
 import ./edits { with_edit, with_link }
 import ./example { example }
-import ./helpers { Tweak, board_from, plainly_loses, some_people }
+import ./helpers { Slot, Tweak, board_from, boards_of, excludes, needs, plainly_loses, some_people }
 import ./sample { everyone }
-import ./switch { Link, full_range }
-
-type Slot = Int where 1 <= it <= 6
+import ./switch { full_range }
 
 fn board_without(tweaks: [Tweak], removed: Slot?) -> Board {
   without_switch(board_from(tweaks), removed else 0)
 }
 
-// The ticket's words, on a plain list.
+// README.md's rule for applying one switch, on a plain list.
 fn plainly_applied(released: Board, trial: Board, id: Id) -> List<Switch> {
   var switches = released.switches.filter(switch => switch.id != id)
   if trial.find(id) is some(switch) {
@@ -44,14 +42,14 @@ fn renamed(board: Board, id: Id, name: Str) -> Board { with_edit(board, id, :des
 
 test "a link waits for its target to be released" {
   polls = Switch { id: 13, name: "Polls" }
-  trial = with_link(example.with_switch(polls), 1, Link { target: 13, must_be: :off })
+  trial = with_link(example.with_switch(polls), 1, excludes(13))
   expect with_only(example, trial, 1) fails Objection.unreleased(Switch { name: "Polls", .. })
   expect with_only(with_only(example, trial, 13), trial, 1).listed() == trial.listed()
 }
 
 test "a link that's turned round waits for the old one to go" {
-  unlinked = with_edit(example, 2, :unlink(Link { target: 3, must_be: :on }))
-  trial = with_link(unlinked, 3, Link { target: 2, must_be: :on })
+  unlinked = with_edit(example, 2, :unlink(needs(3)))
+  trial = with_link(unlinked, 3, needs(2))
   expect with_only(example, trial, 3) fails Objection.circular(_)
   expect with_only(with_only(example, trial, 2), trial, 3).listed() == trial.listed()
 }
@@ -113,7 +111,7 @@ test "a harmless trial can have a harmful part, whichever board has the tick" {
   // Media pipeline is lifted, and Retro filters no longer needs the camera that this takes away.
   ticked = with_edit(example, 11, :protect(true))
   (released, start) = each((ticked, ticked), (ticked, example), (example, ticked))
-  unlinked = with_edit(start, 11, :unlink(Link { target: 10, must_be: :on }))
+  unlinked = with_edit(start, 11, :unlink(needs(10)))
   trial = with_edit(unlinked, 3, :roll_out(full_range))
   expect losses_by(released, trial, 3, everyone) == [(11, 91)]
   expect losses_by(next_release(released, trial, 11, everyone), trial, 3, everyone).is_empty()
@@ -152,12 +150,6 @@ test "a step's unreported losses are just those that the whole trial wouldn't ca
 test "opening up a switch is an unreported loss while the release still excludes it" {
   (released, trial) = (board_from([:group(1, :japan), :link(2, 1, :off)]), board_from([]))
   expect unreported(released, trial, with_only(released, trial, 1), everyone) == [(2, 891)]
-}
-
-fn boards_of(released: Board, trial: Board) -> Boards {
-  var boards = Boards.releasing(released)
-  boards.set_trial(trial)
-  boards
 }
 
 // The board, as if these switches had been removed and entered again.

@@ -2,7 +2,8 @@ import ./changes { changes_between }
 import ./edits { lifting, with_edit }
 import ./example { example }
 import ./helpers {
-  PlainPlan, Tweak, board_from, plain_plan, plainly_has, plainly_loses, some_people,
+  PlainPlan, Tweak, board_from, excludes, needs, plain_plan, plainly_has, plainly_loses,
+  some_people,
 }
 import ./people { Person }
 import ./sample { everyone }
@@ -55,22 +56,12 @@ fn polls_with(polls: Range, other: Str, range: Range, link: Link) -> Board {
 }
 
 test "a tie goes to the fewest numbers added, and then to the lowest band" {
-  apart = polls_with(
-    Range { low: 21, high: 30 },
-    "Editor",
-    Range { low: 1, high: 10 },
-    Link { target: 2, must_be: :on },
-  )
+  apart = polls_with(Range { low: 21, high: 30 }, "Editor", Range { low: 1, high: 10 }, needs(2))
   expect advice_text(apart, 25) == "Polls 8–30 reaches 30 and affects 30"
   expect advice_text(apart, 25, held: [1]) == "Editor 1–23 reaches 30 and affects 130"
   expect advice_text(apart, 25, held: [1, 2]) == "stuck at 0"
 
-  quiet = polls_with(
-    Range { low: 41, high: 50 },
-    "Quiet",
-    Range { low: 31, high: 40 },
-    Link { target: 2, must_be: :off },
-  )
+  quiet = polls_with(Range { low: 41, high: 50 }, "Quiet", Range { low: 31, high: 40 }, excludes(2))
   expect advice_text(quiet, 101) == "Polls 41–51 reaches 110 and affects 10"
 }
 
@@ -131,12 +122,13 @@ fn check_advice(released: Board, was: Board, center: Id, people: [Person], held:
   }
 }
 
-type Slot = Int where 1 <= it <= 12
+// Half of these are no switch's id, so that few ranges are held.
+type Hold = Int where 1 <= it <= 12
 
 test "on any board, the advice is what trying every band gives" (
   first: [Tweak],
   more: [Tweak],
-  held: [Slot],
+  held: [Hold],
 ) {
   set_time_limit(240s)
   board = board_from(first + more)
@@ -147,7 +139,7 @@ test "on any board, the advice is what trying every band gives" (
 
 test "so it is on the example, with a trial and a protected switch" {
   set_time_limit(240s)
-  trial = with_edit(example, 1, lifting(:link(Link { target: 5, must_be: :off })))
+  trial = with_edit(example, 1, lifting(:link(excludes(5))))
   people = everyone.filter(person => person.id % 7 == 0)
   check_advice(
     with_edit(example, 11, :protect(each(false, true))),

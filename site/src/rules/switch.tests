@@ -1,12 +1,4 @@
-const ana = Person {
-  id: 0,
-  name: "Ana",
-  number: 40,
-  platform: :ios,
-  country: :brazil,
-  plan: :free,
-  version: :v9,
-}
+import ./helpers { ana, excludes, needs }
 
 fn is_on_for_ana(switch: Switch, on: [Id] = []) -> Bool { switch.is_on_for(ana, Set.of(on)) }
 
@@ -32,11 +24,7 @@ test "a disabled switch is off" {
 }
 
 test "a prerequisite has to be on, and an exclusion has to be off" {
-  switch = Switch {
-    id: 1,
-    name: "A",
-    links: [Link { target: 2, must_be: :on }, Link { target: 3, must_be: :off }],
-  }
+  switch = Switch { id: 1, name: "A", links: [needs(2), excludes(3)] }
 
   expect is_on_for_ana(switch, on: [2])
   expect not is_on_for_ana(switch, on: [])

@@ -1,12 +1,8 @@
 import ./census { take_census }
 import ./example { example }
-import ./helpers { Tweak, board_from, plainly_has, some_people }
+import ./helpers { Tweak, board_from, needing, plainly_has, some_people }
 import ./sample { everyone }
-import ./switch { Link }
-
-fn needing(id: Id, targets: [Id]) -> Switch {
-  Switch { id, name: "S{id}", links: targets.map(target => Link { target, must_be: :on }) }
-}
+import ./switch
 
 test "a route follows one link to its end before the next, and visits a shared switch once" {
   board = Board.of([
