@@ -1,5 +1,5 @@
 import test_tabs { css, open_tab }
-import ./helpers { open_as_trial, open_sized, rename, saves_data }
+import ./helpers { open_as_trial, saves_data }
 import ./rules/sample { everyone }
 
 with test_tabs
@@ -98,21 +98,6 @@ test "an exclusion says who has the other switch, and can be followed there" {
   expect tab.texts(css(".excluded")) == ["New camera is on for v8 or v9 · if Media pipeline is on"]
   tab.click(css(".excluded .switch-link"))
   expect tab.texts(css(".place .switch-link")) == ["New camera", "Media pipeline"]
-}
-
-test "every tab fits a phone, even with a long name on trial" {
-  set_time_limit(120s)
-  tab = open_sized(360, 740)
-  tab.click("Change Media pipeline")
-  rename(tab, "W".repeat(40))
-  tab.type("End of range", "40")
-  for name in ["Map", "Users", "Plan", "Gains and losses", "Trail", "One user"] {
-    tab.click(name)
-    expect not tab.overflows_horizontally(css("html"))
-  }
-
-  bar = tab.bounding_box(css(".trial-bar"))
-  expect bar.x >= 0.0 and bar.x + bar.width <= 360.0
 }
 
 test "random clicking and typing breaks nothing" {

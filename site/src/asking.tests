@@ -2,9 +2,7 @@
 import json
 import random
 import test_tabs { BrowserTab, css, open_tab, role }
-import ./helpers {
-  apply_only, figures, groups, open_editor, open_planned, saved, toggle_protection,
-}
+import ./helpers { apply_only, figures, groups, open_editor, open_planned, saved, toggle_protection }
 import ./rules/board { Board }
 import ./rules/boards { Boards }
 import ./rules/helpers as model { Tweak, board_from, boards_of, plainly_loses }

@@ -1,9 +1,6 @@
 // A trial can end with a switch that was removed and entered again, just as it was.
 import test_tabs { BrowserTab, css, open_tab }
-import ./helpers {
-  add_switch, apply_only, bar, changes, headline, open_as_trial, rename, start_over, tick_protected,
-  use_control,
-}
+import ./helpers { add_switch, apply_only, bar, changes, headline, open_as_trial, rename, start_over, tick_protected, use_control }
 
 with test_tabs
 

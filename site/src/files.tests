@@ -1,9 +1,6 @@
 import json
 import test_tabs { BrowserTab, css, open_tab, role }
-import ./helpers {
-  add_switch, changes, figures, headline, open_as_trial, open_file, start_over, switch_names,
-  use_control,
-}
+import ./helpers { add_switch, changes, figures, headline, open_as_trial, open_file, start_over, switch_names, use_control }
 import ./rules/board { Board }
 import ./rules/boards { Boards }
 import ./rules/example { example }

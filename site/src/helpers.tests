@@ -90,6 +90,11 @@ pub fn bar(tab: BrowserTab) -> List<Text> { tab.texts(css(".trial-bar p")) }
 
 pub fn switch_names(tab: BrowserTab) -> List<Text> { tab.texts(css(".entry .name")) }
 
+pub fn bottom_of(tab: BrowserTab, selector: Str) -> F64 {
+  box = tab.bounding_box(css(selector))
+  box.y + box.height
+}
+
 pub fn saved(tab: BrowserTab) -> Boards {
   json.decode<Boards>(tab.stored(:unsent, "switches") else panic("an edit was saved"))
 }
@@ -120,6 +125,14 @@ pub fn try_plan(tab: BrowserTab, target: Str) {
 }
 
 pub fn apply_only(tab: BrowserTab, name: Str) { tab.click("Apply only this: {name}") }
+
+// Presses a switch's button, which has to change nothing, and returns the reason that's given.
+pub fn refused(tab: BrowserTab, name: Str) -> Text {
+  before = tab.stored(:unsent, "switches")
+  apply_only(tab, name)
+  expect tab.stored(:unsent, "switches") == before
+  tab.texts(css(`.group:has([aria-label$=": ` + name + `"]) [role=alert]`)).join("")
+}
 
 pub fn open_file(tab: BrowserTab, text: Str) {
   tab.add_file("switches.json", "application/json", text.bytes)

@@ -1,8 +1,7 @@
-import test_tabs { BrowserTab, css, open_tab }
+import test_tabs { css, open_tab }
 import ./helpers {
   add_switch, apply_only, bar, changes, edit_switch, figures, groups, headline, open_as_trial,
-  open_editor, open_planned, open_sized, rename, report, switch_names, toggle_protection,
-  use_control,
+  open_editor, open_planned, refused, rename, report, switch_names, toggle_protection, use_control,
 }
 
 with test_tabs
@@ -101,14 +100,6 @@ test "a removed switch takes the links to it out of the release" {
   apply_only(tab, "Holdout, removed")
   expect groups(tab) == ["Stories"] and report(tab)[0] == "Stories 81 → 111"
   expect not report(tab).any(row => row.starts_with("Ranked feed") or row.starts_with("Holdout"))
-}
-
-// Presses a switch's button, which has to change nothing, and returns the reason that's given.
-fn refused(tab: BrowserTab, name: Str) -> Text {
-  saved = tab.stored(:unsent, "switches")
-  apply_only(tab, name)
-  expect tab.stored(:unsent, "switches") == saved
-  tab.texts(css(`.group:has([aria-label$=": ` + name + `"]) [role=alert]`)).join("")
 }
 
 test "a switch that needs another's change says so, and can be applied after it" {
@@ -252,15 +243,4 @@ test "a double click doesn't apply the switch whose button moves under the point
   tab.double_click("Apply only this: Stories")
   expect groups(tab) == ["Ranked feed"]
   expect tab.bounding_box("Apply only this: Ranked feed") == button
-}
-
-test "on a phone, a group with a long name, its button and its reason all fit" {
-  set_time_limit(120s)
-  tab = open_sized(360, 740)
-  name = "W".repeat(40)
-  open_as_trial(tab, `{"name": "` + name + `", "needs": {"Polls": "on"}}, {"name": "Polls"}`)
-  expect refused(tab, name).contains("It links to Polls")
-  button = tab.bounding_box("Apply only this: {name}")
-  expect button.x >= 0.0 and button.x + button.width <= 360.0 and button.height < 50.0
-  expect not tab.overflows_horizontally(css(".changes"))
 }

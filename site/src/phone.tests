@@ -1,5 +1,6 @@
-import test_tabs { BoundingBox, css, role }
-import ./helpers { open_sized, rename, toggle_protection }
+// Phones and narrow windows, with a mouse and with an emulated touch screen.
+import test_tabs { BoundingBox, css, role, wait }
+import ./helpers { bottom_of, open_as_trial, open_sized, refused, rename, toggle_protection }
 
 with test_tabs
 
@@ -65,4 +66,59 @@ test "on a phone, the walk's steps stay under the finger" {
   }
 
   expect tab.texts(css(".caption b")) == ["Step 3 of 8: Stories"]
+}
+
+test "every tab fits a phone, even with a long name on trial" {
+  set_time_limit(120s)
+  tab = open_sized(360, 740)
+  tab.click("Change Media pipeline")
+  rename(tab, "W".repeat(40))
+  tab.type("End of range", "40")
+  for name in ["Map", "Users", "Plan", "Gains and losses", "Trail", "One user"] {
+    tab.click(name)
+    expect not tab.overflows_horizontally(css("html"))
+  }
+
+  bar = tab.bounding_box(css(".trial-bar"))
+  expect bar.x >= 0.0 and bar.x + bar.width <= 360.0
+}
+
+test "on a phone, a group with a long name, its button and its reason all fit" {
+  set_time_limit(120s)
+  tab = open_sized(360, 740)
+  name = "W".repeat(40)
+  open_as_trial(tab, `{"name": "` + name + `", "needs": {"Polls": "on"}}, {"name": "Polls"}`)
+  expect refused(tab, name).contains("It links to Polls")
+  button = tab.bounding_box("Apply only this: {name}")
+  expect button.x >= 0.0 and button.x + button.width <= 360.0 and button.height < 50.0
+  expect not tab.overflows_horizontally(css(".changes"))
+}
+
+test "on a phone, one tap beside the dots shows the picked user's chain" {
+  set_time_limit(240s)
+  (width, height) = each((360, 640), (390, 844))
+  tab = open_sized(width, height, has_touch: true)
+  tab.tap("Edit switch")
+  tab.tap(css(".crowd .caption"))
+  expect 0.0 <= tab.bounding_box(css(".crowd > svg")).y - bottom_of(tab, ".to-chain") < 20.0
+  tab.tap("Why is it off for Ana Singh?")
+  wait(1s)
+  expect tab.texts(css(".verdict")) == ["Stories is off for Ana"]
+  expect tab.bounding_box(css(".explanation")).y >= bottom_of(tab, "header")
+  expect bottom_of(tab, ".explanation") <= F64(height)
+
+  tab.tap("Try it without that rule")
+  expect tab.is_visible("Why is it on for Ana Singh?")
+  tab.resize(1440, 900)
+  expect not tab.is_visible("Why is it on for Ana Singh?")
+}
+
+test "on a phone, the trial's bar has all of the reason, and leaves the end of the page clear" {
+  set_time_limit(120s)
+  tab = open_sized(360, 740)
+  toggle_protection(tab, "Retro filters")
+  tab.click("Try it without that rule")
+  expect not tab.overflows_horizontally(css(".trial-bar small"))
+  expect bottom_of(tab, "aside") - bottom_of(tab, ".editor")
+    >= 740.0 - tab.bounding_box(css(".trial-bar")).y
 }

@@ -2,10 +2,7 @@ import test_tabs { BrowserTab, css, open_tab }
 import ./rules/board { Board }
 import ./rules/switch { Link, Range, Switch }
 import ./rules/switch_file { write_file }
-import ./helpers {
-  add_switch, changes, figures, open_as_trial, open_file, refusal, start_over, toggle_protection,
-  use_control,
-}
+import ./helpers { add_switch, changes, figures, open_as_trial, open_file, refusal, start_over, toggle_protection, use_control }
 
 with test_tabs
 

@@ -1,5 +1,7 @@
-import test_tabs { css, open_tab }
-import ./helpers { add_switch, bar, changes, figures, headline, suits_stories, use_control }
+import test_tabs { css, open_tab, wait }
+import ./helpers {
+  add_switch, bar, bottom_of, changes, figures, headline, suits_stories, use_control,
+}
 import ./rules/sample { everyone }
 
 with test_tabs
@@ -160,4 +162,25 @@ test "someone who loses a removed switch sees that among their own" {
   tab.click(css(".names button:first-child"))
   expect tab.texts(css(".feature:has(.loss)"))
     == ["Holdout is off lost", "Status notes is off lost"]
+}
+
+test "See who shows the report, and leaves the headline whole or out of sight" {
+  set_time_limit(240s)
+  tab = open_tab("/")
+  tab.click("Try it without that rule")
+  for (width, height) in [
+    (1440, 900), (1440, 860), (1440, 940), (1440, 700), (1920, 1080), (1280, 720), (1000, 1000),
+    (390, 844),
+  ] {
+    tab.resize(width, height)
+    tab.click("Trail")
+    tab.click("Open Stories")
+    tab.click(css("h1"))
+    tab.click("See who")
+    wait(1s)
+    bar = bottom_of(tab, "header")
+    expect tab.bounding_box(css("h1")).y >= bar or bottom_of(tab, ".headline") <= bar
+    expect tab.bounding_box(css(".changes")).y >= bar
+    expect bottom_of(tab, ".impact:first-child") <= F64(height)
+  }
 }
