@@ -1,6 +1,9 @@
 import json
 import test_tabs { BrowserTab, css, open_tab, role }
-import ./helpers { add_switch, changes, figures, headline, open_as_trial, open_file, start_over, switch_names, use_control }
+import ./helpers {
+  add_switch, changes, figures, headline, open_as_trial, open_file, saved, start_over, switch_names,
+  use_control,
+}
 import ./rules/board { Board }
 import ./rules/boards { Boards }
 import ./rules/example { example }
@@ -61,16 +64,6 @@ test "someone can start from nothing, and enter two switches that don't overlap"
   expect headline(tab) == "Stories is rolled out to 500 people. Only 61 get it."
   tab.click("Undo")
   expect figures(tab, "Servers") == ["500"]
-}
-
-test "saved switches that can't be read give way to the example, and the page says so" {
-  tab = open_tab("/")
-  tab.click("Try it without that rule")
-  saved = tab.stored(:unsent, "switches") else panic("the trial was saved")
-  tab.store(:unsent, "switches", saved.replace(`"target":3`, `"target":1`))
-  tab.reload()
-  expect headline(tab) == "Stories is rolled out to 500 people. Only 61 get it."
-  expect tab.has_text(css(".alert"), "couldn’t be read")
 }
 
 fn open_with_switches(count: Int) -> BrowserTab {
@@ -171,4 +164,14 @@ test "a download has a warning just if it doesn't open again with the same links
   opened = read_file(tab.downloads()[0].text(), example) catch _ { Board.empty() }
   is_whole = opened.switches.sum(switch => switch.links.size) == 12
   expect tab.has_text(css("body"), "won’t open here") == not is_whole
+}
+
+test "starting over changes nothing if it's canceled" {
+  tab = open_tab("/")
+  tab.click("Try it without that rule")
+  before = saved(tab)
+  tab.click("Start over")
+  tab.click("Start with no switches")
+  tab.press("escape")
+  expect saved(tab) == before
 }

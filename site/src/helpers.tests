@@ -61,6 +61,17 @@ pub fn open_planned() -> BrowserTab {
   tab
 }
 
+// Holdout is for everyone, and Ranked feed no longer excludes it. The editor is on Ranked feed.
+pub fn open_holdout_trial() -> BrowserTab {
+  tab = open_editor(name: "Holdout")
+  tab.type("Start of range", "1")
+  tab.type("End of range", "100")
+  tab.type("Switch to edit", "Ranked feed")
+  tab.click("Remove the link to Holdout")
+  tab.click("Gains and losses")
+  tab
+}
+
 pub fn find_user(tab: BrowserTab, person: Person) {
   tab.type("Find a user", person.name)
   tab.press("enter")
@@ -87,6 +98,14 @@ pub fn report(tab: BrowserTab) -> List<Text> {
 
 // What the trial's bar says of gains and losses. It's empty if there's no trial.
 pub fn bar(tab: BrowserTab) -> List<Text> { tab.texts(css(".trial-bar p")) }
+
+// A plan's changed ranges, its audience, how many are affected, and then the losses.
+pub fn offer(tab: BrowserTab) -> List<Text> {
+  shown =
+    tab.texts(css(".widenings li")) + tab.texts(css(".figures dd")) + tab.texts(css(".losses li"))
+  expect tab.is_visible("Try this plan") == not shown.is_empty()
+  shown
+}
 
 pub fn switch_names(tab: BrowserTab) -> List<Text> { tab.texts(css(".entry .name")) }
 

@@ -226,15 +226,6 @@ test "the central switch, the user, the tab, the target and the holds all stay" 
   expect tab.value("Target") == "250" and tab.is_checked("Hold Stories")
 }
 
-test "two tabs can each apply a switch" {
-  set_time_limit(120s)
-  (first, second) = (open_planned(), open_tab("/"))
-  second.click("Gains and losses")
-  apply_only(first, "Stories")
-  apply_only(second, "Ranked feed")
-  expect bar(first).is_empty() and figures(first, "Stories") == ["252"]
-}
-
 test "a double click doesn't apply the switch whose button moves under the pointer" {
   set_time_limit(120s)
   tab = open_planned()

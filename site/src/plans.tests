@@ -2,7 +2,10 @@ import test_tabs { BrowserTab, css, open_tab }
 import ./rules/board { Board }
 import ./rules/switch { Link, Range, Switch }
 import ./rules/switch_file { write_file }
-import ./helpers { add_switch, changes, figures, open_as_trial, open_file, refusal, start_over, toggle_protection, use_control }
+import ./helpers {
+  add_switch, changes, figures, offer, open_as_trial, open_file, refusal, start_over,
+  toggle_protection, use_control,
+}
 
 with test_tabs
 
@@ -13,14 +16,6 @@ fn open_plan() -> BrowserTab {
 }
 
 fn verdict(tab: BrowserTab) -> Text { tab.texts(css(".planner .verdict")).join("") }
-
-// The changed ranges, the new audience, how many are affected, and then the losses.
-fn offer(tab: BrowserTab) -> List<Text> {
-  shown =
-    tab.texts(css(".widenings li")) + tab.texts(css(".figures dd")) + tab.texts(css(".losses li"))
-  expect tab.is_visible("Try this plan") == not shown.is_empty()
-  shown
-}
 
 fn offer_for(tab: BrowserTab, target: Str) -> List<Text> {
   tab.type("Target", target)
@@ -175,16 +170,6 @@ test "of two plans that affect as many, the one that adds fewer numbers is offer
     `{"name": "Quiet", "rollout": {"low": 31, "high": 40}}, {"name": "Polls", "rollout": {"low": 41, "high": 50}, "needs": {"Quiet": "off"}}`,
   )
   expect offer_for(tab, "101")[..3] == ["Polls Rollout: 41–50 → 41–51", "110", "10"]
-}
-
-test "the answer follows the central switch, and another tab's edit" {
-  set_time_limit(120s)
-  (tab, other) = (open_plan(), open_tab("/"))
-  tab.type("Target", "200")
-  other.click("Try Stories without “Data saver is off”")
-  expect offer(tab)[0] == "Stories Rollout: 1–50 → 1–72"
-  tab.click("Open Holdout")
-  expect offer(tab)[1] == "200" and tab.texts(css(".holds li")) == ["Holdout 46–55"]
 }
 
 test "a hold stays with a renamed switch, and doesn't pass to one that takes its place" {

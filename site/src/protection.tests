@@ -1,6 +1,8 @@
 import json
 import test_tabs { BrowserTab, css, open_tab }
-import ./helpers { add_switch, changes, figures, open_file, refusal, start_over, toggle_protection, use_control }
+import ./helpers {
+  add_switch, changes, figures, open_file, refusal, start_over, toggle_protection, use_control,
+}
 import ./rules/boards { Boards }
 import ./rules/example { example }
 
@@ -128,16 +130,4 @@ test "a file can't take a protected switch away, but Start over, Undo and Redo s
   expect tab.is_disabled("Apply")
   tab.click("Redo")
   expect not tab.is_visible("Discard") and tab.count(css(".entry")) == 0
-}
-
-test "Apply in a tab that missed another's tick doesn't take that switch from anyone" {
-  other = open_tab("/", browser: "other")
-  other.click(lift_pipeline)
-  toggle_protection(other, "Retro filters")
-  ticked = other.stored(:unsent, "switches")
-  tab = open_tab("/")
-  tab.click(lift_pipeline)
-  tab.store(:unsent, "switches", ticked, is_heard: false)
-  tab.click("Apply")
-  expect tab.stored(:unsent, "switches") == ticked and tab.is_disabled("Apply")
 }

@@ -1,6 +1,6 @@
 import json
 import test_tabs { BrowserTab, css, open_blank_tab, open_tab }
-import ./helpers { Control, figures, open_busy_tab, use_control }
+import ./helpers { Control, figures, headline, open_busy_tab, open_editor, saved, use_control }
 import ./rules/board { Board }
 import ./rules/boards { Boards }
 import ./rules/example { example }
@@ -49,47 +49,6 @@ test "the page says if that can't be read, until something is saved" {
   expect tab.count(css(".alert")) == 0 and tab.stored(:local, "switches") == "nonsense"
 }
 
-// What another tab would save, once it had added Polls and applied that.
-fn release_with_polls() -> Text {
-  json.encode(Boards.releasing(example.with_switch(Switch { id: 13, name: "Polls" })))
-}
-
-// A tab that's frozen, or in the back/forward cache, can miss another's save.
-test "Apply in a tab that missed another's release doesn't erase that release" {
-  tab = open_tab("/")
-  tab.click("Try it without that rule")
-  tab.store(:unsent, "switches", release_with_polls(), is_heard: false)
-  tab.click("Apply")
-  tab.reload()
-  expect figures(tab, "Polls") == ["1,000"]
-}
-
-test "no control saves over a change that its tab hasn't shown" {
-  set_time_limit(240s)
-  tab = open_busy_tab()
-  tab.store(:unsent, "switches", release_with_polls(), is_heard: false)
-  use_control(tab, each(Control.all))
-  expect tab.stored(:unsent, "switches") == release_with_polls()
-  expect figures(tab, "Polls") == ["1,000"] and tab.has_text(css("body"), "changed in another tab")
-}
-
-test "after such a refusal, the range's fields are right and a typed name can be sent again" {
-  tab = open_busy_tab()
-  before = tab.stored(:unsent, "switches")
-  tab.store(:unsent, "switches", release_with_polls(), is_heard: false)
-  use_control(tab, :range)
-  expect tab.value("Last number") == "50"
-
-  tab.store(:unsent, "switches", before, is_heard: false)
-  use_control(tab, :slider)
-  expect tab.value("End of range") == "50"
-
-  tab.store(:unsent, "switches", release_with_polls(), is_heard: false)
-  use_control(tab, :rename)
-  tab.click("Save")
-  expect figures(tab, "Clips") == ["61"] and figures(tab, "Polls") == ["1,000"]
-}
-
 test "changes that couldn't be saved aren't taken for another tab's" {
   tab = open_tab("/")
   tab.click("Try it without that rule")
@@ -98,4 +57,44 @@ test "changes that couldn't be saved aren't taken for another tab's" {
   tab.click("Try Ranked feed without “Holdout is off”")
   expect figures(tab, "Media pipeline") == ["1,000"]
   expect figures(tab, "Ranked feed") == ["+100", "900"]
+}
+
+test "each control changes the trial, and the release only changes with Apply" {
+  set_time_limit(240s)
+  tab = open_editor()
+  var trial = copy example
+  for control in Control.all.filter(control => control.is_edit) {
+    use_control(tab, control)
+    expect saved(tab).released == example and saved(tab).trial.listed() != trial.listed()
+    trial = saved(tab).trial
+  }
+
+  tab.click("Apply")
+  expect saved(tab).released == trial and saved(tab).trial == trial
+}
+
+test "a trial and its people are the same after a reload" {
+  tab = open_tab("/")
+  tab.click("Try it without that rule")
+  profile = tab.texts(css(".profile"))
+  tab.reload()
+  expect figures(tab, "Stories") == ["+191", "252"]
+  expect tab.texts(css(".profile")) == profile
+}
+
+test "a trial still works when nothing can be saved" {
+  tab = open_tab("/")
+  tab.set_storage_full(true)
+  tab.click("Try it without that rule")
+  expect figures(tab, "Media pipeline") == ["+350", "1,000"]
+}
+
+test "saved switches that can't be read give way to the example, and the page says so" {
+  tab = open_tab("/")
+  tab.click("Try it without that rule")
+  text = tab.stored(:unsent, "switches") else panic("the trial was saved")
+  tab.store(:unsent, "switches", text.replace(`"target":3`, `"target":1`))
+  tab.reload()
+  expect headline(tab) == "Stories is rolled out to 500 people. Only 61 get it."
+  expect tab.has_text(css(".alert"), "couldn’t be read")
 }

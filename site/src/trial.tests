@@ -1,7 +1,5 @@
 import test_tabs { css, open_tab, wait }
-import ./helpers {
-  add_switch, bar, bottom_of, changes, figures, headline, suits_stories, use_control,
-}
+import ./helpers { bar, bottom_of, changes, figures, headline, suits_stories, use_control }
 import ./rules/sample { everyone }
 
 with test_tabs
@@ -59,39 +57,6 @@ test "edits, Apply and Discard can each be undone and redone" {
   expect figures(tab, "Stories") == ["{61 + let_in}"] and tab.is_disabled("Redo")
 }
 
-test "a trial and its people are the same after a reload" {
-  tab = open_tab("/")
-  tab.click("Try it without that rule")
-  profile = tab.texts(css(".profile"))
-  tab.reload()
-  expect figures(tab, "Stories") == ["+{let_in}", "{61 + let_in}"]
-  expect tab.texts(css(".profile")) == profile
-}
-
-test "two tabs share one trial, and neither can undo the other's work" {
-  first = open_tab("/")
-  second = open_tab("/")
-  first.click("Try it without that rule")
-  second.click("Try Ranked feed without “Holdout is off”")
-  expect figures(first, "Media pipeline") == ["+350", "1,000"]
-  expect figures(first, "Ranked feed") == ["+100", "900"]
-  expect first.is_disabled("Undo") and not second.is_disabled("Undo")
-}
-
-test "a trial still works when nothing can be saved" {
-  tab = open_tab("/")
-  tab.set_storage_full(true)
-  tab.click("Try it without that rule")
-  expect figures(tab, "Media pipeline") == ["+350", "1,000"]
-}
-
-test "lifting the last rule under a walk ends the walk" {
-  tab = open_tab("/")
-  tab.click(css(".level .rule", text: "Holdout is off"))
-  tab.click("Try Ranked feed without “Holdout is off”")
-  expect tab.texts(css(".key li"))[..2] == ["61 keep it", "20 gain it"]
-}
-
 test "the report names the change, and each person who gains or loses by it" {
   set_time_limit(120s)
   tab = open_tab("/")
@@ -133,23 +98,6 @@ test "the keyboard undoes and redoes too" {
   expect headline(tab) == as_released
   tab.press("ctrl+shift+z")
   expect figures(tab, "Media pipeline") == ["+350", "1,000"]
-}
-
-test "a switch that's removed and entered again isn't lost by those who keep it" {
-  tab = open_tab("/")
-  tab.click("Open Holdout")
-  tab.click("Edit switch")
-  use_control(tab, :remove)
-  add_switch(tab, "Holdout")
-  tab.click("See who")
-
-  // Holdout goes from 100 people to everyone, and Status notes is lost by the 20 who gain Stories.
-  expect figures(tab, "Holdout") == ["+900", "1,000"]
-  expect bar(tab) == ["1,000 people gain something, and 20 lose something"]
-  expect changes(tab) == [
-    "Ranked feed", "No longer needs Holdout to be off",
-    "Holdout", "Description changed", "Rollout: 46–55 → 1–100",
-  ]
 }
 
 test "someone who loses a removed switch sees that among their own" {

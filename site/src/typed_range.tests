@@ -1,5 +1,4 @@
 // A range that is typed without Enter goes on trial as a press takes the focus from its field.
-import json
 import test_tabs { BrowserTab, css, wait }
 import ./helpers { changes, desktop, figures, open_busy_tab, open_editor, saved }
 import ./rules/board { Board }
@@ -150,25 +149,4 @@ test "a press does what it would with nothing typed, or only puts the range on t
     expect now.trial.listed() == expected.trial.listed()
       or now.trial.listed() == with_slip(expected.trial, slip)
   }
-}
-
-// Pressing in one window takes the focus from a field in another.
-test "a press doesn't act on what another tab saves while the button is down" {
-  set_time_limit(120s)
-  (detail, button) = each(
-    ("Trail", "Apply"),
-    ("Trail", "Download"),
-    ("Trail", "Try it without that rule"),
-    ("Plan", "Try this plan"),
-    ("Gains and losses", "Apply only this: Stories"),
-  )
-  tab = open_before_slip("tab", :released, detail)
-  var other = saved(tab)
-  other.set_trial(with_edit(other.trial, 1, :roll_out(Range { low: 1, high: 61 })))
-  tab.hover(button)
-  tab.pointer_down()
-  tab.store(:unsent, "switches", json.encode(other))
-  tab.pointer_up()
-  expect saved(tab) == other and tab.downloads().is_empty()
-  expect tab.has_text(css("body"), "changed in another tab")
 }

@@ -97,3 +97,10 @@ test "a walk that an edit has ended doesn't start again at the next edit" {
   expect tab.texts(css(".caption b")) == ["1,000 sample users"]
   expect tab.count(css(".crowd > svg .loses")) > 0
 }
+
+test "lifting the last rule under a walk ends the walk" {
+  tab = open_tab("/")
+  tab.click(css(".level .rule", text: "Holdout is off"))
+  tab.click("Try Ranked feed without “Holdout is off”")
+  expect tab.texts(css(".key li"))[..2] == ["61 keep it", "20 gain it"]
+}

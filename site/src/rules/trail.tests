@@ -2,7 +2,6 @@ import ./census { take_census }
 import ./example { example }
 import ./helpers { Tweak, board_from, needing, plainly_has, some_people }
 import ./sample { everyone }
-import ./switch
 
 test "a route follows one link to its end before the next, and visits a shared switch once" {
   board = Board.of([

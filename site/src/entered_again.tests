@@ -1,8 +1,29 @@
-// A trial can end with a switch that was removed and entered again, just as it was.
+// A switch that's removed and entered again has a new id, which nobody should notice. A trial can
+// even end that way, if the switch is entered just as it was.
 import test_tabs { BrowserTab, css, open_tab }
-import ./helpers { add_switch, apply_only, bar, changes, headline, open_as_trial, rename, start_over, tick_protected, use_control }
+import ./helpers {
+  add_switch, apply_only, bar, changes, figures, headline, open_as_trial, rename, start_over,
+  tick_protected, use_control,
+}
 
 with test_tabs
+
+test "a switch that's removed and entered again isn't lost by those who keep it" {
+  tab = open_tab("/")
+  tab.click("Open Holdout")
+  tab.click("Edit switch")
+  use_control(tab, :remove)
+  add_switch(tab, "Holdout")
+  tab.click("See who")
+
+  // Holdout goes from 100 people to everyone, and Status notes is lost by the 20 who gain Stories.
+  expect figures(tab, "Holdout") == ["+900", "1,000"]
+  expect bar(tab) == ["1,000 people gain something, and 20 lose something"]
+  expect changes(tab) == [
+    "Ranked feed", "No longer needs Holdout to be off",
+    "Holdout", "Description changed", "Rollout: 46–55 → 1–100",
+  ]
+}
 
 fn expect_plain_rename(tab: BrowserTab, from: Str, to: Str) {
   tab.click("Open {from}")

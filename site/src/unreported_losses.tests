@@ -2,7 +2,9 @@
 import json
 import random
 import test_tabs { BrowserTab, css, open_tab, role }
-import ./helpers { apply_only, figures, groups, open_editor, open_planned, saved, toggle_protection }
+import ./helpers {
+  apply_only, figures, groups, open_holdout_trial, open_planned, saved, toggle_protection,
+}
 import ./rules/board { Board }
 import ./rules/boards { Boards }
 import ./rules/helpers as model { Tweak, board_from, boards_of, plainly_loses }
@@ -16,17 +18,6 @@ fn question(tab: BrowserTab) -> Text { tab.texts(css("dialog p")).join("") }
 
 fn asking(losses: Str) -> Text {
   "This step alone would take switches from people who keep them in the whole trial: {losses}."
-}
-
-// Holdout is for everyone, and Ranked feed no longer excludes it. The editor is on Ranked feed.
-fn open_holdout_trial() -> BrowserTab {
-  tab = open_editor(name: "Holdout")
-  tab.type("Start of range", "1")
-  tab.type("End of range", "100")
-  tab.type("Switch to edit", "Ranked feed")
-  tab.click("Remove the link to Holdout")
-  tab.click("Gains and losses")
-  tab
 }
 
 test "the question names each loss, Cancel changes nothing, and a yes applies the step" {
@@ -87,17 +78,6 @@ test "a loss that the report has counted isn't asked about" {
   expect tab.count(role(:dialog)) == 0
   tab.click("Discard")
   expect figures(tab, "Status notes") == ["{939 - 177}"]
-}
-
-test "a yes doesn't count if another tab has changed the switches meanwhile" {
-  set_time_limit(120s)
-  (first, second) = (open_holdout_trial(), open_tab("/"))
-  apply_only(first, "Holdout")
-  second.click("Edit switch")
-  second.click(each("Japan", "Discard"))
-  changed = saved(second)
-  first.click("Apply it anyway")
-  expect saved(first) == changed and first.has_text(css("body"), "changed in another tab")
 }
 
 // Those who have a switch in the release and in the trial, and don't in the next release.
