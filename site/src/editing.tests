@@ -38,6 +38,18 @@ test "a whole drag of the slider is one step to undo" {
   expect tab.value("Last number") == "55" and tab.is_disabled("Undo")
 }
 
+test "each arrow key on the slider is a step of its own" {
+  tab = open_editor()
+  for _ in 0..3 { tab.press_in("End of range", "right") }
+  expect tab.value("Last number") == "53"
+  for number in ["52", "51", "50"] {
+    tab.click("Undo")
+    expect tab.value("Last number") == number
+  }
+
+  expect tab.is_disabled("Undo")
+}
+
 test "a typed range that makes no sense changes nothing until it does" {
   tab = open_editor(name: "Holdout")
   for text in ["", "abc", "0", "101", "4.5", "70"] {

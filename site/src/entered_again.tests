@@ -2,8 +2,8 @@
 // even end that way, if the switch is entered just as it was.
 import test_tabs { BrowserTab, css, open_tab }
 import ./helpers {
-  add_switch, apply_only, bar, changes, figures, headline, open_as_trial, rename, start_over,
-  tick_protected, use_control,
+  add_switch, apply_only, bar, changes, figures, groups, headline, open_as_trial, open_editor,
+  rename, report, start_over, tick_protected, use_control,
 }
 
 with test_tabs
@@ -23,6 +23,17 @@ test "a switch that's removed and entered again isn't lost by those who keep it"
     "Ranked feed", "No longer needs Holdout to be off",
     "Holdout", "Description changed", "Rollout: 46–55 → 1–100",
   ]
+}
+
+test "if it's renamed in that same trial, it counts as one removed and another added" {
+  set_time_limit(120s)
+  tab = open_editor(name: "Live video")
+  use_control(tab, :remove)
+  add_switch(tab, "Live video")
+  tab.click("Gains and losses")
+  expect groups(tab) == ["Live video"] and report(tab) == ["Live video 98 → 1,000"]
+  rename(tab, "Broadcasts")
+  expect report(tab) == ["Live video 98 → 0", "Broadcasts 0 → 1,000"]
 }
 
 fn expect_plain_rename(tab: BrowserTab, from: Str, to: Str) {

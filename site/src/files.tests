@@ -1,8 +1,8 @@
 import json
 import test_tabs { BrowserTab, css, open_tab, role }
 import ./helpers {
-  add_switch, changes, figures, headline, open_as_trial, open_file, saved, start_over, switch_names,
-  use_control,
+  add_switch, changes, figures, headline, open_as_trial, open_editor, open_file, rename, report,
+  saved, start_over, switch_names, use_control,
 }
 import ./rules/board { Board }
 import ./rules/boards { Boards }
@@ -24,6 +24,17 @@ test "a downloaded trial opens as the same trial in another browser" {
   other.click("Apply")
   open_file(other, tab.downloads()[0].text())
   expect other.is_visible("The file is the same as what’s released.")
+}
+
+test "a download doesn't keep a rename, so it opens as one switch removed and one added" {
+  set_time_limit(120s)
+  tab = open_editor(name: "Live video")
+  rename(tab, "Broadcasts")
+  text = downloaded(tab)
+  tab.click("Discard")
+  open_file(tab, text)
+  expect changes(tab) == ["Live video", "Removed", "Broadcasts", "Added"]
+  expect report(tab) == ["Live video 98 → 0", "Broadcasts 0 → 98"]
 }
 
 test "a file with a loop changes nothing" {

@@ -1,7 +1,8 @@
 import test_tabs { css, open_tab }
 import ./helpers {
   add_switch, apply_only, bar, changes, edit_switch, figures, groups, headline, open_as_trial,
-  open_editor, open_planned, refused, rename, report, switch_names, toggle_protection, use_control,
+  open_editor, open_planned, refusal, refused, rename, report, switch_names, toggle_protection,
+  use_control,
 }
 
 with test_tabs
@@ -140,6 +141,26 @@ test "a switch that's given a removed one's name has its own button, and waits f
   expect bar(tab).is_empty()
 }
 
+test "switches that swap names can only be applied together" {
+  set_time_limit(120s)
+  tab = open_editor(name: "Story ads")
+  rename(tab, "Spare")
+  edit_switch(tab, "Live video")
+  rename(tab, "Story ads")
+  edit_switch(tab, "Spare")
+  rename(tab, "Live video")
+  tab.click("Gains and losses")
+  expect groups(tab) == ["Live video", "Story ads"]
+  expect bar(tab) == ["Nobody gains or loses anything"]
+  for name in groups(tab) {
+    expect refused(tab, name).ends_with("The release still has another switch called {name}.")
+  }
+
+  tab.click("Apply")
+  expect bar(tab).is_empty()
+  expect figures(tab, "Live video") == ["23"] and figures(tab, "Story ads") == ["98"]
+}
+
 test "a new switch waits for room in a release of 200" {
   set_time_limit(240s)
   tab = open_tab("/")
@@ -183,6 +204,25 @@ test "while Apply is refused, a harmless switch can be applied, and so can an un
   expect refused(tab, "Media pipeline").contains("91 people would lose Retro filters")
   apply_only(tab, "Retro filters")
   expect groups(tab) == ["Media pipeline"] and tab.is_enabled("Apply")
+}
+
+test "applying one switch can leave the rest of the trial refused" {
+  set_time_limit(120s)
+  tab = open_tab("/")
+  open_as_trial(
+    tab,
+    `{"name": "Editor"}, {"name": "Polls", "protected": true, "rollout": {"low": 1, "high": 10}, "needs": {"Editor": "on"}}`,
+  )
+  tab.click("Apply")
+  for (name, end) in [("Editor", "50"), ("Polls", "100")] {
+    edit_switch(tab, name)
+    tab.type("End of range", end)
+  }
+
+  expect tab.is_enabled("Apply")
+  apply_only(tab, "Polls")
+  expect tab.count(css("dialog")) == 0 and groups(tab) == ["Editor"] and tab.is_disabled("Apply")
+  expect refusal(tab) == ["500 people would lose Polls, which is protected."]
 }
 
 test "a switch that was entered again is applied as a change, or else keeps its place" {

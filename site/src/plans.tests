@@ -172,6 +172,21 @@ test "of two plans that affect as many, the one that adds fewer numbers is offer
   expect offer_for(tab, "101")[..3] == ["Polls Rollout: 41–50 → 41–51", "110", "10"]
 }
 
+test "the target and the holds stay when another switch is made central, until a reload" {
+  set_time_limit(120s)
+  tab = open_plan()
+  tab.type("Target", "200")
+  tab.click("Hold Stories")
+  tab.click("Open Story replies")
+  expect tab.value("Target") == "200" and tab.is_checked("Hold Stories")
+  expect verdict(tab).contains("The most that an allowed plan reaches is 173,")
+  expect offer(tab)[..2] == ["Media pipeline Rollout: 36–100 → 1–100", "173"]
+
+  tab.reload()
+  tab.click("Plan")
+  expect tab.value("Target") == "" and not tab.is_checked("Hold Stories")
+}
+
 test "a hold stays with a renamed switch, and doesn't pass to one that takes its place" {
   set_time_limit(240s)
   tab = open_plan()

@@ -98,3 +98,12 @@ test "saved switches that can't be read give way to the example, and the page sa
   expect headline(tab) == "Stories is rolled out to 500 people. Only 61 get it."
   expect tab.has_text(css(".alert"), "couldn’t be read")
 }
+
+test "the next save ends that warning, and keeps the unread text under another key" {
+  tab = open_tab("/")
+  tab.store(:unsent, "switches", "nonsense")
+  tab.reload()
+  expect figures(tab, "Stories") == ["61"] and tab.has_text(css(".alert"), "couldn’t be read")
+  tab.click("Try it without that rule")
+  expect tab.count(css(".alert")) == 0 and tab.stored(:unsent, "switches.unread") == "nonsense"
+}

@@ -3,7 +3,8 @@ import json
 import random
 import test_tabs { BrowserTab, css, open_tab, role }
 import ./helpers {
-  apply_only, figures, groups, open_holdout_trial, open_planned, saved, toggle_protection,
+  apply_only, edit_switch, figures, groups, open_editor, open_holdout_trial, open_planned, report,
+  saved, toggle_protection, use_control,
 }
 import ./rules/board { Board }
 import ./rules/boards { Boards }
@@ -52,6 +53,25 @@ test "the question leaves out those whom the report has counted" {
   expect question(tab) == asking(
     "Stories (29 people), Ranked feed (400 people), Story replies (19 people) and Story ads (23 people)"
   )
+}
+
+test "a removal is asked about too, and Escape is a no" {
+  set_time_limit(120s)
+  tab = open_editor(name: "Data saver")
+  use_control(tab, :remove)
+  edit_switch(tab, "Status notes")
+  tab.click("Remove the link to Stories")
+  tab.click("Gains and losses")
+  before = saved(tab)
+  apply_only(tab, "Data saver, removed")
+  expect question(tab) == asking("Status notes (15 people)")
+  tab.press("escape")
+  expect groups(tab) == ["Stories", "Data saver", "Status notes", "Live video"]
+  expect saved(tab) == before
+
+  apply_only(tab, "Data saver, removed")
+  tab.click("Apply it anyway")
+  expect groups(tab) == ["Status notes"] and report(tab) == ["Status notes 924 → 1,000"]
 }
 
 test "a refusal comes first, with no question" {

@@ -1,10 +1,7 @@
 import ./changes { changes_between }
 import ./edits { lifting, with_edit }
 import ./example { example }
-import ./helpers {
-  PlainPlan, Tweak, board_from, excludes, needs, plain_plan, plainly_has, plainly_loses,
-  some_people,
-}
+import ./helpers { PlainPlan, Tweak, board_from, excludes, needs, plain_plan, plainly_has, plainly_loses, some_people }
 import ./people { Person }
 import ./sample { everyone }
 import ./switch { Link, Range, Switch }
