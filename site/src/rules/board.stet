@@ -38,6 +38,21 @@ pub fn Board.empty() -> Board { Board { switches: [] } }
 
 pub fn has_id(switches: [Switch], id: Id) -> Bool { switches.any(switch => switch.id == id) }
 
+// The lowest id that none of these switches has.
+pub fn unused_id(switches: [Switch]) -> Id {
+  claim terminates
+  claim every switch in switches { switch.id != result }
+
+  var id = 1
+  while switches.any(switch => switch.id == id) {
+    decreases switches.count(switch => switch.id >= id)
+
+    id += 1
+  }
+
+  id
+}
+
 // Puts switches in order, or says why they have none.
 pub fn Board.of(switches: [Switch]) -> Board {
   claim terminates

@@ -1,4 +1,11 @@
 // The released switches and a trial copy of them, as they're saved in the browser.
+//
+// A switch that's removed and entered again has a new id, so the release has three forms. They have
+// the same switches and links, and differ only in ids, which nobody sees.
+//
+// - To compare the release with the trial, use `baseline()`, which has the trial's ids.
+// - To go back to the release, or to choose ids for a trial's switches, use `settled_release()`.
+// - `released` is what's saved. Use it only to work out what to save next.
 import json { Json }
 import ./board { Board, has_id }
 import ./census { follows_rules }
@@ -7,8 +14,8 @@ import ./matching { alike_boards_agree, matched_release }
 import ./people { Person }
 import ./switch { Id }
 
-// Other files can't write these fields, so the only way to another release is `Boards.releasing`.
-// A method may only give the release the ids that it was being compared under.
+// Other files can't write these fields. `set_trial` may give the release its baseline's ids, but
+// the only way to release other switches is `Boards.releasing`.
 pub type Boards { pub readonly released: Board, pub readonly trial: Board }
   claim every method {
     identical(@released, old @released)
@@ -23,9 +30,9 @@ pub fn Boards.releasing(board: Board) -> Boards {
   Boards { released: board, trial: board }
 }
 
-pub fn Boards.is_trying(self) -> Bool {
-  matched_release(@released, @trial).listed() != @trial.listed()
-}
+pub fn Boards.baseline(self) -> Board { matched_release(@released, @trial) }
+
+pub fn Boards.is_trying(self) -> Bool { @baseline().listed() != @trial.listed() }
 
 // A trial can end with other ids than the release has, if a switch was removed and entered again.
 // The next one starts from the ids that are shown, so that it doesn't rely on the names to match.

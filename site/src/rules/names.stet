@@ -1,6 +1,6 @@
 // Explanations call switches by name, so each needs a name of its own.
 import unicode
-import ./switch { Id, Switch }
+import ./switch { Switch }
 
 pub const longest_name = 40
 
@@ -71,21 +71,6 @@ pub fn ByName.namesakes(self, name: Str) -> List<Switch> {
 // Of several that have this name, it's the one that's spelled this way, or else the first.
 pub fn ByName.find(self, name: Str) -> Switch? {
   @namesakes(name).min_by(switch => not is_same_spelling(switch.name, name))
-}
-
-// The lowest id that none of these switches has.
-pub fn unused_id(switches: [Switch]) -> Id {
-  claim terminates
-  claim every switch in switches { switch.id != result }
-
-  var id = 1
-  while switches.any(switch => switch.id == id) {
-    decreases switches.count(switch => switch.id >= id)
-
-    id += 1
-  }
-
-  id
 }
 
 expect name_problem("Polls", ["Stories"]) is none

@@ -116,7 +116,7 @@ table Twin   | text: Str {
   zero_width | "a \u{200B}b"
 }
 
-fn board_of_twins(twins: [Twin], first_id: Id) -> Board {
+fn board_of_twins(twins: [Twin], first_id: switch.Id) -> Board {
   var switches = List<Switch>()
   for twin in twins {
     if switches.any(switch => switch.name == twin.text) { continue }

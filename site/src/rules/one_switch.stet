@@ -5,7 +5,7 @@ import ./boards { Boards }
 import ./census { Outcome, census_tells_who_gets, gets, is_census, take_census }
 import ./edits { most_switches, without_switch }
 import ./impact { Impact, is_exact, switches_of_both }
-import ./matching { has_released_ids, matched_release, with_released_ids }
+import ./matching { has_released_ids, with_released_ids }
 import ./names { name_key }
 import ./people { Person }
 import ./plans { Loss }
@@ -138,14 +138,14 @@ pub fn next_release(released: Board, trial: Board, id: Id, people: [Person]) -> 
 pub fn applying_only(boards: Boards, id: Id, people: [Person]) -> Boards {
   claim if succeeds { identical(result.trial, boards.trial) }
 
-  spec compared = matched_release(boards.released, boards.trial)
+  spec compared = boards.baseline()
   claim if next_release(compared, boards.trial, id, people) returns next {
     succeeds and has_released_ids(result.released, next, boards.released, compared, id)
   } else {
     fails
   }
 
-  baseline = matched_release(boards.released, boards.trial)
+  baseline = boards.baseline()
   next = next_release(baseline, boards.trial, id, people)
   var applied = Boards.releasing(with_released_ids(next, boards.released, baseline, id))
   applied.set_trial(boards.trial)

@@ -194,6 +194,6 @@ test "applying the groups one by one ends with no change left" (
   // protected.
   for switch in trial.switches { boards = applying_only(boards, switch.id, []) }
   if removed is some(id) { boards = applying_only(boards, id, []) }
-  expect changes_by_switch(matched_release(boards.released, trial), trial).is_empty()
+  expect changes_by_switch(boards.baseline(), trial).is_empty()
   expect boards.released.listed() == trial.listed()
 }

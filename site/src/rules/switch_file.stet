@@ -1,10 +1,10 @@
 // Switches as a JSON file. It links them by name, so that it can be written and reviewed by hand.
 import json { Json }
 import unicode
-import ./board { Board }
+import ./board { Board, unused_id }
 import ./changes { changes_between }
 import ./edits { most_switches }
-import ./names { ByName, has_good_names, name_problem, unused_id }
+import ./names { ByName, has_good_names, name_problem }
 import ./people { Group }
 import ./switch { Link, Range, State, Switch, full_range }
 import ./words { loop_text }

@@ -10,15 +10,15 @@ pub var held: List<Id> = []
 
 // The id of a switch that has gone can be given to a new one, which mustn't inherit its hold.
 task forget_removed {
-  restart on workspace.released, workspace.board
+  restart on workspace.settled_release, workspace.board
 
   @held.retain(
-    id => has_id(workspace.released.switches, id) or has_id(workspace.board.switches, id)
+    id => has_id(workspace.settled_release.switches, id) or has_id(workspace.board.switches, id)
   )
 }
 
 // A file's switches get new ids, unless they're in the release.
-pub fn forget_unreleased() { @held.retain(id => has_id(workspace.released.switches, id)) }
+pub fn forget_unreleased() { @held.retain(id => has_id(workspace.settled_release.switches, id)) }
 
 pub fn type_target(typed: Str) { @typed_target = typed }
 

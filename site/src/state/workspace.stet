@@ -4,14 +4,12 @@ import storage
 import extra/undo
 import widgets/dialog
 import widgets/toasts
-import ../rules/board { Board }
+import ../rules/board { Board, unused_id }
 import ../rules/boards { Boards }
 import ../rules/census { Outcome, take_census }
 import ../rules/edits { Edit, with_edit, with_link, with_new_switch, without_switch }
 import ../rules/example { example }
 import ../rules/impact { Impact, impacts_of_trial, switches_of_both }
-import ../rules/matching { matched_release }
-import ../rules/names { unused_id }
 import ../rules/one_switch { applying_only, unreported_losses, with_only }
 import ../rules/plans { Loss, Plan }
 import ../rules/protection
@@ -34,18 +32,19 @@ live store =
   storage.slot("switches", @earlier_store.value, area: :unsent, on.outside_change: forget_history())
 
 pub live shown = @store.value
-pub live released = @shown.settled_release()
 pub live board = @shown.trial
+
+// rules/boards.stet says which of these two forms of the release to use.
+pub live baseline = @shown.baseline()
+pub live settled_release = @shown.settled_release()
 
 pub live is_unreadable =
   @store.is_unreadable or (@store.found is none and @earlier_store.is_unreadable)
 
-// The release as the trial is compared with it.
-pub live baseline = matched_release(@released, @board)
 pub live is_trying = @shown.is_trying()
 
 pub live census = take_census(@board, everyone)
-pub live released_census = @counted_baseline.1
+pub live baseline_census = @counted_baseline.1
 
 pub live impacts = match @counted_baseline {
   (before, counted) => impacts_of_trial(before, @board, counted, @census)
@@ -113,7 +112,7 @@ fn try_board(trial: Board) -> ignorable Bool {
 
 fn release(board: Board) {
   if not is_up_to_date() { return }
-  if board.listed() == @released.listed() and board.listed() == @board.listed() { return }
+  if board.listed() == @settled_release.listed() and board.listed() == @board.listed() { return }
   begin_step()
   save_both(Boards.releasing(board))
 }
@@ -141,7 +140,7 @@ pub fn try_edit(id: Id, change: Edit) -> ignorable Bool {
 // The new id isn't one that the release uses either, or the trial would look like a rename. It's
 // none if the switch wasn't added.
 pub fn add_switch(name: Str, note: Str) -> Id? {
-  id = unused_id(switches_of_both(@released, @board))
+  id = unused_id(switches_of_both(@settled_release, @board))
   if try_board(try with_new_switch(@board, id, name, note)) { id } else { none }
 }
 
@@ -205,7 +204,7 @@ fn release_one(id: Id, boards: Boards) {
 
 pub fn replace_all(board: Board) { release(board) }
 
-pub fn discard_trial() { try_board(@released) }
+pub fn discard_trial() { try_board(@settled_release) }
 
 pub fn undo_change() {
   if not is_up_to_date() { return }

@@ -17,7 +17,7 @@ const row_height = 20
 pub view Crowd(center: Switch) {
   live dots = match walk.taken {
     some(taken) => dots_after(workspace.census, focus.steps, taken)
-    none => final_dots(workspace.released_census, workspace.census, center)
+    none => final_dots(workspace.baseline_census, workspace.census, center)
   }
 
   <section class="sheet crowd" aria-label="The sample users">

@@ -50,7 +50,7 @@ action open_file(file: File) {
   queue if running
 
   text = await Files.read_text(file) else return refuse("It isn’t text.")
-  board = read_file(text, workspace.released) catch problem { return refuse(problem.reason) }
+  board = read_file(text, workspace.settled_release) catch problem { return refuse(problem.reason) }
   if not await workspace.replace_trial(board) { return }
   planning.forget_unreleased()
   if workspace.is_trying {

@@ -81,7 +81,7 @@ view Profile(person: Person) {
 }
 
 view Features(outcome: Outcome) {
-  live before = workspace.released_census[outcome.person.id]
+  live before = workspace.baseline_census[outcome.person.id]
 
   <section>
     <h3>"Every switch for {outcome.person.first_name()}"</h3>

@@ -50,7 +50,7 @@ view GroupRow(group: ChangeGroup) {
 
   // A refusal is about the switches as they were.
   task forget_problem {
-    restart on workspace.released, workspace.board
+    restart on workspace.settled_release, workspace.board
 
     @problem = ""
   }
