@@ -1,6 +1,8 @@
 import json
 import test_tabs { BrowserTab, css, open_tab }
-import ./helpers { add_switch, changes, figures, open_file, refusal, start_over, toggle_protection, use_control }
+import ./helpers {
+  add_switch, changes, figures, open_file, refusal, start_over, toggle_protection, use_control,
+}
 import ./rules/boards { Boards }
 import ./rules/example { example }
 

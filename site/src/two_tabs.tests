@@ -1,7 +1,10 @@
 // Tabs share the switches, and none may save over a change that it hasn't shown.
 import json
 import test_tabs { BrowserTab, css, open_tab }
-import ./helpers { Control, add_switch, apply_only, bar, figures, offer, open_busy_tab, open_file, open_holdout_trial, open_planned, saved, toggle_protection, use_control }
+import ./helpers {
+  Control, add_switch, apply_only, bar, figures, offer, open_busy_tab, open_file,
+  open_holdout_trial, open_planned, saved, toggle_protection, use_control,
+}
 import ./rules/boards { Boards }
 import ./rules/edits { with_edit }
 import ./rules/example { example }

@@ -146,7 +146,7 @@ pub fn people_losing(impacts: [Impact]) -> Int {
 }
 
 // The count is the size of any roll that has these people, each once.
-spec fn is_head_count(count: Int, people: [Int]) -> Bool {
+pub spec fn is_head_count(count: Int, people: [Int]) -> Bool {
   every roll: [Int] {
     if is_roll_of(roll, people) { count == roll.size }
   }
@@ -156,7 +156,7 @@ spec fn is_roll_of(roll: [Int], people: [Int]) -> Bool {
   roll.all_distinct(at => at) and every at: Int { roll.has(at) == people.has(at) }
 }
 
-fn count_distinct(people: [Int]) -> Int {
+pub fn count_distinct(people: [Int]) -> Int {
   claim is_head_count(result, people)
 
   set = Set.of(people)

@@ -2,6 +2,7 @@ import json
 import ./board { Board }
 import ./helpers { Tweak, board_from }
 import ./matching { matched_release }
+import ./switch { Id }
 import ./switch_file { read_file, write_file }
 
 // These lists are Unicode's, written out so that the tests have answers of their own.
@@ -116,7 +117,7 @@ table Twin   | text: Str {
   zero_width | "a \u{200B}b"
 }
 
-fn board_of_twins(twins: [Twin], first_id: switch.Id) -> Board {
+fn board_of_twins(twins: [Twin], first_id: Id) -> Board {
   var switches = List<Switch>()
   for twin in twins {
     if switches.any(switch => switch.name == twin.text) { continue }

@@ -4,12 +4,12 @@ import ./board { Board, has_id, is_loop, switches_with }
 import ./boards { Boards }
 import ./census { Outcome, census_tells_who_gets, gets, is_census, take_census }
 import ./edits { most_switches, without_switch }
-import ./impact { Impact, is_exact, switches_of_both }
+import ./impact { switches_of_both }
+import ./losses { Loss, is_exact_loss, losses_among }
 import ./matching { has_released_ids, with_released_ids }
 import ./names { name_key }
 import ./people { Person }
-import ./plans { Loss }
-import ./protection { is_protected, protected_losses_in, spares_protected }
+import ./protection { is_protected, keeps_protected, protected_losses }
 import ./switch { Id, Switch }
 
 pub type Objection =
@@ -17,7 +17,7 @@ pub type Objection =
   | circular(List<Switch>)  // Each of these links to the next, and the last is the first again.
   | name_taken(Switch)      // This one still has the name in the release.
   | full
-  | protected(List<Impact>)
+  | protected(List<Loss>)
 
 // One switch is as the trial has it, or gone. The others are as released, less any links to it if
 // it's gone.
@@ -107,11 +107,11 @@ pub fn with_only(released: Board, trial: Board, id: Id) -> Board {
 // The same, unless that would take a protected switch from anyone.
 pub fn next_release(released: Board, trial: Board, id: Id, people: [Person]) -> Board {
   claim if succeeds {
-    has_only(released, trial, id, result) and spares_protected(released, trial, result, people)
+    has_only(released, trial, id, result) and keeps_protected(released, trial, result, people)
   }
 
   claim if with_only(released, trial, id) returns next {
-    if spares_protected(released, trial, next, people) {
+    if keeps_protected(released, trial, next, people) {
       succeeds and identical(result, next)
     } else {
       fails Objection.protected(_)
@@ -123,13 +123,13 @@ pub fn next_release(released: Board, trial: Board, id: Id, people: [Person]) -> 
   claim if fails Objection.protected(losses) {
     with_only(released, trial, id) returns next and every loss in losses {
       is_protected(loss.switch.id, released, trial)
-        and is_exact(loss, take_census(released, people), take_census(next, people))
+        and is_exact_loss(loss, take_census(released, people), take_census(next, people))
     }
   }
 
   next = with_only(released, trial, id)
   (before, after) = (take_census(released, people), take_census(next, people))
-  losses = protected_losses_in(released, trial, next, people, before, after)
+  losses = protected_losses(released, trial, next, people, before, after)
   if not losses.is_empty() { fail Objection.protected(losses) }
   next
 }
@@ -175,8 +175,8 @@ pub fn unreported_losses(
   proved require is_census(released, people, before) and is_census(trial, people, on_trial)
   claim result.all_distinct(loss => loss.switch.id)
   claim every loss in result {
-    loss.people > 0
-      and loss.people
+    loss.losers.size > 0
+      and loss.losers.size
         == people.count(person => loses_unreported(released, trial, next, person, loss.switch.id))
   }
 
@@ -193,20 +193,10 @@ pub fn unreported_losses(
   proof census_tells_who_gets(released, people, before)
   proof census_tells_who_gets(trial, people, on_trial)
   proof census_tells_who_gets(next, people, after)
-  switches_of_both(released, trial)
-    .map(switch => Loss { switch, people: count_unreported(switch.id, before, on_trial, after) })
-    .filter(loss => loss.people > 0)
-}
-
-fn count_unreported(id: Id, before: [Outcome], on_trial: [Outcome], after: [Outcome]) -> Int {
-  require before.size == after.size and on_trial.size == after.size
-  claim result == range_list(0, after.size)
-    .count(i => before[i].on.has(id) and on_trial[i].on.has(id) and not after[i].on.has(id))
-
-  var count = 0
-  for i, outcome in after {
-    if before[i].on.has(id) and on_trial[i].on.has(id) and not outcome.on.has(id) { count += 1 }
-  }
-
-  count
+  losses_among(switches_of_both(released, trial), before, after)
+    .map(loss => Loss {
+      ..loss,
+      losers: loss.losers.filter(i => on_trial[i].on.has(loss.switch.id)),
+    })
+    .filter(loss => not loss.losers.is_empty())
 }

@@ -120,7 +120,7 @@ test "a harmless trial can have a harmful part, whichever board has the tick" {
 fn unreported(released: Board, trial: Board, next: Board, people: [Person]) -> List<(Id, Int)> {
   (before, on_trial) = (take_census(released, people), take_census(trial, people))
   unreported_losses(released, trial, next, people, before, on_trial)
-    .map(loss => (loss.switch.id, loss.people))
+    .map(loss => (loss.switch.id, loss.losers.size))
 }
 
 test "a step's unreported losses are just those that the whole trial wouldn't cause" (

@@ -3,7 +3,7 @@
 import ./board { Board, has_id }
 import ./census { gets }
 import ./people { Person }
-import ./protection { keeps_protected }
+import ./protection { whole_trial_keeps_protected }
 import ./switch { Id, Range, Switch }
 
 // Where plans start from. `board` is the trial, or else the release, and `route` is its trail.
@@ -35,7 +35,7 @@ pub spec fn keeps_held(start: Start, held: [Id], now: Board) -> Bool {
 }
 
 pub spec fn is_allowed(start: Start, held: [Id], now: Board) -> Bool {
-  keeps_held(start, held, now) and keeps_protected(start.released, now, start.people)
+  keeps_held(start, held, now) and whole_trial_keeps_protected(start.released, now, start.people)
 }
 
 pub spec fn audience_of(start: Start, now: Board) -> Int {

@@ -1,20 +1,18 @@
 // Chooses the gentlest plan that gives the central switch to a target number of people.
 import ./board { Board }
 import ./census {
-  Outcome, census_tells_who_gets, follows_rules, gets, gets_what_is_on, is_census, take_census,
+  Outcome, census_tells_who_gets, follows_rules, gets, gets_what_is_on, take_census,
 }
-import ./impact { shift }
+import ./losses { Loss, losses_among }
 import ./meaning { covers }
 import ./plan_meaning {
-  Start, audience_of, comes_before, is_allowed, is_plan, keeps_held, losers_of, loses,
+  Start, audience_of, comes_before, is_allowed, is_plan, keeps_held, losers_of,
 }
 import ./survey { Prospect, Survey, are_figures_of, planned }
 import ./switch { Id, Range, Switch }
 import ./trail { all_needed_are_on, is_route }
 
 pub const largest_target = 1000
-
-pub data Loss { switch: Switch, people: Int }
 
 // `board` is what the trial would become, and `losses` has each switch that anyone would lose.
 pub data Plan { figures: Prospect, board: Board, losses: List<Loss> }
@@ -46,7 +44,7 @@ spec fn is_gentlest(plan: Plan, start: Start, held: [Id], goal: Int) -> Bool {
 // Each switch that anyone would lose is listed with how many would, and no other is listed.
 spec fn are_losses_of(losses: [Loss], start: Start, now: Board) -> Bool {
   (every loss in losses {
-    loss.people == losers_of(start, now, loss.switch.id) and loss.people > 0
+    loss.losers.size == losers_of(start, now, loss.switch.id) and loss.losers.size > 0
   })
     and every switch in now.switches {
       losers_of(start, now, switch.id) == 0 or any loss in losses { loss.switch == switch }
@@ -144,32 +142,9 @@ fn losses_under(start: Start, board: Board) -> List<Loss> {
   claim are_losses_of(result, start, board)
 
   (before, after) = (take_census(start.board, start.people), take_census(board, start.people))
-  listed = board.listed()
-  all = listed.map(switch => Loss {
-    switch,
-    people: count_losers(start, board, before, after, switch.id),
-  })
-
-  prove every switch in board.switches {
-    any i in 0..listed.size { listed[i] == switch and all[i].switch == switch }
-  }
-
-  all.filter(loss => loss.people > 0)
-}
-
-fn count_losers(start: Start, board: Board, before: [Outcome], after: [Outcome], id: Id) -> Int {
-  proved require is_census(start.board, start.people, before)
-    and is_census(board, start.people, after)
-  claim result == losers_of(start, board, id)
-
   proof census_tells_who_gets(start.board, start.people, before)
   proof census_tells_who_gets(board, start.people, after)
-  var count = 0
-  for i, outcome in after {
-    if shift(before[i], outcome, id) == :loses { count += 1 }
-  }
-
-  count
+  losses_among(board.listed(), before, after)
 }
 
 // No plan narrows a range, or changes anything at all for someone who has the central switch.

@@ -1,7 +1,10 @@
 import ./changes { changes_between }
 import ./edits { lifting, with_edit }
 import ./example { example }
-import ./helpers { PlainPlan, Tweak, board_from, excludes, needs, plain_plan, plainly_has, plainly_loses, some_people }
+import ./helpers {
+  PlainPlan, Tweak, board_from, excludes, needs, plain_plan, plainly_has, plainly_loses,
+  some_people,
+}
 import ./people { Person }
 import ./sample { everyone }
 import ./switch { Link, Range, Switch }
@@ -107,7 +110,7 @@ fn check_advice(released: Board, was: Board, center: Id, people: [Person], held:
     expect not rivals.any(rival => is_gentler(rival, same))
     expect plan.board.listed() == same.board.listed()
     expect plan.figures.audience == same.audience and plan.figures.affected == same.affected
-    expect plan.losses.map(loss => (loss.switch.id, loss.people))
+    expect plan.losses.map(loss => (loss.switch.id, loss.losers.size))
       == was.listed()
         .map(
           switch => (

@@ -16,6 +16,6 @@ test "each protected switch is listed with just those who would lose it" (
     )
     .filter(((_, losers)) => losers > 0)
   (before, after) = (take_census(released, some_people), take_census(trial, some_people))
-  losses = protected_losses(released, trial, some_people, before, after)
-  expect losses.map(impact => (impact.switch.id, impact.losers.size)) == expected
+  losses = protected_losses(released, trial, trial, some_people, before, after)
+  expect losses.map(loss => (loss.switch.id, loss.losers.size)) == expected
 }

@@ -13,7 +13,7 @@ import ./plan_meaning {
   Start, audience_of, is_affected, is_plan, loses, numbers_added, people_affected, switches_lost,
   total_losses,
 }
-import ./protection { is_protected, keeps_protected, protected_ids }
+import ./protection { is_protected, protected_ids, whole_trial_keeps_protected }
 import ./switch { Id, Range, full_range }
 import ./trail { is_route, route_from }
 
@@ -43,13 +43,15 @@ pub spec fn are_prospects(prospects: [Prospect], start: Start) -> Bool {
   (every prospect in prospects {
     every now: Board {
       if is_plan(start, prospect.band, now) {
-        keeps_protected(start.released, now, start.people) and are_figures_of(prospect, start, now)
+        whole_trial_keeps_protected(start.released, now, start.people)
+          and are_figures_of(prospect, start, now)
       }
     }
   })
     and every band: Range {
       every now: Board {
-        if is_plan(start, band, now) and keeps_protected(start.released, now, start.people) {
+        if is_plan(start, band, now)
+            and whole_trial_keeps_protected(start.released, now, start.people) {
           any prospect in prospects { prospect.band == band }
         }
       }

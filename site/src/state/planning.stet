@@ -18,7 +18,9 @@ task forget_removed {
 }
 
 // A file's switches get new ids, unless they're in the release.
-pub fn forget_unreleased() { @held.retain(id => has_id(workspace.settled_release.switches, id)) }
+pub fn forget_unreleased() {
+  @held.retain(id => has_id(workspace.settled_release.switches, id))
+}
 
 pub fn type_target(typed: Str) { @typed_target = typed }
 

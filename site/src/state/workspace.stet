@@ -10,8 +10,9 @@ import ../rules/census { Outcome, take_census }
 import ../rules/edits { Edit, with_edit, with_link, with_new_switch, without_switch }
 import ../rules/example { example }
 import ../rules/impact { Impact, impacts_of_trial, switches_of_both }
+import ../rules/losses { Loss }
 import ../rules/one_switch { applying_only, unreported_losses, with_only }
-import ../rules/plans { Loss, Plan }
+import ../rules/plans { Plan }
 import ../rules/protection
 import ../rules/sample { everyone }
 import ../rules/switch { Id, Link, Range }
@@ -51,7 +52,8 @@ pub live impacts = match @counted_baseline {
 }
 
 pub live protected_losses = match @counted_baseline {
-  (before, counted) => protection.protected_losses(before, @board, everyone, counted, @census)
+  (before, counted) =>
+    protection.protected_losses(before, @board, @board, everyone, counted, @census)
 }
 
 pub live can_apply = @protected_losses.is_empty()
@@ -166,7 +168,7 @@ pub fn apply_trial() {
 }
 
 fn release_trial() {
-  proved require protection.keeps_protected(@baseline, @board, everyone)
+  proved require protection.whole_trial_keeps_protected(@baseline, @board, everyone)
 
   release(@board)
 }
@@ -190,7 +192,7 @@ fn losses_by_step(id: Id) -> List<Loss> {
 }
 
 fn warning(losses: [Loss]) -> Text {
-  named = losses.map(loss => "{loss.switch.name} ({people_count(loss.people)})")
+  named = losses.map(loss => "{loss.switch.name} ({people_count(loss.losers.size)})")
   "This step alone would take switches from people who keep them in the whole trial: {series(named, "and")}."
 }
 

@@ -114,7 +114,7 @@ view Offer(center: Switch, plan: Plan) {
     <ul class="losses">
       for loss in plan.losses key loss.switch.id {
         <li>
-          <b class="loss">{people_count(loss.people)}</b>" would lose {loss.switch.name}"
+          <b class="loss">{people_count(loss.losers.size)}</b>" would lose {loss.switch.name}"
         </li>
       }
       if plan.losses.is_empty() { <li>"Nobody would lose anything"</li> }

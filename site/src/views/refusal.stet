@@ -1,4 +1,4 @@
-import ../rules/impact { Impact }
+import ../rules/losses { Loss }
 import ../rules/words { people_count }
 import ../state/workspace
 
@@ -17,6 +17,6 @@ pub view ApplyRefusal() {
   }
 }
 
-pub fn loss_text(loss: Impact) -> Text {
+pub fn loss_text(loss: Loss) -> Text {
   "{people_count(loss.losers.size)} would lose {loss.switch.name}, which is protected."
 }

@@ -1,6 +1,7 @@
 import icons { Icon }
 import page
-import ../rules/impact { Impact, people_gaining, people_losing }
+import ../rules/impact { people_gaining, people_losing }
+import ../rules/losses { Loss, people_with_a_loss }
 import ../rules/words { people_count }
 import ../state/focus
 import ../state/press
@@ -83,8 +84,8 @@ fn show_report() {
 }
 
 // The bar has room for one switch. Gains and losses has the figure for each.
-fn loss_summary(losses: [Impact]) -> Text {
-  people = people_count(people_losing(losses))
+fn loss_summary(losses: [Loss]) -> Text {
+  people = people_count(people_with_a_loss(losses))
   if losses is [only] { return "{people} would lose {only.switch.name}" }
   "{people} would lose at least one of {losses.size} protected switches"
 }

@@ -139,7 +139,8 @@ spec fn totals_mean(start: Start, now: Board) -> Bool {
     and total(start, now, :losses) == total_losses(start, now)
     and every band: Range {
       if is_plan(start, band, now) {
-        (total(start, now, :harmed) == 0) == keeps_protected(start.released, now, start.people)
+        (total(start, now, :harmed) == 0)
+          == whole_trial_keeps_protected(start.released, now, start.people)
       }
     }
 }
