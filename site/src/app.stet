@@ -30,13 +30,13 @@ claim never uses workspace.save_both except [
 
 claim never uses boards.Boards.releasing except [
   workspace.release_trial,
-  one_switch.applying_only,
+  one_switch.one_switch_step,
   workspace.replace_all,
 ]
 
 claim never uses workspace.release_trial except [workspace.apply_trial]
 claim never uses workspace.apply_trial except [top_bar.ApplyButton]
-claim never uses one_switch.applying_only except [workspace.apply_only]
+claim never uses one_switch.one_switch_step except [workspace.apply_only]
 claim never uses workspace.release_one except [workspace.apply_only]
 claim never uses workspace.apply_only except [trial_report.ApplyOnlyButton]
 claim before workspace.replace_all(_) { dialog.confirm returned true }
@@ -46,8 +46,8 @@ claim before workspace.apply_trial() { press.counts returned true }
 claim before workspace.apply_only(_) { press.counts returned true }
 
 // One switch is released without a yes only if it takes nothing that the report didn't count.
-claim before workspace.release_one(id, _) {
-  workspace.losses_by_step(id) returned [] or workspace.confirm returned true
+claim before workspace.release_one(_, step) {
+  step.unreported.is_empty() or workspace.confirm returned true
 }
 
 // A tab looks for another's save before each of its own, so as not to erase it unseen.

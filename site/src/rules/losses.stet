@@ -18,6 +18,21 @@ pub spec fn is_exact_loss(loss: Loss, before: [Outcome], after: [Outcome]) -> Bo
 // A loss for each of these switches that anyone would lose, in the same order.
 pub fn losses_among(switches: [Switch], before: [Outcome], after: [Outcome]) -> List<Loss> {
   require before.size == after.size
+  claim every loss in result {
+    switches.has(loss.switch) and is_exact_loss(loss, before, after) and loss.losers.size > 0
+  }
+
+  claim every switch in switches {
+    every i in 0..after.size {
+      if before[i].on.has(switch.id) and not after[i].on.has(switch.id) {
+        any loss in result { loss.switch == switch and loss.losers.has(i) }
+      }
+    }
+  }
+
+  claim if switches.all_distinct(switch => switch.id) {
+    result.all_distinct(loss => loss.switch.id)
+  }
 
   switches.map(switch => loss_of(switch, before, after)).filter(loss => not loss.losers.is_empty())
 }

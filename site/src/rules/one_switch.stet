@@ -37,8 +37,8 @@ pub spec fn has_only(released: Board, trial: Board, id: Id, next: Board) -> Bool
     }
 }
 
-// The release, with one switch's changes.
-pub fn with_only(released: Board, trial: Board, id: Id) -> Board {
+// The release, with one switch's changes mixed in. Fails if that would break a board's rules.
+pub fn mixed_release(released: Board, trial: Board, id: Id) -> Board {
   claim terminates
   claim never panics
   claim if succeeds { has_only(released, trial, id, result) }
@@ -104,15 +104,28 @@ pub fn with_only(released: Board, trial: Board, id: Id) -> Board {
   }
 }
 
-// The same, unless that would take a protected switch from anyone.
-pub fn next_release(released: Board, trial: Board, id: Id, people: [Person]) -> Board {
-  claim if succeeds {
-    has_only(released, trial, id, result) and keeps_protected(released, trial, result, people)
-  }
+// `boards` is what to save. `unreported` has each switch that this would take from people who keep
+// it in the whole trial.
+pub data OneSwitchStep { boards: Boards, unreported: List<Loss> }
 
-  claim if with_only(released, trial, id) returns next {
-    if keeps_protected(released, trial, next, people) {
-      succeeds and identical(result, next)
+// All that follows from applying one switch: its mixed release, unless that would take a protected
+// switch from anyone. `id` is the one that the list of changes has for it, and the censuses are
+// those of the baseline and the trial.
+pub fn one_switch_step(
+  boards: Boards,
+  id: Id,
+  people: [Person],
+  before: [Outcome],
+  on_trial: [Outcome],
+) -> OneSwitchStep {
+  proved require is_census(boards.baseline(), people, before)
+    and is_census(boards.trial, people, on_trial)
+
+  spec released = boards.baseline()
+  claim if succeeds { is_step_of(boards, id, people, result) }
+  claim if mixed_release(released, boards.trial, id) returns next {
+    if keeps_protected(released, boards.trial, next, people) {
+      succeeds
     } else {
       fails Objection.protected(_)
     }
@@ -121,35 +134,35 @@ pub fn next_release(released: Board, trial: Board, id: Id, people: [Person]) -> 
   }
 
   claim if fails Objection.protected(losses) {
-    with_only(released, trial, id) returns next and every loss in losses {
-      is_protected(loss.switch.id, released, trial)
-        and is_exact_loss(loss, take_census(released, people), take_census(next, people))
+    mixed_release(released, boards.trial, id) returns next and every loss in losses {
+      is_protected(loss.switch.id, released, boards.trial)
+        and is_exact_loss(loss, before, take_census(next, people))
     }
   }
 
-  next = with_only(released, trial, id)
-  (before, after) = (take_census(released, people), take_census(next, people))
-  losses = protected_losses(released, trial, next, people, before, after)
-  if not losses.is_empty() { fail Objection.protected(losses) }
-  next
-}
-
-// What's saved once one switch is applied. `id` is the one that the list of changes has for it.
-pub fn applying_only(boards: Boards, id: Id, people: [Person]) -> Boards {
-  claim if succeeds { identical(result.trial, boards.trial) }
-
-  spec compared = boards.baseline()
-  claim if next_release(compared, boards.trial, id, people) returns next {
-    succeeds and has_released_ids(result.released, next, boards.released, compared, id)
-  } else {
-    fails
-  }
-
   baseline = boards.baseline()
-  next = next_release(baseline, boards.trial, id, people)
+  next = mixed_release(baseline, boards.trial, id)
+  after = take_census(next, people)
+  losses = protected_losses(baseline, boards.trial, next, people, before, after)
+  if not losses.is_empty() { fail Objection.protected(losses) }
+
   var applied = Boards.releasing(with_released_ids(next, boards.released, baseline, id))
   applied.set_trial(boards.trial)
-  applied
+  OneSwitchStep {
+    boards: applied,
+    unreported: unreported_losses(baseline, boards.trial, next, people, before, on_trial, after),
+  }
+}
+
+// The step releases just that switch, takes no protected one from anyone, and leaves the trial.
+pub spec fn is_step_of(boards: Boards, id: Id, people: [Person], step: OneSwitchStep) -> Bool {
+  (released, trial) = (boards.baseline(), boards.trial)
+  identical(step.boards.trial, trial)
+    and mixed_release(released, trial, id) returns next
+    and has_only(released, trial, id, next)
+    and keeps_protected(released, trial, next, people)
+    and has_released_ids(step.boards.released, next, boards.released, released, id)
+    and are_unreported(step.unreported, released, trial, next, people)
 }
 
 // The report is about the whole trial, so it doesn't count such a loss.
@@ -163,40 +176,89 @@ spec fn loses_unreported(
   gets(released, person, id) and gets(trial, person, id) and not gets(next, person, id)
 }
 
-// Each switch that the next release would take from people who keep it in the whole trial.
-pub fn unreported_losses(
+// Each switch is listed once, with just as many as lose it that way. Whoever loses a switch by the
+// step loses it in the report too, or else the switch is listed.
+spec fn are_unreported(
+  losses: [Loss],
+  released: Board,
+  trial: Board,
+  next: Board,
+  people: [Person],
+) -> Bool {
+  losses.all_distinct(loss => loss.switch.id)
+    and (every loss in losses {
+      loss.losers.size > 0
+        and loss.losers.size
+          == people.count(person => loses_unreported(released, trial, next, person, loss.switch.id))
+    })
+    and every person in people {
+      every id: Id {
+        if gets(released, person, id) and not gets(next, person, id) {
+          not gets(trial, person, id) or losses.any(loss => loss.switch.id == id)
+        }
+      }
+    }
+}
+
+fn unreported_losses(
   released: Board,
   trial: Board,
   next: Board,
   people: [Person],
   before: [Outcome],
   on_trial: [Outcome],
+  after: [Outcome],
 ) -> List<Loss> {
-  proved require is_census(released, people, before) and is_census(trial, people, on_trial)
-  claim result.all_distinct(loss => loss.switch.id)
-  claim every loss in result {
-    loss.losers.size > 0
-      and loss.losers.size
-        == people.count(person => loses_unreported(released, trial, next, person, loss.switch.id))
-  }
+  proved require is_census(released, people, before)
+    and is_census(trial, people, on_trial)
+    and is_census(next, people, after)
+  claim are_unreported(result, released, trial, next, people)
 
-  // Whoever loses a switch by the step loses it in the report too, or else the switch is listed.
-  claim every person in people {
-    every id: Id {
-      if gets(released, person, id) and not gets(next, person, id) {
-        not gets(trial, person, id) or result.any(loss => loss.switch.id == id)
-      }
-    }
-  }
-
-  after = take_census(next, people)
   proof census_tells_who_gets(released, people, before)
   proof census_tells_who_gets(trial, people, on_trial)
   proof census_tells_who_gets(next, people, after)
-  losses_among(switches_of_both(released, trial), before, after)
-    .map(loss => Loss {
-      ..loss,
-      losers: loss.losers.filter(i => on_trial[i].on.has(loss.switch.id)),
-    })
-    .filter(loss => not loss.losers.is_empty())
+  losses = losses_among(switches_of_both(released, trial), before, after)
+  narrowed = losses.map(loss => among_keepers(loss, on_trial))
+  prove every at in 0..losses.size {
+    narrowed[at].switch == losses[at].switch
+      and narrowed[at].losers.size == people.count(
+        person => loses_unreported(released, trial, next, person, losses[at].switch.id)
+      )
+  } by {
+    prove losses.has(losses[at])
+    prove narrowed[at].losers.size
+      == losses[at].losers.count(i => on_trial[i].on.has(losses[at].switch.id))
+    keepers_are_counted(losses[at], released, trial, next, people, before, on_trial, after)
+  }
+
+  narrowed.filter(loss => not loss.losers.is_empty())
+}
+
+fn among_keepers(loss: Loss, on_trial: [Outcome]) -> Loss {
+  claim result.switch == loss.switch
+    and result.losers.size == loss.losers.count(i => on_trial[i].on.has(loss.switch.id))
+
+  Loss { ..loss, losers: loss.losers.filter(i => on_trial[i].on.has(loss.switch.id)) }
+}
+
+proof fn keepers_are_counted(
+  loss: Loss,
+  released: Board,
+  trial: Board,
+  next: Board,
+  people: [Person],
+  before: [Outcome],
+  on_trial: [Outcome],
+  after: [Outcome],
+) {
+  require is_census(released, people, before)
+    and is_census(trial, people, on_trial)
+    and is_census(next, people, after)
+  require is_exact_loss(loss, before, after)
+  claim loss.losers.count(i => on_trial[i].on.has(loss.switch.id))
+    == people.count(person => loses_unreported(released, trial, next, person, loss.switch.id))
+
+  census_tells_who_gets(released, people, before)
+  census_tells_who_gets(trial, people, on_trial)
+  census_tells_who_gets(next, people, after)
 }

@@ -31,9 +31,10 @@ test "just that switch changes, unless the mix would be no board" (
   for id in 1..=6 {
     expected = plainly_applied(released, trial, id)
     if Board.of(expected) succeeds {
-      expect with_only(released, trial, id).listed() == expected
+      expect mixed_release(released, trial, id).listed() == expected
     } else {
-      expect with_only(released, trial, id) fails Objection.unreleased(_) | Objection.circular(_)
+      expect mixed_release(released, trial, id) fails Objection.unreleased(_)
+        | Objection.circular(_)
     }
   }
 }
@@ -43,39 +44,48 @@ fn renamed(board: Board, id: Id, name: Str) -> Board { with_edit(board, id, :des
 test "a link waits for its target to be released" {
   polls = Switch { id: 13, name: "Polls" }
   trial = with_link(example.with_switch(polls), 1, excludes(13))
-  expect with_only(example, trial, 1) fails Objection.unreleased(Switch { name: "Polls", .. })
-  expect with_only(with_only(example, trial, 13), trial, 1).listed() == trial.listed()
+  expect mixed_release(example, trial, 1) fails Objection.unreleased(Switch { name: "Polls", .. })
+  expect mixed_release(mixed_release(example, trial, 13), trial, 1).listed() == trial.listed()
 }
 
 test "a link that's turned round waits for the old one to go" {
   unlinked = with_edit(example, 2, :unlink(needs(3)))
   trial = with_link(unlinked, 3, needs(2))
-  expect with_only(example, trial, 3) fails Objection.circular(_)
-  expect with_only(with_only(example, trial, 2), trial, 3).listed() == trial.listed()
+  expect mixed_release(example, trial, 3) fails Objection.circular(_)
+  expect mixed_release(mixed_release(example, trial, 2), trial, 3).listed() == trial.listed()
 }
 
 test "a name waits until the release's other switch has given it up" {
   freed = each(renamed(example, 6, "Control group"), without_switch(example, 6))
   id = each(1, 13)
   trial = freed.with_switch(Switch { id, name: "HOLD\u{200B}OUT" })
-  expect with_only(example, trial, id) fails Objection.name_taken(Switch { id: 6, .. })
-  expect with_only(with_only(example, trial, 6), trial, id).listed() == trial.listed()
+  expect mixed_release(example, trial, id) fails Objection.name_taken(Switch { id: 6, .. })
+  expect mixed_release(mixed_release(example, trial, 6), trial, id).listed() == trial.listed()
 }
 
 test "a name can change its case, and one that was saved with a clash can stay" {
-  expect with_only(example, renamed(example, 6, "HOLDOUT"), 6).get(6).name == "HOLDOUT"
+  expect mixed_release(example, renamed(example, 6, "HOLDOUT"), 6).get(6).name == "HOLDOUT"
   released = example.with_switch(Switch { id: 13, name: "New  camera" })
   trial = with_edit(released, 13, :enable(false))
-  expect with_only(released, trial, 13).listed() == trial.listed()
+  expect mixed_release(released, trial, 13).listed() == trial.listed()
 }
 
 test "a full release takes a change or a removal, and then has room for a new switch" {
   released = Board.of(List.filled_by(200, id => Switch { id, name: "S{id}" }))
   trial =
     without_switch(renamed(released, 0, "First"), 1).with_switch(Switch { id: 200, name: "Polls" })
-  expect with_only(released, trial, 200) fails Objection.full
-  expect with_only(released, trial, 0).get(0).name == "First"
-  expect with_only(with_only(released, trial, 1), trial, 200).switches.size == 200
+  expect mixed_release(released, trial, 200) fails Objection.full
+  expect mixed_release(released, trial, 0).get(0).name == "First"
+  expect mixed_release(mixed_release(released, trial, 1), trial, 200).switches.size == 200
+}
+
+fn step_for(boards: Boards, id: Id, people: [Person]) -> OneSwitchStep {
+  (before, on_trial) = (take_census(boards.baseline(), people), take_census(boards.trial, people))
+  one_switch_step(boards, id, people, before, on_trial)
+}
+
+fn next_release(released: Board, trial: Board, id: Id, people: [Person]) -> Board {
+  step_for(boards_of(released, trial), id, people).boards.released
 }
 
 // The protected switches that anyone would lose, and how many would.
@@ -119,7 +129,7 @@ test "a harmless trial can have a harmful part, whichever board has the tick" {
 
 fn unreported(released: Board, trial: Board, next: Board, people: [Person]) -> List<(Id, Int)> {
   (before, on_trial) = (take_census(released, people), take_census(trial, people))
-  unreported_losses(released, trial, next, people, before, on_trial)
+  unreported_losses(released, trial, next, people, before, on_trial, take_census(next, people))
     .map(loss => (loss.switch.id, loss.losers.size))
 }
 
@@ -149,7 +159,7 @@ test "a step's unreported losses are just those that the whole trial wouldn't ca
 
 test "opening up a switch is an unreported loss while the release still excludes it" {
   (released, trial) = (board_from([:group(1, :japan), :link(2, 1, :off)]), board_from([]))
-  expect unreported(released, trial, with_only(released, trial, 1), everyone) == [(2, 891)]
+  expect unreported(released, trial, mixed_release(released, trial, 1), everyone) == [(2, 891)]
 }
 
 // The board, as if these switches had been removed and entered again.
@@ -174,7 +184,7 @@ test "switches that were entered again keep their released ids, apart from the a
     expected = next_release(released, plain_trial, id, some_people) catch _ { continue }
     is_again = has_id(trial.switches, id + 10)
     applied =
-      applying_only(boards_of(released, trial), if is_again { id + 10 } else { id }, some_people)
+      step_for(boards_of(released, trial), if is_again { id + 10 } else { id }, some_people).boards
     expect applied.trial == trial
     expect applied.released.listed()
       == entered_again(expected, if is_again { [id] } else { [] }).listed()
@@ -192,8 +202,8 @@ test "applying the groups one by one ends with no change left" (
 
   // Each switch comes after those that it links to, so none has to wait. With no people, nothing is
   // protected.
-  for switch in trial.switches { boards = applying_only(boards, switch.id, []) }
-  if removed is some(id) { boards = applying_only(boards, id, []) }
+  for switch in trial.switches { boards = step_for(boards, switch.id, []).boards }
+  if removed is some(id) { boards = step_for(boards, id, []).boards }
   expect changes_by_switch(boards.baseline(), trial).is_empty()
   expect boards.released.listed() == trial.listed()
 }

@@ -1,9 +1,9 @@
 // Chooses the gentlest plan that gives the central switch to a target number of people.
 import ./board { Board }
 import ./census {
-  Outcome, census_tells_who_gets, follows_rules, gets, gets_what_is_on, take_census,
+  Outcome, census_tells_who_gets, follows_rules, gets, gets_what_is_on, is_census, take_census,
 }
-import ./losses { Loss, losses_among }
+import ./losses { Loss, is_exact_loss, losses_among }
 import ./meaning { covers }
 import ./plan_meaning {
   Start, audience_of, comes_before, is_allowed, is_plan, keeps_held, losers_of,
@@ -144,7 +144,27 @@ fn losses_under(start: Start, board: Board) -> List<Loss> {
   (before, after) = (take_census(start.board, start.people), take_census(board, start.people))
   proof census_tells_who_gets(start.board, start.people, before)
   proof census_tells_who_gets(board, start.people, after)
-  losses_among(board.listed(), before, after)
+  losses = losses_among(board.listed(), before, after)
+  prove every loss in losses { loss.losers.size == losers_of(start, board, loss.switch.id) } by {
+    losers_are_counted(loss, start, board, before, after)
+  }
+
+  losses
+}
+
+proof fn losers_are_counted(
+  loss: Loss,
+  start: Start,
+  now: Board,
+  before: [Outcome],
+  after: [Outcome],
+) {
+  require is_census(start.board, start.people, before) and is_census(now, start.people, after)
+  require is_exact_loss(loss, before, after)
+  claim loss.losers.size == losers_of(start, now, loss.switch.id)
+
+  census_tells_who_gets(start.board, start.people, before)
+  census_tells_who_gets(now, start.people, after)
 }
 
 // No plan narrows a range, or changes anything at all for someone who has the central switch.

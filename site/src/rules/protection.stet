@@ -53,5 +53,14 @@ pub fn protected_losses(
   proof census_tells_who_gets(next, people, after)
   ids = protected_ids(released, trial)
   protected = switches_of_both(released, trial).filter(switch => ids.has(switch.id))
-  losses_among(protected, before, after)
+  losses = losses_among(protected, before, after)
+  proof if losses.first() is some(loss) {
+    // Its first loser is someone who doesn't keep it.
+    spec at = loss.losers[0]
+    prove loss.losers.has(at)
+    prove gets(released, people[at], loss.switch.id) and not gets(next, people[at], loss.switch.id)
+    prove people.has(people[at]) and is_protected(loss.switch.id, released, trial)
+  }
+
+  losses
 }

@@ -11,7 +11,7 @@ import ../rules/edits { Edit, with_edit, with_link, with_new_switch, without_swi
 import ../rules/example { example }
 import ../rules/impact { Impact, impacts_of_trial, switches_of_both }
 import ../rules/losses { Loss }
-import ../rules/one_switch { applying_only, unreported_losses, with_only }
+import ../rules/one_switch { OneSwitchStep, is_step_of, one_switch_step }
 import ../rules/plans { Plan }
 import ../rules/protection
 import ../rules/sample { everyone }
@@ -176,19 +176,17 @@ fn release_trial() {
 // Fails, and changes nothing, if that switch can't be released without others.
 pub fn apply_only(id: Id) {
   if not is_up_to_date() { return }
-  boards = applying_only(@store.value, id, everyone)
-  losses = losses_by_step(id)
-  if losses.is_empty() { return release_one(id, boards) }
+  step = step_for(id)
+  if step.unreported.is_empty() { return release_one(id, step) }
 
-  // The step is worked out again, since the prover knows nothing of the store after a wait.
-  if await confirm("Apply only this switch?", warning(losses), "Apply it anyway") {
-    release_one(id, applying_only(@store.value, id, everyone))
+  // After the wait, the prover knows nothing of the switches, so the step is asked for afresh.
+  if await confirm("Apply only this switch?", warning(step.unreported), "Apply it anyway") {
+    release_one(id, step_for(id))
   }
 }
 
-fn losses_by_step(id: Id) -> List<Loss> {
-  (before, counted) = @counted_baseline
-  unreported_losses(before, @board, with_only(before, @board, id), everyone, counted, @census)
+fn step_for(id: Id) -> OneSwitchStep {
+  one_switch_step(@store.value, id, everyone, @baseline_census, @census)
 }
 
 fn warning(losses: [Loss]) -> Text {
@@ -196,12 +194,11 @@ fn warning(losses: [Loss]) -> Text {
   "This step alone would take switches from people who keep them in the whole trial: {series(named, "and")}."
 }
 
-fn release_one(id: Id, boards: Boards) {
-  proved require applying_only(@store.value, id, everyone) returns allowed
-    and identical(boards, allowed)
+fn release_one(id: Id, step: OneSwitchStep) {
+  proved require is_step_of(@store.value, id, everyone, step)
 
   begin_step()
-  save_both(boards)
+  save_both(step.boards)
 }
 
 pub fn replace_all(board: Board) { release(board) }
