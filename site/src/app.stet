@@ -4,7 +4,9 @@ import widgets/shortcuts
 import widgets/toasts
 import widgets/tooltips { Tooltips }
 import ./state/focus
+import ./state/history
 import ./state/press
+import ./state/store
 import ./state/workspace
 import ./views/crowd { Crowd }
 import ./views/details { Details }
@@ -18,14 +20,14 @@ import ./rules/one_switch
 
 // An edit, a drag or an opened file can change only the trial. The release is changed just by
 // Apply, by applying one switch, by starting over once that's confirmed, and by undoing or redoing.
-claim never uses Storage.set except [workspace.save_trial, workspace.save_both]
+claim never uses Storage.set except [store.save_trial, store.save_both]
+claim never uses store.save_trial except [workspace.try_board, workspace.drag_range]
 
-claim never uses workspace.save_both except [
+claim never uses store.save_both except [
   workspace.release_trial,
   workspace.release_one,
   workspace.replace_all,
-  workspace.undo_change,
-  workspace.redo_change,
+  history.go,
 ]
 
 claim never uses boards.Boards.releasing except [
@@ -47,40 +49,32 @@ claim before workspace.apply_only(_) { press.counts returned true }
 
 // One switch is released without a yes only if it takes nothing that the report didn't count.
 claim before workspace.release_one(_, step) {
-  step.unreported.is_empty() or workspace.confirm returned true
+  step.unreported.is_empty() or store.confirm returned true
 }
 
 // A tab looks for another's save before each of its own, so as not to erase it unseen.
-claim before Storage.set(_, _, _) { workspace.is_up_to_date returned true }
+claim before Storage.set(_, _, _) { store.is_up_to_date returned true }
 
 // Every question goes through the one function that checks for such a save once it's answered.
-claim never uses dialog.confirm except [workspace.confirm]
-
-type Shortcut = undo | redo
+claim never uses dialog.confirm except [store.confirm]
 
 view Page() {
   var listener = shortcuts.Listener()
   live commands = [
-    shortcuts.Command { id: Shortcut.undo, label: "Undo", keys: "mod+z" },
-    shortcuts.Command { id: Shortcut.redo, label: "Redo", keys: "mod+shift+z" },
+    shortcuts.Command { id: history.Direction.undo, label: "Undo", keys: "mod+z" },
+    shortcuts.Command { id: history.Direction.redo, label: "Redo", keys: "mod+shift+z" },
   ]
 
   <div
     class="app"
     on.mouseup={press.note_lift(event)}
-    on.keydown={
-      shortcut = @listener.press(event, @commands) else return
-      match shortcut {
-        :undo => workspace.undo_change()
-        :redo => workspace.redo_change()
-      }
-    }
+    on.keydown={history.go(@listener.press(event, @commands) else return)}
   >
     <TopBar/>
     <SwitchList/>
     if focus.center is some(center) {
       <main>
-        if workspace.is_unreadable {
+        if store.is_unreadable {
           <p class="alert warning">
             "The switches last saved in this browser couldn’t be read, so they aren’t shown."
           </p>

@@ -3,6 +3,7 @@
 import widgets/toasts
 import ../rules/boards { Boards }
 import ../rules/switch { Id, Range }
+import ./store
 import ./workspace
 
 // The halves of a double click or tap are at most this far apart.
@@ -18,7 +19,7 @@ var latest: Press? = none
 var last_lift: PointerEvent? = none
 
 // A button that acts on the trial calls this as it goes down, and asks `counts` when it's clicked.
-pub fn begin(undone: Str) { @latest = :on_shown(workspace.shown, undone) }
+pub fn begin(undone: Str) { @latest = :on_shown(store.saved, undone) }
 
 // Undo, Redo and Discard go back from the trial that's shown, so they drop a typed range.
 pub fn begin_going_back() {
@@ -50,7 +51,7 @@ pub fn counts(click: PointerEvent) -> Bool {
   if click.click_count == 1 {
     match @latest.take() {
       some(:spent) => return false
-      some(:on_shown(seen, _)) => if not workspace.is_still(seen) { return false }
+      some(:on_shown(seen, _)) => if not store.is_still(seen) { return false }
       else => {}
     }
   }

@@ -1,14 +1,9 @@
 // The switches as they're released, and a trial copy that takes every edit. Both are saved in the
 // browser. The page always shows the trial, which equals the release until something is changed.
-import storage
-import extra/undo
-import widgets/dialog
-import widgets/toasts
 import ../rules/board { Board, unused_id }
 import ../rules/boards { Boards }
 import ../rules/census { Outcome, take_census }
 import ../rules/edits { Edit, with_edit, with_link, with_new_switch, without_switch }
-import ../rules/example { example }
 import ../rules/impact { Impact, impacts_of_trial, switches_of_both }
 import ../rules/losses { Loss }
 import ../rules/one_switch { OneSwitchStep, is_step_of, one_switch_step }
@@ -17,32 +12,16 @@ import ../rules/protection
 import ../rules/sample { everyone }
 import ../rules/switch { Id, Link, Range }
 import ../rules/words { people_count, series }
+import ./history
+import ./store
 
-const first_boards = Boards.releasing(example)
-
-var history = undo.History<Boards>.new(max_steps: 200)
-
-// The switch whose range is being dragged, once that drag has its step in the history.
-var dragged: Id? = none
-
-// Earlier versions of the page saved here. It's only read, and stands in until the next save.
-live earlier_store = storage.slot("switches", first_boards)
-
-// Any other area can lose its last minute of saves if the browser is killed.
-live store =
-  storage.slot("switches", @earlier_store.value, area: :unsent, on.outside_change: forget_history())
-
-pub live shown = @store.value
-pub live board = @shown.trial
+pub live board = store.saved.trial
 
 // rules/boards.stet says which of these two forms of the release to use.
-pub live baseline = @shown.baseline()
-pub live settled_release = @shown.settled_release()
+pub live baseline = store.saved.baseline()
+pub live settled_release = store.saved.settled_release()
 
-pub live is_unreadable =
-  @store.is_unreadable or (@store.found is none and @earlier_store.is_unreadable)
-
-pub live is_trying = @shown.is_trying()
+pub live is_trying = store.saved.is_trying()
 
 pub live census = take_census(@board, everyone)
 pub live baseline_census = @counted_baseline.1
@@ -63,67 +42,31 @@ live counted_baseline = with_census(@baseline)
 
 fn with_census(board: Board) -> (Board, List<Outcome>) { (board, take_census(board, everyone)) }
 
-pub live can_undo = @history.can_undo()
-pub live can_redo = @history.can_redo()
-
 pub fn impact_for(id: Id) -> Impact? { @impacts.first_where(impact => impact.switch.id == id) }
-
-// Undoing past another tab's change would erase it.
-fn forget_history() {
-  end_drag()
-  @history.clear()
-}
-
-// A tab can miss another's save, as when it's frozen. If this one has, it catches up and says so.
-fn is_up_to_date() -> Bool { is_still(copy @store.value) }
-
-pub fn is_still(take seen: Boards) -> Bool {
-  @store.read_again()
-  if @store.value == seen { return true }
-  toasts.show("That wasn’t done, since the switches were changed in another tab.", kind: :warning)
-  false
-}
-
-// Asks before something is thrown away. A yes doesn't count if the switches changed meanwhile.
-pub fn confirm(title: Str, detail: Str, accept: Str) -> Bool {
-  seen = copy @store.value
-  await dialog.confirm(title, detail: detail, accept: accept, is_destructive: true)
-    and is_still(seen)
-}
-
-// These two are the only ways to save, and app.stet says who may use the second.
-fn save_trial(trial: Board) { @store.change(it => it.set_trial(trial)) }
-
-fn save_both(boards: Boards) { @store.set(boards) }
-
-fn begin_step() {
-  end_drag()
-  @history.record(@store.value)
-}
 
 // Returns false, as do the edits that pass its answer on, if another tab's change got in the way.
 fn try_board(trial: Board) -> ignorable Bool {
-  if not is_up_to_date() { return false }
+  if not store.is_up_to_date() { return false }
   if trial.listed() != @board.listed() {
-    begin_step()
-    save_trial(trial)
+    history.begin_step()
+    store.save_trial(trial)
   }
 
   true
 }
 
 fn release(board: Board) {
-  if not is_up_to_date() { return }
+  if not store.is_up_to_date() { return }
   if board.listed() == @settled_release.listed() and board.listed() == @board.listed() { return }
-  begin_step()
-  save_both(Boards.releasing(board))
+  history.begin_step()
+  store.save_both(Boards.releasing(board))
 }
 
 // A trial may hold work that's nowhere else, so this asks first. It returns false for a no.
 pub fn replace_trial(trial: Board) -> Bool {
   if @is_trying and trial.listed() != @board.listed() {
     detail = "Its changes haven’t been applied. To keep them, cancel and download them first."
-    if not await confirm("Replace the trial?", detail, "Replace it") { return false }
+    if not await store.confirm("Replace the trial?", detail, "Replace it") { return false }
   }
 
   try_board(trial)
@@ -150,18 +93,14 @@ pub fn remove_switch(id: Id) { try_board(without_switch(@board, id)) }
 
 pub fn try_plan(plan: Plan) { try_board(plan.board) }
 
-// A whole drag is one step to undo.
 pub fn drag_range(id: Id, range: Range) -> Bool {
-  if not is_up_to_date() { return false }
+  if not store.is_up_to_date() { return false }
   if range == @board.get(id).range { return true }
   trial = with_edit(@board, id, :roll_out(range))
-  if @dragged != id { begin_step() }
-  save_trial(trial)
-  @dragged = id
+  history.begin_drag_step(id)
+  store.save_trial(trial)
   true
 }
-
-pub fn end_drag() { @dragged = none }
 
 pub fn apply_trial() {
   if @can_apply { release_trial() }
@@ -175,18 +114,18 @@ fn release_trial() {
 
 // Fails, and changes nothing, if that switch can't be released without others.
 pub fn apply_only(id: Id) {
-  if not is_up_to_date() { return }
+  if not store.is_up_to_date() { return }
   step = step_for(id)
   if step.unreported.is_empty() { return release_one(id, step) }
 
   // After the wait, the prover knows nothing of the switches, so the step is asked for afresh.
-  if await confirm("Apply only this switch?", warning(step.unreported), "Apply it anyway") {
+  if await store.confirm("Apply only this switch?", warning(step.unreported), "Apply it anyway") {
     release_one(id, step_for(id))
   }
 }
 
 fn step_for(id: Id) -> OneSwitchStep {
-  one_switch_step(@store.value, id, everyone, @baseline_census, @census)
+  one_switch_step(store.saved, id, everyone, @baseline_census, @census)
 }
 
 fn warning(losses: [Loss]) -> Text {
@@ -195,26 +134,12 @@ fn warning(losses: [Loss]) -> Text {
 }
 
 fn release_one(id: Id, step: OneSwitchStep) {
-  proved require is_step_of(@store.value, id, everyone, step)
+  proved require is_step_of(store.saved, id, everyone, step)
 
-  begin_step()
-  save_both(step.boards)
+  history.begin_step()
+  store.save_both(step.boards)
 }
 
 pub fn replace_all(board: Board) { release(board) }
 
 pub fn discard_trial() { try_board(@settled_release) }
-
-pub fn undo_change() {
-  if not is_up_to_date() { return }
-  end_drag()
-  var boards = copy @store.value
-  if @history.undo(edit boards) { save_both(boards) }
-}
-
-pub fn redo_change() {
-  if not is_up_to_date() { return }
-  end_drag()
-  var boards = copy @store.value
-  if @history.redo(edit boards) { save_both(boards) }
-}

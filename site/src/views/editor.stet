@@ -5,6 +5,7 @@ import ../rules/people { Attribute }
 import ../rules/switch { Switch }
 import ../rules/words { series }
 import ../state/focus
+import ../state/store
 import ../state/workspace
 import ./link_editor { LinkEditor }
 import ./name_dialog { RenameButton }
@@ -65,7 +66,7 @@ fn remove(switch: Switch) {
     "The links to it from {series(linking, "and")} go with it."
   }
 
-  if await workspace.confirm("Remove {switch.name} in the trial?", detail, "Remove it") {
+  if await store.confirm("Remove {switch.name} in the trial?", detail, "Remove it") {
     workspace.remove_switch(switch.id)
   }
 }

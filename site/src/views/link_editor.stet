@@ -1,6 +1,5 @@
 import icons { Icon }
 import widgets/menus
-import ../rules/board { Refusal }
 import ../rules/switch { Link, State, Switch }
 import ../rules/words { loop_text }
 import ../state/focus

@@ -3,6 +3,7 @@ import ../rules/census { promised }
 import ../rules/people { last_number }
 import ../rules/switch { Range, Switch }
 import ../rules/words { people_count, range_text }
+import ../state/history
 import ../state/press
 import ../state/workspace
 
@@ -61,7 +62,7 @@ pub view RangeEditor(switch: Switch) {
         on.pointerup={@is_stray = false}
         on.pointercancel={@is_stray = false}
         on.input={use_thumbs()}
-        on.change={workspace.end_drag()}
+        on.change={history.end_drag()}
       />
       <input
         aria-label="Last number"

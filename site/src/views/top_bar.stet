@@ -4,6 +4,7 @@ import ../rules/impact { people_gaining, people_losing }
 import ../rules/losses { Loss, people_with_a_loss }
 import ../rules/words { people_count }
 import ../state/focus
+import ../state/history
 import ../state/press
 import ../state/workspace
 import ./file_tools { FileTools }
@@ -17,9 +18,9 @@ pub view TopBar() {
         class="ghost icon"
         aria-label="Undo"
         data-tip="Undo"
-        disabled={not workspace.can_undo}
+        disabled={not history.can_undo}
         on.mousedown={press.begin_going_back()}
-        on.click={workspace.undo_change()}
+        on.click={history.go(:undo)}
       >
         <Icon name={icons.undo_2}/>
       </button>
@@ -27,9 +28,9 @@ pub view TopBar() {
         class="ghost icon"
         aria-label="Redo"
         data-tip="Redo"
-        disabled={not workspace.can_redo}
+        disabled={not history.can_redo}
         on.mousedown={press.begin_going_back()}
-        on.click={workspace.redo_change()}
+        on.click={history.go(:redo)}
       >
         <Icon name={icons.redo_2}/>
       </button>
