@@ -6,6 +6,7 @@ import widgets/tooltips { Tooltips }
 import ./state/focus
 import ./state/history
 import ./state/press
+import ./state/release
 import ./state/store
 import ./state/workspace
 import ./views/crowd { Crowd }
@@ -24,31 +25,31 @@ claim never uses Storage.set except [store.save_trial, store.save_both]
 claim never uses store.save_trial except [workspace.try_board, workspace.drag_range]
 
 claim never uses store.save_both except [
-  workspace.release_trial,
-  workspace.release_one,
-  workspace.replace_all,
+  release.save_whole_trial,
+  release.save_one_switch,
+  release.start_over,
   history.go,
 ]
 
 claim never uses boards.Boards.releasing except [
-  workspace.release_trial,
+  release.save_whole_trial,
   one_switch.one_switch_step,
-  workspace.replace_all,
+  release.start_over,
 ]
 
-claim never uses workspace.release_trial except [workspace.apply_trial]
-claim never uses workspace.apply_trial except [top_bar.ApplyButton]
-claim never uses one_switch.one_switch_step except [workspace.apply_only]
-claim never uses workspace.release_one except [workspace.apply_only]
-claim never uses workspace.apply_only except [trial_report.ApplyOnlyButton]
-claim before workspace.replace_all(_) { dialog.confirm returned true }
+claim never uses release.save_whole_trial except [release.apply_whole_trial]
+claim never uses release.apply_whole_trial except [top_bar.ApplyButton]
+claim never uses one_switch.one_switch_step except [release.apply_one_switch]
+claim never uses release.save_one_switch except [release.apply_one_switch]
+claim never uses release.apply_one_switch except [trial_report.ApplyOnlyButton]
+claim before release.start_over(_) { dialog.confirm returned true }
 
 // Before either kind of Apply, the press is checked against what was shown as it began.
-claim before workspace.apply_trial() { press.counts returned true }
-claim before workspace.apply_only(_) { press.counts returned true }
+claim before release.apply_whole_trial() { press.counts returned true }
+claim before release.apply_one_switch(_) { press.counts returned true }
 
 // One switch is released without a yes only if it takes nothing that the report didn't count.
-claim before workspace.release_one(_, step) {
+claim before release.save_one_switch(_, step) {
   step.unreported.is_empty() or store.confirm returned true
 }
 

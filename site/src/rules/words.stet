@@ -1,6 +1,7 @@
 // The rules, put into plain English.
 import ./board { Board }
 import ./census { Outcome }
+import ./losses { Loss }
 import ./people { Attribute, Person }
 import ./switch { Link, Range, Switch, full_range }
 import ./trail { Step }
@@ -105,6 +106,16 @@ fn membership(person: Person, attribute: Attribute) -> Text {
     :country => "in {group.label}"
     :plan => "on the {group.label} plan"
   }
+}
+
+pub fn protected_loss_text(loss: Loss) -> Text {
+  "{people_count(loss.losers.size)} would lose {loss.switch.name}, which is protected."
+}
+
+// Why applying one switch needs a yes.
+pub fn unreported_text(losses: [Loss]) -> Text {
+  named = losses.map(loss => "{loss.switch.name} ({people_count(loss.losers.size)})")
+  "This step alone would take switches from people who keep them in the whole trial: {series(named, "and")}."
 }
 
 expect series(["a"], "or") == "a"

@@ -4,6 +4,7 @@ import ../rules/obstacles { gain_from_lifting, other_obstacles, sole_obstacles }
 import ../rules/sample { everyone }
 import ../rules/switch { Id, Rule, Switch }
 import ../rules/trail { Step, funnel, route_from, steps_along }
+import ./counts
 import ./planning
 import ./walk
 import ./workspace
@@ -46,7 +47,7 @@ pub live route: List<Switch> = if @center is some(center) {
 }
 
 pub live steps = steps_along(@route)
-pub live levels = funnel(@steps, workspace.census)
+pub live levels = funnel(@steps, counts.census)
 
 live sole: List<(Id, Rule)?> = if @center is some(center) {
   sole_obstacles(workspace.board, center.id, everyone)

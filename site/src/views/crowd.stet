@@ -6,6 +6,7 @@ import ../rules/people { Person }
 import ../rules/sample { everyone, people_per_number }
 import ../rules/switch { Switch }
 import ../rules/words { step_text }
+import ../state/counts
 import ../state/focus
 import ../state/walk
 import ../state/workspace
@@ -16,8 +17,8 @@ const row_height = 20
 
 pub view Crowd(center: Switch) {
   live dots = match walk.taken {
-    some(taken) => dots_after(workspace.census, focus.steps, taken)
-    none => final_dots(workspace.baseline_census, workspace.census, center)
+    some(taken) => dots_after(counts.census, focus.steps, taken)
+    none => final_dots(counts.baseline_census, counts.census, center)
   }
 
   <section class="sheet crowd" aria-label="The sample users">
@@ -108,7 +109,7 @@ view WalkButtons() {
 
 // It shows only where the side panel is below everything else.
 view ChainButton(center: Switch) {
-  live state = if workspace.census[focus.person.id].on.has(center.id) { "on" } else { "off" }
+  live state = if counts.census[focus.person.id].on.has(center.id) { "on" } else { "off" }
 
   <button class="to-chain" on.click={focus.show_panel(:person)}>
     "Why is it {@state} for {focus.person.name}?"<Icon name={icons.arrow_down}/>

@@ -1,10 +1,10 @@
 import ../rules/switch { Id }
-import ../state/workspace
+import ../state/counts
 
 // How many people gain and lose a switch in the trial. They aren't netted, since that would hide
 // the losers.
 pub view Delta(id: Id) {
-  if workspace.impact_for(id) is some(impact) {
+  if counts.impact_for(id) is some(impact) {
     if not impact.gainers.is_empty() {
       <span class="delta gain">"+{impact.gainers.size.with_commas()}"</span>
     }

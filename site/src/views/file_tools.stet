@@ -10,6 +10,7 @@ import ../rules/switch_file { read_file, reopening_problem, write_file }
 import ../state/focus
 import ../state/planning
 import ../state/press
+import ../state/release
 import ../state/store
 import ../state/workspace
 
@@ -71,7 +72,7 @@ action start_over(board: Board) {
 
   detail = "This replaces the released switches and any trial. Undo only lasts a while, so download any that you want to keep."
   if await store.confirm("Start over?", detail, "Replace them") {
-    workspace.replace_all(board)
+    release.start_over(board)
     focus.start_over()
   }
 }

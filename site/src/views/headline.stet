@@ -3,13 +3,14 @@ import ../rules/edits { lifting }
 import ../rules/switch { Switch }
 import ../rules/trail { biggest_drop }
 import ../rules/words { people_count, step_text }
+import ../state/counts
 import ../state/focus
 import ../state/press
 import ../state/workspace
 
 pub view Headline(center: Switch) {
-  live in_range = promised(workspace.census, center)
-  live count = reach(workspace.census, center.id)
+  live in_range = promised(counts.census, center)
+  live count = reach(counts.census, center.id)
 
   <div id="headline" class="headline">
     <h1>

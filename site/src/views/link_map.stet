@@ -8,6 +8,7 @@ import ../rules/layout { Card, Point, Wire, box_height, box_width, lay_out }
 import ../rules/sample { share }
 import ../rules/switch { Id }
 import ../rules/words { link_text, people_count }
+import ../state/counts
 import ../state/focus
 import ../state/workspace
 
@@ -96,14 +97,14 @@ fn path_through(points: [Point]) -> Text {
 
 view Node(card: Card, on.focus) {
   live id = card.switch.id
-  live count = reach(workspace.census, @id)
+  live count = reach(counts.census, @id)
 
   <g
     id="box-{@id}"
     class="node"
     class.central={focus.center?.id == @id}
     class.blocking={focus.chain.any(step => step.switch.id == @id)}
-    class.is-on={workspace.census[focus.person.id].on.has(@id)}
+    class.is-on={counts.census[focus.person.id].on.has(@id)}
     transform="translate({card.corner.x} {card.corner.y})"
     role="button"
     tabindex="0"

@@ -3,8 +3,8 @@ import fields
 import extra/data_table
 import ../rules/census { Outcome }
 import ../rules/trail { Step, steps_passed }
+import ../state/counts
 import ../state/focus
-import ../state/workspace
 
 pub data Line {
   id: Int,
@@ -20,7 +20,7 @@ pub data Line {
 pub Line is fields.Fields
 
 pub view PeopleTable() {
-  live lines = workspace.census.map(outcome => line_for(outcome, focus.steps))
+  live lines = counts.census.map(outcome => line_for(outcome, focus.steps))
   live columns = [
     data_table.column("name", "Name"),
     data_table.column("number", "Number", numeric: true),

@@ -7,6 +7,7 @@ import ../rules/people { Attribute, Person }
 import ../rules/sample { everyone }
 import ../rules/search { people_found }
 import ../rules/switch { Switch }
+import ../state/counts
 import ../state/focus
 import ../state/workspace
 import ./explanation { Explanation }
@@ -14,7 +15,7 @@ import ./explanation { Explanation }
 const most_suggestions = 30
 
 pub view PersonPanel(center: Switch) {
-  live outcome = workspace.census[focus.person.id]
+  live outcome = counts.census[focus.person.id]
 
   <div class="person-panel">
     <Finder center={center}/>
@@ -27,14 +28,14 @@ pub view PersonPanel(center: Switch) {
 view Finder(center: Switch) {
   var query = ""
   live matches = people_found(everyone, @query)
-  live blocked = workspace.census.filter_map(
+  live blocked = counts.census.filter_map(
     outcome => if center.range.has(outcome.person.number) and not outcome.on.has(center.id) {
       some(outcome.person.id)
     } else {
       none
     }
   )
-  live served = workspace.census.filter_map(outcome => if outcome.on.has(center.id) {
+  live served = counts.census.filter_map(outcome => if outcome.on.has(center.id) {
     some(outcome.person.id)
   } else {
     none
@@ -81,7 +82,7 @@ view Profile(person: Person) {
 }
 
 view Features(outcome: Outcome) {
-  live before = workspace.baseline_census[outcome.person.id]
+  live before = counts.baseline_census[outcome.person.id]
 
   <section>
     <h3>"Every switch for {outcome.person.first_name()}"</h3>

@@ -9,6 +9,7 @@ import ../rules/words { people_count, range_text }
 import ../state/focus
 import ../state/planning
 import ../state/press
+import ../state/release
 import ../state/workspace
 import ./refusal { ApplyRefusal }
 
@@ -37,7 +38,7 @@ pub view PlanView(center: Switch) {
     </div>
     // It takes the focus when "Try this plan" goes.
     <div class="answer" tabindex="-1" aria-live="polite">
-      if not workspace.can_apply {
+      if not release.can_apply {
         <ApplyRefusal/>
       } else if @target is some(target) {
         <Answer center={center} target={target}/>

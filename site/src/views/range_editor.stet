@@ -3,6 +3,7 @@ import ../rules/census { promised }
 import ../rules/people { last_number }
 import ../rules/switch { Range, Switch }
 import ../rules/words { people_count, range_text }
+import ../state/counts
 import ../state/history
 import ../state/press
 import ../state/workspace
@@ -41,7 +42,7 @@ pub view RangeEditor(switch: Switch) {
   }
 
   <section>
-    <h3>"Rollout numbers" <span>{people_count(promised(workspace.census, switch))}</span></h3>
+    <h3>"Rollout numbers" <span>{people_count(promised(counts.census, switch))}</span></h3>
     // A press here isn't noted, so that a drag can follow it at once.
     <div class="controls" on.input={press.forget()} on.mouseup={event.stop_propagation()}>
       <input

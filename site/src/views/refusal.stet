@@ -1,22 +1,18 @@
-import ../rules/losses { Loss }
-import ../rules/words { people_count }
-import ../state/workspace
+import ../rules/words { protected_loss_text }
+import ../state/counts
+import ../state/release
 
 // Why Apply is refused, if it is.
 pub view ApplyRefusal() {
-  if not workspace.can_apply {
+  if not release.can_apply {
     <div class="alert danger refusal">
       <p><b>"This trial can’t be applied."</b></p>
       <ul>
-        for loss in workspace.protected_losses key loss.switch.id {
-          <li>{loss_text(loss)}</li>
+        for loss in counts.protected_losses key loss.switch.id {
+          <li>{protected_loss_text(loss)}</li>
         }
       </ul>
       <p>"To give up a protected switch, first apply a trial that unticks it."</p>
     </div>
   }
-}
-
-pub fn loss_text(loss: Loss) -> Text {
-  "{people_count(loss.losers.size)} would lose {loss.switch.name}, which is protected."
 }

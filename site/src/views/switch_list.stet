@@ -3,6 +3,7 @@ import ../rules/census { promised, reach }
 import ../rules/sample { share }
 import ../rules/search { switches_found }
 import ../rules/switch { Switch }
+import ../state/counts
 import ../state/focus
 import ../state/workspace
 import ./delta { Delta }
@@ -34,7 +35,7 @@ pub view SwitchList() {
 }
 
 view Entry(switch: Switch) {
-  live count = reach(workspace.census, switch.id)
+  live count = reach(counts.census, switch.id)
 
   <button
     class="plain entry"
@@ -55,7 +56,7 @@ view Entry(switch: Switch) {
       <span class="reach">{@count.with_commas()}</span>
     </span>
     <span class="meter">
-      <span class="promised" style.width="{share(promised(workspace.census, switch))}%"></span>
+      <span class="promised" style.width="{share(promised(counts.census, switch))}%"></span>
       <span class="reached" style.width="{share(@count)}%"></span>
     </span>
   </button>

@@ -3,9 +3,11 @@ import page
 import ../rules/impact { people_gaining, people_losing }
 import ../rules/losses { Loss, people_with_a_loss }
 import ../rules/words { people_count }
+import ../state/counts
 import ../state/focus
 import ../state/history
 import ../state/press
+import ../state/release
 import ../state/workspace
 import ./file_tools { FileTools }
 
@@ -43,9 +45,9 @@ view TrialBar() {
   <section class="trial-bar" aria-label="Trial">
     <b><Icon name={icons.flask_conical}/>"Trial"</b>
     <div class="summary" role="status">
-      <p>{trial_summary(people_gaining(workspace.impacts), people_losing(workspace.impacts))}</p>
-      if not workspace.can_apply {
-        <small class="loss">"Can’t be applied: {loss_summary(workspace.protected_losses)}"</small>
+      <p>{trial_summary(people_gaining(counts.impacts), people_losing(counts.impacts))}</p>
+      if not release.can_apply {
+        <small class="loss">"Can’t be applied: {loss_summary(counts.protected_losses)}"</small>
       }
     </div>
     <button class="ghost small" on.click={await show_report()}>"See who"</button>
@@ -63,9 +65,9 @@ view TrialBar() {
 view ApplyButton() {
   <button
     class="primary small"
-    disabled={not workspace.can_apply}
+    disabled={not release.can_apply}
     on.mousedown={press.begin("Nothing was applied")}
-    on.click={if press.counts(event) { workspace.apply_trial() }}
+    on.click={if press.counts(event) { release.apply_whole_trial() }}
   >
     "Apply"
   </button>

@@ -5,11 +5,13 @@ import ../rules/edits { most_switches }
 import ../rules/impact { Impact }
 import ../rules/one_switch { Objection }
 import ../rules/sample { everyone, share }
-import ../rules/words { loop_text }
+import ../rules/words { loop_text, protected_loss_text }
+import ../state/counts
 import ../state/focus
 import ../state/press
+import ../state/release
 import ../state/workspace
-import ./refusal { ApplyRefusal, loss_text }
+import ./refusal { ApplyRefusal }
 import ./switch_link { SwitchLink }
 
 pub view TrialReport() {
@@ -27,11 +29,11 @@ pub view TrialReport() {
       </section>
       <section>
         <h3>"Who gains or loses"</h3>
-        if workspace.impacts.is_empty() {
+        if counts.impacts.is_empty() {
           <p class="muted">"Everyone ends up with the switches that they have now."</p>
         }
         <ul>
-          for impact in workspace.impacts key impact.switch.id { <ImpactRow impact={impact}/> }
+          for impact in counts.impacts key impact.switch.id { <ImpactRow impact={impact}/> }
         </ul>
       </section>
     </div>
@@ -78,7 +80,7 @@ view ApplyOnlyButton(group: ChangeGroup, on.refuse: Objection) {
     on.mousedown={press.begin("Nothing was applied")}
     on.click={
       if not press.counts(event) { return }
-      await workspace.apply_only(group.id) catch objection { on.refuse(objection) }
+      await release.apply_one_switch(group.id) catch objection { on.refuse(objection) }
     }
   >
     "Apply only this"
@@ -91,7 +93,7 @@ fn objection_text(objection: Objection) -> Text {
     :circular(chain) => "The release would have a loop: {loop_text(chain)}."
     :name_taken(other) => "The release still has another switch called {other.name}."
     :full => "There can be at most {most_switches} switches. Apply a removal first."
-    :protected(losses) => losses.map(loss_text).join(" ")
+    :protected(losses) => losses.map(protected_loss_text).join(" ")
   }
 }
 
