@@ -9,6 +9,7 @@ import ./state/press
 import ./state/release
 import ./state/store
 import ./state/workspace
+import ./views/checked_button
 import ./views/crowd { Crowd }
 import ./views/details { Details }
 import ./views/headline { Headline }
@@ -38,15 +39,15 @@ claim never uses boards.Boards.releasing except [
 ]
 
 claim never uses release.save_whole_trial except [release.apply_whole_trial]
-claim never uses release.apply_whole_trial except [top_bar.ApplyButton]
+claim never uses release.apply_whole_trial except [checked_button.CheckedButton]
 claim never uses one_switch.one_switch_step except [release.apply_one_switch]
 claim never uses release.save_one_switch except [release.apply_one_switch]
-claim never uses release.apply_one_switch except [trial_report.ApplyOnlyButton]
+claim never uses release.apply_one_switch except [checked_button.CheckedButton]
 claim before release.start_over(_) { dialog.confirm returned true }
 
 // Before either kind of Apply, the press is checked against what was shown as it began.
-claim before release.apply_whole_trial() { press.counts returned true }
-claim before release.apply_one_switch(_) { press.counts returned true }
+claim before release.apply_whole_trial() { press.should_act returned true }
+claim before release.apply_one_switch(_) { press.should_act returned true }
 
 // One switch is released without a yes only if it takes nothing that the report didn't count.
 claim before release.save_one_switch(_, step) {

@@ -7,8 +7,8 @@ import ./rules/switch { Id, Range, Switch }
 
 with test_tabs
 
-fn says(tab: BrowserTab, outcome: Str) -> Bool {
-  tab.has_text(css("body"), "{outcome}. That press only put the typed range on trial.")
+fn says(tab: BrowserTab, not_done: Str) -> Bool {
+  tab.has_text(css("body"), "{not_done}. That press only put the typed range on trial.")
 }
 
 // Stories is on trial at 1–60, and 8 has been typed as its last number.

@@ -11,15 +11,15 @@ const double_press_ms = 500.0
 const double_press_pixels = 30.0
 
 type Press =
-  | on_shown(seen: Boards, undone: Text)  // `undone` is what to say if the press is spent.
+  | on_shown(seen: Boards, not_done_text: Text)  // The text is said if the press is spent.
   | going_back
   | spent  // It put a typed range on trial, and does nothing else.
 
 var latest: Press? = none
 var last_lift: PointerEvent? = none
 
-// A button that acts on the trial calls this as it goes down, and asks `counts` when it's clicked.
-pub fn begin(undone: Str) { @latest = :on_shown(store.saved, undone) }
+// CheckedButton calls this as it goes down, and asks `should_act` when it's clicked.
+pub fn begin(not_done_text: Str) { @latest = :on_shown(store.saved, not_done_text) }
 
 // Undo, Redo and Discard go back from the trial that's shown, so they drop a typed range.
 pub fn begin_going_back() {
@@ -35,15 +35,15 @@ pub fn enter_range(id: Id, range: Range) -> Bool {
   if @latest is some(:going_back) { return false }
   is_new = range != workspace.board.get(id).range
   if not workspace.try_edit(id, :roll_out(range)) { return false }
-  if is_new and @latest is some(:on_shown(_, undone)) {
-    explain("{undone}. That press only put the typed range on trial.")
+  if is_new and @latest is some(:on_shown(_, not_done_text)) {
+    explain("{not_done_text}. That press only put the typed range on trial.")
     @latest = :spent
   }
 
   true
 }
 
-pub fn counts(click: PointerEvent) -> Bool {
+pub fn should_act(click: PointerEvent) -> Bool {
   // By a double click's second half, the button may stand for another rule, plan or trial.
   if click.click_count > 1 { return false }
 

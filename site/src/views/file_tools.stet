@@ -9,10 +9,10 @@ import ../rules/example { example }
 import ../rules/switch_file { read_file, reopening_problem, write_file }
 import ../state/focus
 import ../state/planning
-import ../state/press
 import ../state/release
 import ../state/store
 import ../state/workspace
+import ./checked_button { CheckedButton }
 
 pub view FileTools() {
   <uploads.FileButton
@@ -25,15 +25,14 @@ pub view FileTools() {
   >
     <Icon name={icons.folder_open}/>
   </uploads.FileButton>
-  <button
+  <CheckedButton
     class="ghost icon"
     aria-label="Download"
     data-tip="Download the switches as shown"
-    on.mousedown={press.begin("Nothing was downloaded")}
-    on.click={if press.counts(event) { download() }}
+    request={:download}
   >
     <Icon name={icons.download}/>
-  </button>
+  </CheckedButton>
   <menus.Menu class="ghost icon" aria-label="Start over" data-tip="Start over">
     view label() { <Icon name={icons.ellipsis}/> }
     <menus.MenuItem on.click={start_over(Board.empty())}>"Start with no switches"</menus.MenuItem>
@@ -41,7 +40,7 @@ pub view FileTools() {
   </menus.Menu>
 }
 
-fn download() {
+pub fn download() {
   Files.download(File([write_file(workspace.board)], "switches.json"))
   if reopening_problem(workspace.board) is some(reason) {
     toasts.show("This file won’t open here as it should. {reason}", kind: :error, duration: 0s)

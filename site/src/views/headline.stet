@@ -1,12 +1,11 @@
 import ../rules/census { promised, reach }
-import ../rules/edits { lifting }
 import ../rules/switch { Switch }
 import ../rules/trail { biggest_drop }
 import ../rules/words { people_count, step_text }
 import ../state/counts
 import ../state/focus
-import ../state/press
 import ../state/workspace
+import ./checked_button { CheckedButton }
 
 pub view Headline(center: Switch) {
   live in_range = promised(counts.census, center)
@@ -24,17 +23,9 @@ pub view Headline(center: Switch) {
         <b>{level.step.switch.name}</b>
         ", where “{step_text(workspace.board, level.step)}” stops {people_count(level.stopped)}. "
         "If it alone were lifted, {focus.would_gain(level.step).with_commas()} would gain {center.name}. "
-        <button
-          class="link"
-          on.mousedown={press.begin("No rule was lifted")}
-          on.click={
-            if press.counts(event) {
-              workspace.try_edit(level.step.switch.id, lifting(level.step.rule))
-            }
-          }
-        >
+        <CheckedButton class="link" request={:lift(level.step)}>
           "Try it without that rule"
-        </button>
+        </CheckedButton>
       } else {
         "Nothing else stands in their way."
       }

@@ -8,9 +8,9 @@ import ../rules/switch { Switch }
 import ../rules/words { people_count, range_text }
 import ../state/focus
 import ../state/planning
-import ../state/press
 import ../state/release
 import ../state/workspace
+import ./checked_button { CheckedButton }
 import ./refusal { ApplyRefusal }
 
 pub view PlanView(center: Switch) {
@@ -120,12 +120,8 @@ view Offer(center: Switch, plan: Plan) {
       }
       if plan.losses.is_empty() { <li>"Nobody would lose anything"</li> }
     </ul>
-    <button
-      class="primary"
-      on.mousedown={press.begin("No plan was tried")}
-      on.click={if press.counts(event) { workspace.try_plan(plan) }}
-    >
+    <CheckedButton class="primary" request={:try_plan(plan)}>
       <Icon name={icons.flask_conical}/>"Try this plan"
-    </button>
+    </CheckedButton>
   </div>
 }

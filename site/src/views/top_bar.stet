@@ -9,6 +9,7 @@ import ../state/history
 import ../state/press
 import ../state/release
 import ../state/workspace
+import ./checked_button { CheckedButton }
 import ./file_tools { FileTools }
 
 pub view TopBar() {
@@ -58,19 +59,10 @@ view TrialBar() {
     >
       "Discard"
     </button>
-    <ApplyButton/>
+    <CheckedButton class="primary small" disabled={not release.can_apply} request={:apply}>
+      "Apply"
+    </CheckedButton>
   </section>
-}
-
-view ApplyButton() {
-  <button
-    class="primary small"
-    disabled={not release.can_apply}
-    on.mousedown={press.begin("Nothing was applied")}
-    on.click={if press.counts(event) { release.apply_whole_trial() }}
-  >
-    "Apply"
-  </button>
 }
 
 fn show_report() {

@@ -59,7 +59,7 @@ li { margin: 0; }
 .would-gain { color: var(--success); }
 .nobody { color: var(--muted-foreground); }
 .lift { flex: 0 0 2rem; }
-.lift button { color: var(--primary-text); }
+.lift :global(button) { color: var(--primary-text); }
 .excluded { flex-basis: 100%; margin: -0.3rem 0 0.2rem; padding-inline: 0.5rem; color: var(--muted-foreground); font-size: 0.75rem; }
 .excluded :global(.switch-link) { color: var(--primary-text); }
 .left { font-weight: 600; }

@@ -1,14 +1,13 @@
 // The trail from the central switch: a stop for each switch on it, and a row for each rule.
 import icons { Icon }
-import ../rules/edits { lifting }
 import ../rules/sample { everyone, share }
 import ../rules/switch { Switch }
 import ../rules/trail { Level, Step }
 import ../rules/words { people_count, series, step_text, summary_text }
 import ../state/focus
-import ../state/press
 import ../state/walk
 import ../state/workspace
+import ./checked_button { CheckedButton }
 import ./switch_link { SwitchLink }
 
 pub view Trail() {
@@ -98,13 +97,12 @@ view Row(level: Level, number: Int) {
 }
 
 view LiftButton(step: Step) {
-  <button
+  <CheckedButton
     class="ghost icon small"
     aria-label="Try {step.switch.name} without “{step_text(workspace.board, step)}”"
     data-tip="Try it without this rule"
-    on.mousedown={press.begin("No rule was lifted")}
-    on.click={if press.counts(event) { workspace.try_edit(step.switch.id, lifting(step.rule)) }}
+    request={:lift(step)}
   >
     <Icon name={icons.flask_conical}/>
-  </button>
+  </CheckedButton>
 }

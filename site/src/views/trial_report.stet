@@ -8,9 +8,8 @@ import ../rules/sample { everyone, share }
 import ../rules/words { loop_text, protected_loss_text }
 import ../state/counts
 import ../state/focus
-import ../state/press
-import ../state/release
 import ../state/workspace
+import ./checked_button { CheckedButton }
 import ./refusal { ApplyRefusal }
 import ./switch_link { SwitchLink }
 
@@ -74,17 +73,14 @@ view ApplyOnlyButton(group: ChangeGroup, on.refuse: Objection) {
   // Another switch may have been given a removed one's name.
   live is_removed = workspace.board.find(group.id) is none
 
-  <button
+  <CheckedButton
     class="small"
     aria-label="Apply only this: {group.name}{if @is_removed { ", removed" } else { "" }}"
-    on.mousedown={press.begin("Nothing was applied")}
-    on.click={
-      if not press.counts(event) { return }
-      await release.apply_one_switch(group.id) catch objection { on.refuse(objection) }
-    }
+    request={:apply_only(group.id)}
+    on.refuse={on.refuse(value)}
   >
     "Apply only this"
-  </button>
+  </CheckedButton>
 }
 
 fn objection_text(objection: Objection) -> Text {
