@@ -13,6 +13,7 @@ import ./views/checked_button
 import ./views/crowd { Crowd }
 import ./views/details { Details }
 import ./views/headline { Headline }
+import ./views/range_editor
 import ./views/side_panel { SidePanel }
 import ./views/switch_list { SwitchList }
 import ./views/top_bar { TopBar }
@@ -69,7 +70,7 @@ view Page() {
 
   <div
     class="app"
-    on.mouseup={press.note_lift(event)}
+    on.mouseup={range_editor.note_lift(event)}
     on.keydown={history.go(@listener.press(event, @commands) else return)}
   >
     <TopBar/>

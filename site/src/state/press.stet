@@ -6,17 +6,12 @@ import ../rules/switch { Id, Range }
 import ./store
 import ./workspace
 
-// The halves of a double click or tap are at most this far apart.
-const double_press_ms = 500.0
-const double_press_pixels = 30.0
-
 type Press =
   | on_shown(seen: Boards, not_done_text: Text)  // The text is said if the press is spent.
   | going_back
   | spent  // It put a typed range on trial, and does nothing else.
 
 var latest: Press? = none
-var last_lift: PointerEvent? = none
 
 // CheckedButton calls this as it goes down, and asks `should_act` when it's clicked.
 pub fn begin(not_done_text: Str) { @latest = :on_shown(store.saved, not_done_text) }
@@ -58,16 +53,6 @@ pub fn should_act(click: PointerEvent) -> Bool {
 
   explain.stop()
   true
-}
-
-pub fn note_lift(lift: PointerEvent) { @last_lift = lift }
-
-// A slider moves as it's touched, which is before the browser has counted the clicks.
-pub fn is_second_half(down: PointerEvent) -> Bool {
-  lift = @last_lift else return false
-  down.time_stamp - lift.time_stamp < double_press_ms
-    and (down.client_x - lift.client_x).abs() < double_press_pixels
-    and (down.client_y - lift.client_y).abs() < double_press_pixels
 }
 
 // The message goes when this is stopped, so that it doesn't outlast the press that does count.

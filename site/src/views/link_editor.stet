@@ -25,6 +25,8 @@ pub view LinkEditor(switch: Switch) {
   <section>
     <h3>"Other switches"</h3>
     <ul tabindex="-1">
+      // This key is what stops a double click from removing two links. With it, the row that moves
+      // up has buttons of its own, and Stet ignores a quick second press on another control.
       for link in switch.links key link.target {
         <LinkRow
           link={link}

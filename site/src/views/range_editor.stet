@@ -43,7 +43,7 @@ pub view RangeEditor(switch: Switch) {
 
   <section>
     <h3>"Rollout numbers" <span>{people_count(promised(counts.census, switch))}</span></h3>
-    // A press here isn't noted, so that a drag can follow it at once.
+    // A lift here is kept from `note_lift`, so that a drag can follow it at once.
     <div class="controls" on.input={press.forget()} on.mouseup={event.stop_propagation()}>
       <input
         aria-label="First number"
@@ -59,7 +59,7 @@ pub view RangeEditor(switch: Switch) {
         min={1}
         max={last_number}
         value={edit @thumbs}
-        on.pointerdown={@is_stray = press.is_second_half(event)}
+        on.pointerdown={@is_stray = is_second_half(event)}
         on.pointerup={@is_stray = false}
         on.pointercancel={@is_stray = false}
         on.input={use_thumbs()}
@@ -83,4 +83,22 @@ pub view RangeEditor(switch: Switch) {
 
 fn read_range(low: Str, high: Str) -> Range? {
   Range.between(try low.trim().to_int(), try high.trim().to_int())
+}
+
+// The first half of a double click or tap can bring the slider under the pointer. The slider moves
+// as it's touched, which is before the browser has counted the clicks, so the second half is told
+// by being at most this far from where the pointer last lifted.
+const double_press_ms = 500.0
+const double_press_pixels = 30.0
+
+var last_lift: PointerEvent? = none
+
+// The first half can be anywhere, so the whole page passes its lifts to this.
+pub fn note_lift(lift: PointerEvent) { @last_lift = lift }
+
+fn is_second_half(down: PointerEvent) -> Bool {
+  lift = @last_lift else return false
+  down.time_stamp - lift.time_stamp < double_press_ms
+    and (down.client_x - lift.client_x).abs() < double_press_pixels
+    and (down.client_y - lift.client_y).abs() < double_press_pixels
 }
