@@ -67,10 +67,8 @@ form > .problem { margin-top: -0.75rem; }
 
 @media (max-width: 1180px) {
   .app { grid-template: "top top" auto "list list" auto "main panel" 1fr / minmax(0, 1fr) 21rem; }
-}
 
-/* The trial's bar moves to the foot of the window, and mustn't cover the end of the page. */
-@media (max-width: 1180px) {
+  /* The trial's bar moves to the foot of the window, and mustn't cover the end of the page. */
   .app:has(.trial-bar) :is(main, aside) { padding-bottom: 6.5rem; }
   .app:has(.trial-bar .loss) aside { padding-bottom: 9rem; }
 

@@ -28,7 +28,10 @@ test "on a touch phone, both bars' buttons are wholly in view, and as large as a
   for button in bar_buttons { expect tab.bounding_box(button).height >= 36.0 }
 }
 
-// The widths are the least, and those on either side of where the styles change.
+// The style sheets have a `@media (max-width: …)` rule for each of these.
+const style_changes: List<Int> = [350, 385, 440, 520, 640, 860, 1000, 1180]
+
+// It tries the least width, a common phone's, and those on either side of where the styles change.
 test "from 320 px up, with or without touch, every tab fits and both bars are in view" {
   set_time_limit(240s)
   tab = open_sized(1280, 640, has_touch: each(false, true))
@@ -43,7 +46,7 @@ test "from 320 px up, with or without touch, every tab fits and both bars are in
 
   for opened in ["Trail", "Map", "Users", "Plan", "Gains and losses", "One user"] {
     tab.click(role(:tab, opened))
-    for width in [320, 360, 440, 441, 640, 641, 860, 861, 1000, 1001, 1180, 1181] {
+    for width in [320, 360] + style_changes.flat_map(last => [last, last + 1]) {
       tab.resize(width, 640)
       expect not tab.overflows_horizontally(css("html"))
       for box in tab.bounding_boxes(css("header button, .trial-bar, .logo")) {

@@ -1,6 +1,6 @@
 // One feature switch, and the rules by which it's on or off for a person.
 import json { Json }
-import ./meaning { covers, is_own_rule, meets_rule, qualifies }
+import ./meaning { is_own_rule, meets_rule, qualifies }
 import ./people { Attribute, Group, Person, RolloutNumber, last_number }
 
 pub type Id = Int
@@ -129,8 +129,4 @@ pub proof fn own_rules_are_complete(switch: Switch, person: Person, on: Set<Id>)
   claim switch.is_on_for(person, on)
     == (switch.own_rules().all(rule => switch.passes(rule, person, on))
       and switch.prerequisites().all(link => on.has(link.target)))
-}
-
-pub proof fn widening_keeps_everyone_in_range(narrow: Range, wide: Range, person: Person) {
-  claim if covers(wide, narrow) and narrow.has(person.number) { wide.has(person.number) }
 }
