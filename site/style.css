@@ -49,6 +49,9 @@ aside {
 h1, h2 { margin: 0; }
 h3 { margin: 0 0 0.5rem; font-size: 0.875rem; }
 
+/* Stet's look pulls a question's text up by 0.5rem, into this margin. */
+.confirm h2 { margin-bottom: 1rem; }
+
 .sheet { padding: 0.75rem 1rem; border: 1px solid var(--border); border-radius: 0.75rem; background: var(--card); }
 
 .details { padding-top: 0.25rem; scroll-margin-top: calc(var(--top-height) + 0.5rem); }

@@ -1,5 +1,7 @@
-import test_tabs { BrowserTab, css, open_tab, role }
-import ./helpers { bar, changes, figures, headline, open_editor, saves_data, suits_stories }
+import test_tabs { BrowserTab, css, open_tab, role, wait }
+import ./helpers {
+  bar, bottom_of, changes, desktop, figures, headline, open_editor, saves_data, suits_stories,
+}
 import ./rules/sample { everyone }
 
 with test_tabs
@@ -167,4 +169,12 @@ test "removing a switch warns of the links to it, and a new one doesn't take its
   expect changes(tab)
     == ["Ranked feed", "No longer needs Holdout to be off", "Holdout", "Removed", "Polls", "Added"]
   expect tab.is_visible("100 lose Holdout")
+}
+
+test "a question's title stands clear of its text" {
+  tab = open_editor(window: each(desktop, (320, 640)))
+  tab.click("Remove")
+  wait(1s)
+  gap = tab.bounding_box(css("dialog p")).y - bottom_of(tab, "dialog h2")
+  expect 7.0 < gap < 9.0
 }
