@@ -1,8 +1,29 @@
 import test_tabs { css, open_tab }
-import ./helpers { open_as_trial, saves_data }
+import ./helpers { bar, headline, open_as_trial, report, saves_data }
 import ./rules/sample { everyone }
 
 with test_tabs
+
+test "README.md's example runs as shown" {
+  set_time_limit(120s)
+  tab = open_tab("/")
+  expect headline(tab) == "Stories is rolled out to 500 people. Only 61 get it."
+  expect tab.has_text(css(".headline p"), "“Rollout number 36–100” stops 191 people.")
+  expect tab.texts(css(".profile h2, .rollout-number b")) == ["Ana Singh", "23"]
+  expect tab.texts(css(".cause .switch-link")) == ["Stories", "New camera", "Media pipeline"]
+
+  tab.click("Try it without that rule")
+  expect bar(tab) == ["350 people gain something, and 254 lose something"]
+  tab.click("See who")
+  for row in ["Status notes 939 → 748", "Classic camera 403 → 149", "Retro filters 136 → 45"] {
+    expect report(tab).has(row)
+  }
+
+  tab.click("91 lose Retro filters")
+  expect tab.count(css(".names button")) == 91
+  tab.click("Apply")
+  expect headline(tab) == "Stories is rolled out to 500 people. 252 get it."
+}
 
 test "the first screen says how few get Stories, and where the rest are lost" {
   tab = open_tab("/")
